@@ -1,0 +1,31 @@
+# Notes
+
+## Open questions
+- **May more than two commands share a backup?** The brief says "two". We read that as a test for any two, so three may share if their main slots are at three stations. Losing one station still sends only one of them there.
+- **What if two commands need one backup?** That takes two failures, which the brief leaves open. Only one gets it. A command that lost its main slot to an outage comes before one whose main slot merely went by, and otherwise the first to need it keeps it. The other is shown as stranded.
+- **May a command have a main slot alone, if no backup can be found?** We say no, since the brief gives every command both. It waits in the book with no slots, and everyone sees that it needs them.
+- **Should an urgent newcomer move other reservations?** We say no: the app never moves one by itself. It shows who holds each slot, and that operator or a coordinator can move.
+
+## Rules that always hold
+### Slots and reservations
+1. A reservation is a main slot and a later backup at a different station.
+2. Both slots are ones that the operator ticked, and both are over by the deadline.
+3. No two commands have the same main slot.
+4. Nobody's backup is anybody's main slot, whichever was reserved first, and however old the screen.
+5. Commands share a backup only if their main slots are at different stations. So the loss of any one station never sends two commands to the same backup.
+6. However many stations are down, two commands are never told to use the same slot.
+7. Nobody reserves a slot that has begun, a slot at a station that's down, or a backup that's already in use.
+8. A slot's station and times never change, and it isn't removed while a command holds it.
+9. An antenna's slots never overlap.
+10. A command that has been sent is never changed, and a slot carries only one command.
+11. Nothing in the log is changed or removed.
+
+### People
+12. Only people who were invited see anything. Each of them sees every station, slot, command and log entry.
+13. An **operator** enters commands in their own name. They edit, reserve for, withdraw and mark as sent only their own.
+14. A **coordinator** can do that for anyone's command. Only coordinators enter stations and slots, and mark a station as down or back up. They also invite and disable operators.
+15. An **admin** is a coordinator who also gives out roles.
+16. A command's maneuver notes are seen only by its operator and the coordinators. Only coordinators see email addresses.
+
+## Other rules
+- Every time is in UTC, in whole minutes.
