@@ -1,7 +1,16 @@
 // The antenna book as it stands at one moment. Everyone who is signed in is sent all of it, so
 // nothing that's private belongs in these types.
+import ./slot { Slot }
 import ./station { Station }
 
-pub data Book { now: Moment, stations: List<Station> = [] }
+pub data Book {
+  now: Moment,
+  stations: List<Station> = [],  // by name
+  slots: List<Slot> = [],        // by when they start
+}
 
 pub fn Book.station(self, id: Str) -> read Station? { @stations.first_where(it => it.id == id) }
+
+pub fn Book.slots_left_at(self, station_id: Str) -> List<Slot> {
+  @slots.filter(slot => slot.station_id == station_id and @now < slot.ends)
+}

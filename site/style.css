@@ -15,3 +15,5 @@ fieldset[name=code] { display: contents }
 .lobby > hgroup { display: grid; justify-items: center; text-align: center }
 .lobby > hgroup svg { width: 3rem; height: 3rem; color: var(--primary-text) }
 .lobby-name { font-size: 1.75rem; font-weight: 650; color: var(--foreground) }
+
+.field-grid { display: grid; grid-template-columns: repeat(auto-fit, minmax(9rem, 1fr)); gap: 1rem }

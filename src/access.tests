@@ -2,6 +2,9 @@ import server/access_test { Customer }
 import server/scenarios { anonymous }
 import server/two_worlds
 import ./account { joined, signed_in }
+import ./helpers { ten_minutes_from }
+import ./slots
+import ./stations
 import ./main { play }
 import ./people { invited }
 
@@ -46,10 +49,12 @@ fn set_up_users(name: Str) -> Customer {
   expect signed_out.post("/_calls/sign_out", "").status() == 204
   ((clerk, _), (leaver, leaver_id)) =
     (invited("clerk-{name}", :coordinator), invited("left-{name}", :coordinator))
+  station_id = admin.send(Server.stations.add("Troll {name}"))
+  admin.send(Server.slots.add(station_id, ten_minutes_from("10:00")))
   Customer {
     people: [user],
     staff: [copy admin, copy clerk],  // They may see every user's data.
-    staff_only: ["/_calls/people/*", "/_calls/stations/*"],
+    staff_only: ["/_calls/people/*", "/_calls/slots/*", "/_calls/stations/*"],
     refused: [(signed_out, "/_calls/account/me"), (clerk, only_for_admins)],
     leavers: [(leaver, admin.new_call(Server.people.set_disabled(leaver_id, true)))],
   }

@@ -10,5 +10,19 @@ pub fn may_set_names(before: State, after: State, tx: Tx) -> Bool {
 }
 
 pub fn may_change_network(before: State, after: State, tx: Tx) -> Bool {
-  is_coordinator(tx) or after.stations.all_changes(before.stations, (_, _, _) => false)
+  is_coordinator(tx)
+    or (after.stations.all_changes(before.stations, (_, _, _) => false)
+      and after.slots.all_changes(before.slots, (_, _, _) => false))
+}
+
+pub fn slots_are_unedited(before: State, after: State) -> Bool {
+  after.slots.all_changes(before.slots, (_, was, now) => was is none or now is none or was == now)
+}
+
+pub fn new_slots_are_apart(before: State, after: State) -> Bool {
+  after.slots.all_new_values(
+    before.slots,
+    slot => slot,
+    slot => after.slot_overlapping(slot) is none,
+  )
 }

@@ -5,6 +5,7 @@ import server/members
 import server/saved_state
 import server/store
 import ../share/book { Book }
+import ../share/slot { Slot, longest_slot }
 import ../share/station { Station }
 import ./roles { Role }
 import ./rules
@@ -21,10 +22,20 @@ pub StationIndexes is store.Indexes<Text, Station> {
   }
 }
 
+pub data SlotIndexes { starts: store.Index<Moment>, station: store.Index<Text> }
+
+pub SlotIndexes is store.Indexes<Text, Slot> {
+  fn add_keys(edit self, _id: Text, slot: Slot) {
+    @starts.add(slot.starts)
+    @station.add(slot.station_id)
+  }
+}
+
 pub type State {
   // By user id. Show these to others, and not email addresses.
   pub names: store.Table<Text, UserName> = store.Table(),
   pub stations: store.Table<Text, Station, store.InMemory, StationIndexes> = store.Table(),
+  pub slots: store.Table<Text, Slot, store.InMemory, SlotIndexes> = store.Table(),
 }
 
 pub State is store.Tables
@@ -51,7 +62,7 @@ pub State is saved_state.Stored {
   // also has `stet prove` show that no mutation can break its rule.
   fn rules(before: State, after: State, edit tx: saved_state.Tx) {
     // A new table won't compile until it's listed here. Give it a rule in rules.stet.
-    State { names: _, stations: _ } = after
+    State { names: _, stations: _, slots: _ } = after
 
     tx.guard_rule(
       "only a coordinator sets someone else's name",
@@ -63,9 +74,28 @@ pub State is saved_state.Stored {
       rules.may_change_network(before, after, tx),
     )
     proved require kept_network
+
+    tx.guard_rule("a slot never changes", rules.slots_are_unedited(before, after))
+    tx.guard_rule("an antenna's slots never overlap", rules.new_slots_are_apart(before, after))
   }
 }
 
+// Older rows stay saved, but pages aren't sent them.
+const shown_history = 24h
+
 pub fn State.book(self, now: Moment) -> Book {
-  Book { now, stations: @stations.all_by(it => it.name).values() }
+  Book {
+    now,
+    stations: @stations.all_by(it => it.name).values(),
+    slots: @slots.all_by(it => it.starts).from(now - shown_history).values(),
+  }
+}
+
+pub fn State.slots_at(self, station_id: Str) -> List<Slot> {
+  @slots.all_with_key(it => it.station, station_id).values()
+}
+
+pub fn State.slot_overlapping(self, slot: Slot) -> Slot? {
+  nearby = @slots.all_by(it => it.starts).from(slot.starts - longest_slot).before(slot.ends)
+  nearby.values().first_where(other => other.id != slot.id and other.overlaps(slot))
 }

@@ -21,7 +21,15 @@ export mutation rename(_: Staff, edit db: State, id: Text, name: Edit<StationNam
   new_name
 }
 
-export mutation remove(_: Staff, edit db: State, id: Text) { db.stations.remove(id) }
+export mutation remove(_: Staff, edit db: State, edit tx: Tx, id: Text) {
+  slots = db.slots_at(id)
+  if slots.any(slot => tx.now < slot.ends) {
+    fail calls.invalid("This station still has slots to come. Remove those first.")
+  }
+
+  for slot in slots { db.slots.remove(slot.id) }
+  db.stations.remove(id)
+}
 
 // One station that was entered twice would pass for two, and could be its own backup.
 fn check_name_is_free(db: State, id: Str, name: Str) {

@@ -1,7 +1,9 @@
 import test_tabs { css }
-import server/scenarios { anonymous }
+import server/scenarios { anonymous, wait }
 import ./account { joined, signed_in }
 import ./board
+import ./helpers { ten_minutes_from }
+import ./slots
 import ./main { play }
 
 test "a coordinator adds stations, but not the same one twice" with scenarios, test_tabs {
@@ -27,5 +29,27 @@ test "an operator can't change a station, and a visitor can't see one" with scen
       and e.kind is :forbidden
     expect ann.send(Server.stations.remove(id)) fails e and e.kind is :forbidden
     expect anonymous().send(Server.board.current()) fails e and e.kind is :signed_out
+  })
+}
+
+test "a station is renamed, and removed once it has no slots to come" with scenarios, test_tabs {
+  play(() => {
+    admin = signed_in("admin")
+    id = admin.send(Server.stations.add("Trol"))
+    admin.send(Server.slots.add(id, ten_minutes_from("09:05")))
+    expect admin.send(Server.stations.remove(id)) fails e and e.message.contains("slots to come")
+    wait(15m)
+
+    tab = admin.open_tab("/stations/{id}")
+    tab.click("More")
+    tab.click("Rename")
+    tab.type("Station name", "Troll")
+    tab.click("Save")
+    expect tab.texts(css("h1")) == ["Troll"]
+
+    tab.click("More")
+    tab.click("Remove station")
+    tab.click("Remove")
+    expect tab.is_visible("No coordinator has entered a station yet.")
   })
 }

@@ -1,4 +1,5 @@
 // Every ground station, and the coordinator's form for adding one.
+import ../../share/book { Book }
 import ../../share/station { Station }
 import ../../src/account
 import ../../src/board
@@ -19,7 +20,7 @@ view StationsScreen() at "/" in Shell {
       <p class="empty">"No coordinator has entered a station yet."</p>
     }
     <ul class="station-cards">
-      for station in @book.stations { <StationCard station={station}/> }
+      for station in @book.stations { <StationCard book={@book} station={station}/> }
     </ul>
   </main>
 }
@@ -37,6 +38,11 @@ view NewStationForm() {
   </form>
 }
 
-view StationCard(station: Station) {
-  <li class="card stack"><h2>{station.name}</h2></li>
+view StationCard(book: Book, station: Station) {
+  live slots = book.slots_left_at(station.id)
+
+  <li class="card stack">
+    <h2><a href="/stations/{station.id}">{station.name}</a></h2>
+    <p class="muted">"{@slots.size.with_noun("slot", "slots")} to come"</p>
+  </li>
 }

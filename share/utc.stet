@@ -1,0 +1,26 @@
+// Times as the book writes them. Stations and teams are all over the world, so they're all in UTC.
+import time
+
+pub type ClockTime = time.TimeOfDay where it.second == 0 and it.ms == 0, "Use whole minutes."
+
+const weekdays: [Str; 7] = ["Mon", "Tue", "Wed", "Thu", "Fri", "Sat", "Sun"]
+
+pub fn clock(moment: Moment) -> Text {
+  of_day = time.time_of_day(moment)
+  "{of_day.hour.zero_pad(2)}:{of_day.minute.zero_pad(2)}"
+}
+
+pub fn day(moment: Moment) -> Text {
+  date = time.date(moment)
+  "{weekdays[date.weekday() - 1]} {date.day} {time.month_names[date.month - 1].first_bytes(3)}"
+}
+
+pub fn day_and_clock(moment: Moment) -> Text { "{day(moment)} {clock(moment)}" }
+
+pub fn round_down(moment: Moment, step: Duration) -> Moment {
+  moment - Duration.from_ms(moment.ms().floor_mod(step.ms()))
+}
+
+expect day_and_clock(Moment.epoch() + 9h + 5m) == "Thu 1 Jan 09:05"
+expect day(Moment.epoch() + 95h) == "Sun 4 Jan" and day(Moment.epoch() + 96h) == "Mon 5 Jan"
+expect round_down(Moment.epoch() + 119s, 1m) == Moment.epoch() + 1m
