@@ -1,0 +1,39 @@
+// An avoidance command that has to reach a satellite before a deadline.
+import json { Json }
+import ./pair { Pair }
+import ./slot { Slot }
+
+pub type SatelliteName = Text
+  where not it.is_blank() and it.char_count() <= 40, "Enter a satellite of up to 40 characters."
+
+// The planner tries every two of these as the operator ticks, so there can't be thousands.
+pub type TickedSlots = List<Text> where it.size <= 100, "Tick up to 100 slots."
+
+// What the operator asks for. `in_view` has the ids of the slots that they ticked.
+pub data Request { satellite: SatelliteName, deadline: Moment, in_view: TickedSlots }
+
+pub Request is Json
+
+pub fn Request.allows(self, pair: Pair) -> Bool {
+  claim if result {
+    pair.main.ends <= @deadline and pair.backup.ends <= @deadline
+  }
+
+  @in_view.has(pair.main.id) and @in_view.has(pair.backup.id) and pair.backup.ends <= @deadline
+}
+
+pub type Stage = waiting | reserved(Pair) | sent(Slot)
+
+pub Stage is Json
+
+// Commands are numbered from 1, so that people can name them on a call.
+pub data Command { key id: Int, operator_id: Text, request: Request, stage: Stage = :waiting }
+  where if stage is :reserved(pair) { request.allows(pair) } else { true }
+
+pub Command is Json
+
+pub fn Command.pair(self) -> read Pair? {
+  if @stage is :reserved(pair) { pair } else { none }
+}
+
+pub fn Command.title(self) -> Text { "#{@id} {@request.satellite}" }

@@ -1,0 +1,84 @@
+// Which slots a command may reserve, and which pair to propose. The page runs this as the operator
+// ticks, and the server asks again, of its own book, before it saves a reservation.
+import ./book { Book }
+import ./command { Command }
+import ./pair { Pair }
+import ./slot { Slot }
+
+// Why a command can't have a slot. A text is the title of the command that's in the way.
+pub type Obstacle =
+  | begun
+  | after_deadline
+  | main_of(Text)
+  | backup_of(Text)
+  | same_main_station_as(Text)
+  | out_of_view
+
+// This finishes a sentence that starts with the slot.
+pub fn Obstacle.phrase(self) -> Text {
+  match self {
+    :begun => "has already begun"
+    :after_deadline => "ends after the deadline"
+    :main_of(title) => "is the main slot of {title}"
+    :backup_of(title) => "is the backup of {title}, so it can't be a main slot"
+    :same_main_station_as(title) =>
+      "is the backup of {title}, whose main slot is at the same station as yours"
+    :out_of_view => "isn't ticked as in view"
+  }
+}
+
+// What rules a slot out as a main slot and as a backup alike.
+pub fn obstacle(book: Book, command: Command, slot: Slot) -> Obstacle? {
+  if slot.starts <= book.now { return :begun }
+  if command.request.deadline < slot.ends { return :after_deadline }
+  if rival(book, command, pair => pair.main.id == slot.id) is some(title) { return :main_of(title) }
+  if not command.request.in_view.has(slot.id) { return :out_of_view }
+  none
+}
+
+pub fn main_obstacle(book: Book, command: Command, slot: Slot) -> Obstacle? {
+  if obstacle(book, command, slot) is some(found) { return found }
+  :backup_of(try rival(book, command, pair => pair.backup.id == slot.id))
+}
+
+pub fn backup_obstacle(book: Book, command: Command, wanted: Pair) -> Obstacle? {
+  if obstacle(book, command, wanted.backup) is some(found) { return found }
+  title = try rival(book, command, pair => {
+    pair.backup.id == wanted.backup.id and pair.main.station_id == wanted.main.station_id
+  })
+
+  :same_main_station_as(title)
+}
+
+// Returns the title of another command whose reserved pair passes the test.
+fn rival(book: Book, command: Command, test_pair: pure fn(Pair) -> Bool) -> Text? {
+  other = try book.commands.first_where(it => {
+    it.id != command.id and it.stage is :reserved(pair) and test_pair(pair)
+  })
+
+  other.title()
+}
+
+// Every pair that the command may reserve, with the one to propose first.
+pub fn pairs(book: Book, command: Command) -> List<Pair> {
+  var found = List<Pair>()
+  for main in book.slots {
+    if main_obstacle(book, command, main) is none { found.append(pairs_with(book, command, main)) }
+  }
+
+  found.sorted_by(pair => rank(book, command, pair))
+}
+
+fn pairs_with(book: Book, command: Command, main: Slot) -> List<Pair> {
+  book.slots
+    .filter_map(backup => Pair.of(main, backup))
+    .filter(pair => backup_obstacle(book, command, pair) is none)
+}
+
+// A command that only needs a new backup keeps its main slot. After that, sharing a backup comes
+// first, since it leaves a slot free for the next emergency, and then the earliest slots.
+fn rank(book: Book, command: Command, pair: Pair) -> (Bool, Bool, Moment, Moment) {
+  keeps_main = command.pair()?.main.id == pair.main.id
+  shares_backup = not book.sharers(command, pair.backup).is_empty()
+  (not keeps_main, not shares_backup, pair.main.starts, pair.backup.starts)
+}
