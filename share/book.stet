@@ -3,6 +3,7 @@
 import ./command { Command }
 import ./slot { Slot }
 import ./station { Station }
+import ./utc
 
 pub data Book {
   now: Moment,
@@ -12,6 +13,14 @@ pub data Book {
 }
 
 pub fn Book.station(self, id: Str) -> read Station? { @stations.first_where(it => it.id == id) }
+
+pub fn Book.place(self, slot: Slot) -> Text {
+  "{@station(slot.station_id)?.name else "A removed station"} {slot.antenna}"
+}
+
+pub fn Book.describe(self, slot: Slot) -> Text {
+  "{@place(slot)} at {utc.day_and_clock(slot.starts)}"
+}
 
 pub fn Book.slots_left_at(self, station_id: Str) -> List<Slot> {
   @slots.filter(slot => slot.station_id == station_id and @now < slot.ends)

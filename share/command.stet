@@ -37,3 +37,14 @@ pub fn Command.pair(self) -> read Pair? {
 }
 
 pub fn Command.title(self) -> Text { "#{@id} {@request.satellite}" }
+
+// A command as someone saw it when they made a decision. If it has changed since, that's refused.
+pub data Version { id: Int, request: Request, reserved_ids: (Text, Text)? }
+
+pub fn Command.version(self) -> Version {
+  Version {
+    id: @id,
+    request: @request,
+    reserved_ids: @pair().map(it => (copy it.main.id, copy it.backup.id)),
+  }
+}

@@ -18,9 +18,10 @@ pub fn day(moment: Moment) -> Text {
 pub fn day_and_clock(moment: Moment) -> Text { "{day(moment)} {clock(moment)}" }
 
 pub fn round_down(moment: Moment, step: Duration) -> Moment {
-  moment - Duration.from_ms(moment.ms().floor_mod(step.ms()))
+  Moment.epoch() + step * moment.ms().floor_div(step.ms())
 }
 
 expect day_and_clock(Moment.epoch() + 9h + 5m) == "Thu 1 Jan 09:05"
 expect day(Moment.epoch() + 95h) == "Sun 4 Jan" and day(Moment.epoch() + 96h) == "Mon 5 Jan"
 expect round_down(Moment.epoch() + 119s, 1m) == Moment.epoch() + 1m
+expect round_down(Moment.epoch() + 1ms / 2, 1m) == Moment.epoch()

@@ -1,12 +1,14 @@
+import calls { Edit }
 import server/access_test { Customer }
-import server/scenarios { anonymous }
+import server/scenarios { TestClient, anonymous }
 import server/two_worlds
 import ./account { joined, signed_in }
-import ./helpers { ten_minutes_from }
+import ./commands { Details }
+import ./helpers { add_station, choice, details, seen_version, ten_minutes_from }
 import ./slots
-import ./stations
 import ./main { play }
 import ./people { invited }
+import ./reservations { Choice }
 
 // This fails if a user can see or change what's another's, or use what's only for staff. It finds
 // each export by itself, so keep it when you replace the example. If the app is meant to share
@@ -17,6 +19,11 @@ test "each route keeps users apart" with scenarios {
     :shared("/_calls/account/join"),
     :shared("/_calls/reset/*"),
     :shared("/_calls/board/current"),
+    :shared("/_calls/commands/one"),
+
+    // Anyone may tick or ask for any slot, and a refusal names the command that's in the way.
+    :shared("/_calls/commands/add"),
+    :shared_reply("/_calls/reservations/reserve"),
   ])
 }
 
@@ -33,7 +40,19 @@ test "only staff can tell what a member's email address is" with scenarios {
       () => admin.post_call(Server.people.invite("Ann", "ann@example.com", :operator)),
       () => admin.post_call(Server.people.invite("Ann", "amy@example.com", :operator)),
     )
+
+    send_forms(admin, bo)
   })
+}
+
+// two_worlds makes up every other call itself, but not one with a time of day or a seen command.
+fn send_forms(coordinator: TestClient, outsider: TestClient) {
+  add_station(coordinator, "North", ["10:00"])
+  add_station(coordinator, "South", ["11:00"])
+  use_each_command_route(outsider, choice(outsider, "North 10:00", "South 11:00"))
+  typed = details(outsider)
+  _ = outsider.post_call(Server.commands.update(1, Edit.of(typed, typed)))
+  _ = outsider.post_call(Server.slots.add("troll", ten_minutes_from("10:00")))
 }
 
 // List what a lower role may use after `except`, so that a route that's added later is refused too.
@@ -49,8 +68,9 @@ fn set_up_users(name: Str) -> Customer {
   expect signed_out.post("/_calls/sign_out", "").status() == 204
   ((clerk, _), (leaver, leaver_id)) =
     (invited("clerk-{name}", :coordinator), invited("left-{name}", :coordinator))
-  station_id = admin.send(Server.stations.add("Troll {name}"))
-  admin.send(Server.slots.add(station_id, ten_minutes_from("10:00")))
+  add_station(admin, "North {name}", ["10:00", "10:30"])
+  add_station(admin, "South {name}", ["11:00", "11:30"])
+  use_each_command_route(user, choice(user, "North {name} 10:00", "South {name} 11:00"))
   Customer {
     people: [user],
     staff: [copy admin, copy clerk],  // They may see every user's data.
@@ -58,4 +78,14 @@ fn set_up_users(name: Str) -> Customer {
     refused: [(signed_out, "/_calls/account/me"), (clerk, only_for_admins)],
     leavers: [(leaver, admin.new_call(Server.people.set_disabled(leaver_id, true)))],
   }
+}
+
+// These routes only work with a command as it was last seen, which the test can't guess.
+fn use_each_command_route(user: TestClient, chosen: Choice) {
+  wanted = Details { ..details(user), in_view: [chosen.main_id, chosen.backup_id] }
+  id = user.send(Server.commands.add(none, wanted))
+  user.send(Server.reservations.reserve(seen_version(user, id), chosen))
+  user.send(Server.reservations.release(seen_version(user, id)))
+  unwanted = user.send(Server.commands.add(chosen, wanted))
+  user.send(Server.commands.withdraw(seen_version(user, unwanted)))
 }

@@ -1,9 +1,17 @@
 // What the scenes share. Each starts on Monday 2027-03-01, just after 09:00 UTC.
+import calls { ExportCall, Seen }
 import time
 import server/scenarios { TestClient }
+import ../share/book { Book }
+import ../share/command { Version }
+import ../share/slot { Slot }
 import ../share/utc { ClockTime }
 import ./board
+import ./commands { Details }
+import ./people { invited }
+import ./reservations { Choice }
 import ./slots { Series }
+import ./stations
 
 pub const monday = time.Date { year: 2027, month: 3, day: 1 }
 
@@ -15,4 +23,61 @@ pub fn ten_minutes_from(start: Str) -> Series {
 
 pub fn slot_hours(client: TestClient) -> List<Text> {
   client.send(Server.board.current()).slots.map(slot => slot.hours())
+}
+
+// Cora, a coordinator, enters these ten-minute slots. Scenes name one as in "Kiruna 10:00".
+pub fn network() -> TestClient {
+  cora = invited("cora", :coordinator).0
+  add_station(cora, "Awarua", ["11:00", "17:55"])
+  add_station(cora, "Kiruna", ["10:00", "11:30", "12:30"])
+  add_station(cora, "Svalbard", ["12:00", "13:00"])
+  add_station(cora, "Troll", ["10:30", "14:00"])
+  cora
+}
+
+pub fn add_station(coordinator: TestClient, name: Str, starts: [Str]) {
+  id = coordinator.send(Server.stations.add(name))
+  for start in starts {
+    coordinator.send(Server.slots.add(id, ten_minutes_from(start)))
+  }
+}
+
+fn slot_name(book: Book, slot: Slot) -> Text {
+  "{book.station(slot.station_id)?.name else ""} {utc.clock(slot.starts)}"
+}
+
+pub fn slot_id(client: TestClient, name: Str) -> Text {
+  book = client.send(Server.board.current())
+  book.slots.first_where(slot => slot_name(book, slot) == name)?.id else panic("no such slot")
+}
+
+// A command for TERN that's due at 18:00, with every slot ticked.
+pub fn details(client: TestClient) -> Details {
+  in_view = client.send(Server.board.current()).slots.map(slot => slot.id)
+  Details { satellite: "TERN", date: monday, clock: clock("18:00"), in_view }
+}
+
+pub fn choice(client: TestClient, main: Str, backup: Str) -> Choice {
+  Choice { main_id: slot_id(client, main), backup_id: slot_id(client, backup) }
+}
+
+pub fn booking(client: TestClient, main: Str, backup: Str) -> ExportCall<Int> {
+  Server.commands.add(choice(client, main, backup), details(client))
+}
+
+// Enters a command with these slots reserved, and returns its number.
+pub fn enter(client: TestClient, main: Str, backup: Str) -> Int {
+  client.send(booking(client, main, backup))
+}
+
+pub fn seen_version(client: TestClient, id: Int) -> Seen<Version> {
+  Seen.of(client.send(Server.commands.one(id)).command.version())
+}
+
+pub fn reserved_slots(client: TestClient) -> List<Text> {
+  book = client.send(Server.board.current())
+  book.commands.filter_map(command => {
+    pair = try command.pair()
+    some("#{command.id} {slot_name(book, pair.main)}, {slot_name(book, pair.backup)}")
+  })
 }

@@ -4,7 +4,9 @@ import server/http
 import ./account
 import ./account_mail
 import ./board
+import ./commands
 import ./people
+import ./reservations
 import ./reset
 import ./slots
 import ./state { database }
@@ -21,7 +23,9 @@ pub fn config() -> http.Config {
 pub fn add(edit router: backend.Router) {
   account.add_routes(edit router)
   board.add_routes(edit router)
+  commands.add_routes(edit router)
   people.add_routes(edit router)
+  reservations.add_routes(edit router)
   reset.add_routes(edit router)
   slots.add_routes(edit router)
   stations.add_routes(edit router)

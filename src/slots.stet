@@ -51,5 +51,16 @@ fn insert(edit db: State, slot: Slot) {
 }
 
 export mutation remove(_: Staff, edit db: State, slot_ids: List<Text>) {
-  for id in slot_ids { db.slots.remove(id) }
+  for id in slot_ids { remove_if_free(edit db, id) }
+}
+
+pub fn remove_if_free(edit db: State, id: Str) {
+  slot = db.slots.get(id) else return
+  if db.commands_in(id).first() is some(holder) {
+    fail calls.invalid(
+      "{holder.title()} has the slot at {utc.day_and_clock(slot.starts)}, so nothing was removed."
+    )
+  }
+
+  db.slots.remove(id)
 }

@@ -5,6 +5,7 @@ import server/members
 import server/saved_state
 import server/store
 import ../share/book { Book }
+import ../share/command { Command }
 import ../share/slot { Slot, longest_slot }
 import ../share/station { Station }
 import ./roles { Role }
@@ -31,11 +32,36 @@ pub SlotIndexes is store.Indexes<Text, Slot> {
   }
 }
 
+pub data CommandIndexes {
+  stage: store.Index<Text>,
+  sent_at: store.Index<Moment>,
+  slot: store.Index<Text>,  // each slot that it has reserved, or was sent in
+}
+
+pub CommandIndexes is store.Indexes<Int, Command> {
+  fn add_keys(edit self, _id: Int, command: Command) {
+    match command.stage {
+      :waiting => @stage.add("waiting")
+      :reserved(pair) => {
+        @stage.add("reserved")
+        @slot.add(pair.main.id)
+        @slot.add(pair.backup.id)
+      }
+      :sent(slot) => {
+        @sent_at.add(slot.starts)
+        @slot.add(slot.id)
+      }
+    }
+  }
+}
+
 pub type State {
   // By user id. Show these to others, and not email addresses.
   pub names: store.Table<Text, UserName> = store.Table(),
   pub stations: store.Table<Text, Station, store.InMemory, StationIndexes> = store.Table(),
   pub slots: store.Table<Text, Slot, store.InMemory, SlotIndexes> = store.Table(),
+  pub commands: store.Table<Int, Command, store.InMemory, CommandIndexes> = store.Table(),
+  pub last_command_id: Int = 0,
 }
 
 pub State is store.Tables
@@ -62,7 +88,7 @@ pub State is saved_state.Stored {
   // also has `stet prove` show that no mutation can break its rule.
   fn rules(before: State, after: State, edit tx: saved_state.Tx) {
     // A new table won't compile until it's listed here. Give it a rule in rules.stet.
-    State { names: _, stations: _, slots: _ } = after
+    State { names: _, stations: _, slots: _, commands: _, last_command_id: _ } = after
 
     tx.guard_rule(
       "only a coordinator sets someone else's name",
@@ -88,7 +114,18 @@ pub fn State.book(self, now: Moment) -> Book {
     now,
     stations: @stations.all_by(it => it.name).values(),
     slots: @slots.all_by(it => it.starts).from(now - shown_history).values(),
+    commands: @reserved_commands()
+      + @commands.all_with_key(it => it.stage, "waiting").values()
+      + @commands.all_by(it => it.sent_at).from(now - shown_history).values(),
   }
+}
+
+pub fn State.reserved_commands(self) -> List<Command> {
+  @commands.all_with_key(it => it.stage, "reserved").values()
+}
+
+pub fn State.commands_in(self, slot_id: Str) -> List<Command> {
+  @commands.all_with_key(it => it.slot, slot_id).values()
 }
 
 pub fn State.slots_at(self, station_id: Str) -> List<Slot> {

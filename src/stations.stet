@@ -4,6 +4,7 @@ import unicode
 import server/backend { Staff, Tx }
 import ../share/station { Station, StationName }
 import ./access
+import ./slots
 import ./state { State }
 
 export mutation add(_: Staff, edit db: State, edit tx: Tx, name: StationName) -> Text {
@@ -22,12 +23,12 @@ export mutation rename(_: Staff, edit db: State, id: Text, name: Edit<StationNam
 }
 
 export mutation remove(_: Staff, edit db: State, edit tx: Tx, id: Text) {
-  slots = db.slots_at(id)
-  if slots.any(slot => tx.now < slot.ends) {
+  its_slots = db.slots_at(id)
+  if its_slots.any(slot => tx.now < slot.ends) {
     fail calls.invalid("This station still has slots to come. Remove those first.")
   }
 
-  for slot in slots { db.slots.remove(slot.id) }
+  for slot in its_slots { slots.remove_if_free(edit db, slot.id) }
   db.stations.remove(id)
 }
 

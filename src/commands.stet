@@ -1,0 +1,92 @@
+// Entering, editing and withdrawing a command.
+import calls { Edit, Seen }
+import time
+import server/backend { Tx, User }
+import ../share/command { Command, Request, SatelliteName, TickedSlots, Version }
+import ../share/utc { ClockTime }
+import ./access
+import ./reservations { Choice }
+import ./state { State }
+
+// What the command's form holds.
+pub data Details {
+  satellite: SatelliteName,
+  date: time.Date,
+  clock: ClockTime,
+  in_view: TickedSlots,
+}
+
+pub data CommandFile { command: Command, details: Details, operator: Text, may_change: Bool }
+
+export query one(user: User, db: State, id: Int) -> CommandFile {
+  command = access.command(db, id)
+  CommandFile {
+    command,
+    details: details_of(command),
+    operator: db.names.get(command.operator_id) else "",
+    may_change: access.refusal_to_change(user, command) is none,
+  }
+}
+
+// If the chosen slots are refused, the command isn't entered either, and the form stays open.
+export mutation add(
+  user: User,
+  edit db: State,
+  edit tx: Tx,
+  choice: Choice?,
+  details: Details,
+) -> Int {
+  db.last_command_id += 1
+  id = db.last_command_id
+  command = Command { id, operator_id: user.id, request: request_from(db, tx.now, details) }
+  match choice {
+    some(chosen) => _ = reservations.reserve_for(edit db, tx.now, command, chosen)
+    none => db.commands.insert(id, command)
+  }
+
+  id
+}
+
+export mutation update(
+  user: User,
+  edit db: State,
+  edit tx: Tx,
+  id: Int,
+  change: Edit<Details>,
+) -> Details {
+  saved = access.command_to_change(db, user, id)
+  request = request_from(db, tx.now, change.over(details_of(saved)))
+  if saved.stage is :reserved(pair) and not request.allows(pair) {
+    fail calls.invalid(
+      "Both reserved slots have to stay ticked, and end by the deadline. To change that, release them first."
+    )
+  }
+
+  edited = Command { ..saved, request }
+  db.commands.put(id, edited)
+  details_of(edited)
+}
+
+export mutation withdraw(user: User, edit db: State, seen: Seen<Version>) {
+  command = access.command_to_decide(db, user, seen)
+  db.commands.remove(command.id)
+}
+
+fn details_of(command: Command) -> Details {
+  Request { satellite, deadline, in_view } = command.request
+  Details { satellite, date: time.date(deadline), clock: time.time_of_day(deadline), in_view }
+}
+
+fn request_from(db: State, now: Moment, details: Details) -> Request {
+  deadline = details.date.at(details.clock)
+  if deadline <= now {
+    fail calls.invalid("That deadline has passed. It's now {utc.clock(now)} UTC.", field: "clock")
+  }
+
+  // A coordinator may have removed a slot since it was ticked.
+  Request {
+    satellite: details.satellite,
+    deadline,
+    in_view: details.in_view.filter(id => db.slots.has(id)),
+  }
+}

@@ -1,0 +1,51 @@
+// Reserving a command's slots, and giving them back.
+import calls { CallError, Seen }
+import server/backend { Tx, User }
+import ../share/book { Book }
+import ../share/command { Command, Version }
+import ../share/pair { Pair }
+import ../share/planner { Obstacle }
+import ../share/slot { Slot }
+import ./access
+import ./state { State }
+
+// The slots that were on the operator's screen. They get those or a refusal, and never some others.
+pub data Choice { main_id: Text, backup_id: Text }
+
+export mutation reserve(
+  user: User,
+  edit db: State,
+  edit tx: Tx,
+  seen: Seen<Version>,
+  choice: Choice,
+) {
+  command = access.command_to_decide(db, user, seen)
+  _ = reserve_for(edit db, tx.now, command, choice)
+}
+
+export mutation release(user: User, edit db: State, seen: Seen<Version>) {
+  command = access.command_to_decide(db, user, seen)
+  db.commands.put(command.id, Command { ..command, stage: :waiting })
+}
+
+// Saves the command with the chosen slots, in place of any that it had.
+pub fn reserve_for(edit db: State, now: Moment, command: Command, choice: Choice) -> Pair {
+  pair = Pair.of(access.slot(db, choice.main_id), access.slot(db, choice.backup_id))
+    else fail calls.invalid("A backup has to be later than its main slot, and at another station.")
+
+  book = db.book(now)
+  if planner.main_obstacle(book, command, pair.main) is some(obstacle) {
+    fail refusal(book, pair.main, obstacle)
+  }
+
+  if planner.backup_obstacle(book, command, pair) is some(obstacle) {
+    fail refusal(book, pair.backup, obstacle)
+  }
+
+  db.commands.put(command.id, Command { ..command, stage: :reserved(pair) })
+  pair
+}
+
+fn refusal(book: Book, slot: Slot, obstacle: Obstacle) -> CallError {
+  calls.invalid("Nothing was reserved. {book.describe(slot)} {obstacle.phrase()}.")
+}
