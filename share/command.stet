@@ -36,6 +36,12 @@ pub fn Command.pair(self) -> read Pair? {
   if @stage is :reserved(pair) { pair } else { none }
 }
 
+pub fn Command.fits_beside(self, other: Command) -> Bool {
+  :reserved(mine) = @stage else return true
+  :reserved(theirs) = other.stage else return true
+  mine.fits_beside(theirs)
+}
+
 pub fn Command.title(self) -> Text { "#{@id} {@request.satellite}" }
 
 // A command as someone saw it when they made a decision. If it has changed since, that's refused.

@@ -39,9 +39,9 @@ export mutation add(
   db.last_command_id += 1
   id = db.last_command_id
   command = Command { id, operator_id: user.id, request: request_from(db, tx.now, details) }
-  match choice {
-    some(chosen) => _ = reservations.reserve_for(edit db, tx.now, command, chosen)
-    none => db.commands.insert(id, command)
+  db.commands.insert(id, command)
+  if choice is some(chosen) {
+    _ = reservations.reserve_for(edit db, tx.now, command, chosen)
   }
 
   id

@@ -1,5 +1,6 @@
 // The tests behind `State.rules`. Each compares the State before a change with the State after it.
 import server/saved_state { Tx }
+import ../share/command { Command }
 import ./roles { Role }
 import ./state { State }
 
@@ -24,5 +25,55 @@ pub fn new_slots_are_apart(before: State, after: State) -> Bool {
     before.slots,
     slot => slot,
     slot => after.slot_overlapping(slot) is none,
+  )
+}
+
+pub fn may_change_commands(before: State, after: State, tx: Tx) -> Bool {
+  after.commands.all_changes(before.commands, (_, was, now) => {
+    previous = was else return now?.operator_id == tx.user_id
+    keeps_operator = now is none or now?.operator_id == previous.operator_id
+    keeps_operator and (previous.operator_id == tx.user_id or is_coordinator(tx))
+  })
+}
+
+pub fn new_reservations_are_ahead(before: State, after: State, tx: Tx) -> Bool {
+  after.commands.all_new_values(
+    before.commands,
+    command => command.stage,
+    stage => {
+      :reserved(pair) = stage else return true
+      tx.now < pair.main.starts
+    },
+  )
+}
+
+// ## How rows agree with one another
+
+pub fn reservations_fit_together(before: State, after: State) -> Bool {
+  after.commands.all_changes(before.commands, (id, _, now) => {
+    command = now else return true
+    command.id == id and fits_among(command, after.reserved_commands())
+  })
+}
+
+fn fits_among(command: Command, reserved: [Command]) -> Bool {
+  reserved.all(other => other.id == command.id or command.fits_beside(other))
+}
+
+pub fn reserved_slots_are_real(before: State, after: State) -> Bool {
+  after.commands.all_new_values(
+    before.commands,
+    command => command.stage,
+    stage => {
+      :reserved(pair) = stage else return true
+      after.slots.get(pair.main.id) == pair.main and after.slots.get(pair.backup.id) == pair.backup
+    },
+  )
+}
+
+pub fn held_slots_stay(before: State, after: State) -> Bool {
+  after.slots.all_changes(
+    before.slots,
+    (id, _, now) => now is not none or after.commands_in(id).is_empty(),
   )
 }

@@ -1,25 +1,38 @@
 // These tests break each rule on purpose. The mutations never do, so nothing else would notice if a
 // rule were weakened or removed.
+import ../share/examples { book_of, minute, reserved, slot_at, waiting }
 import ../share/slot { Slot }
 import ../share/station { Station }
 
-// A ten-minute slot whose id is its station and its starting minute, as in "troll 60".
-fn slot(station_id: Str, minute: Int) -> Slot {
-  starts = Moment.epoch() + 1m * minute
-  Slot { id: "{station_id} {minute}", station_id, antenna: "A1", starts, ends: starts + 10m }
+// Ann's command 1 has "kiruna 30", with "troll 60" as its backup.
+fn sample_state() -> State {
+  book = book_of([
+    waiting(0, ["inuvik 10", "inuvik 20", "kiruna 30", "kiruna 40", "troll 60", "inuvik 90"]),
+  ])
+  var db = State {}
+  for station in book.stations { db.stations.put(station.id, station) }
+  for slot in book.slots { put_slot(edit db, slot) }
+  db.commands.put(1, reserved(1, "kiruna 30", "troll 60"))
+  db
 }
 
-fn put_slot(edit db: State, added: Slot) { db.slots.put(added.id, added) }
+fn put_slot(edit db: State, slot: Slot) { db.slots.put(slot.id, slot) }
 
-// Returns the rule that the edit breaks, if any. Cora is a coordinator, and the rest are operators.
-fn broken_by(user_id: Str, make_edit: fn(edit State)) -> Text? {
+// Returns the rule that an edit at minute 10 breaks, if any. Only Cora is a coordinator.
+fn broken_from(user_id: Str, before: State, make_edit: fn(edit State)) -> Text? {
   role: Role = if user_id == "cora" { :coordinator } else { :operator }
-  var before = State {}
-  put_slot(edit before, slot("troll", 60))
-  var after = copy before, tx = saved_state.fake_tx(user_id, Moment.epoch(), role.rank())
+  var after = copy before, tx = saved_state.fake_tx(user_id, minute(10), role.rank())
   make_edit(edit after)
   saved_state.run_rules(before, after, edit tx)
   tx.broken_rule.map(rule => "{rule.text()}")
+}
+
+fn broken_by(user_id: Str, make_edit: fn(edit State)) -> Text? {
+  broken_from(user_id, sample_state(), make_edit)
+}
+
+fn broken_by_reserving(main: Str, backup: Str) -> Text? {
+  broken_by("ann", db => db.commands.put(2, reserved(2, main, backup)))
 }
 
 test "only a coordinator sets someone else's name" {
@@ -29,21 +42,49 @@ test "only a coordinator sets someone else's name" {
 }
 
 test "only a coordinator changes stations and slots" {
-  expect broken_by("ann", db => put_slot(edit db, slot("troll", 90)))
-    == "only a coordinator changes stations and slots"
-  troll = Station { id: "troll", name: "Troll" }
-  expect broken_by("cora", db => db.stations.put("troll", troll)) is none
-  expect broken_by("ann", db => db.stations.put("troll", troll))
-    == "only a coordinator changes stations and slots"
+  rule = "only a coordinator changes stations and slots"
+  awarua = Station { id: "awarua", name: "Awarua" }
+  expect broken_by("cora", db => db.stations.put("awarua", awarua)) is none
+  expect broken_by("ann", db => db.stations.put("awarua", awarua)) == rule
+  expect broken_by("ann", db => put_slot(edit db, slot_at("troll 90"))) == rule
 }
 
 test "a slot never changes" {
-  moved = Slot { ..slot("troll", 90), id: "troll 60" }
+  moved = Slot { ..slot_at("troll 90"), id: "troll 60" }
   expect broken_by("cora", db => put_slot(edit db, moved)) == "a slot never changes"
 }
 
 test "an antenna's slots never overlap" {
-  expect broken_by("cora", db => put_slot(edit db, slot("troll", each(50, 70)))) is none
-  expect broken_by("cora", db => put_slot(edit db, slot("troll", each(51, 69))))
+  expect broken_by("cora", db => put_slot(edit db, slot_at(each("troll 50", "troll 70")))) is none
+  expect broken_by("cora", db => put_slot(edit db, slot_at(each("troll 51", "troll 69"))))
     == "an antenna's slots never overlap"
+}
+
+test "only its operator or a coordinator changes a command" {
+  rule = "only its operator or a coordinator changes a command"
+  expect broken_by(each("ann", "cora"), db => db.commands.remove(1)) is none
+  expect broken_by("bo", db => db.commands.remove(1)) == rule
+  expect broken_by("bo", db => db.commands.put(2, waiting(2, []))) == rule
+  given_to_bo = Command { ..waiting(1, []), operator_id: "bo" }
+  expect broken_by(each("bo", "cora"), db => db.commands.put(1, given_to_bo)) == rule
+}
+
+test "nobody reserves a slot that has begun" {
+  expect broken_by_reserving("inuvik 10", "troll 60") == "nobody reserves a slot that has begun"
+}
+
+test "reservations fit together" {
+  rule = "reservations fit together"
+  expect broken_by_reserving("inuvik 20", "troll 60") is none
+  expect broken_by_reserving("kiruna 40", "troll 60") == rule
+  expect broken_by_reserving("troll 60", "inuvik 90") == rule
+  expect broken_by_reserving("kiruna 30", "inuvik 90") == rule
+  expect broken_by_reserving("inuvik 20", "kiruna 30") == rule
+}
+
+test "a command's slots are in the book" {
+  rule = "a command's slots are in the book"
+  expect broken_by_reserving("inuvik 20", "troll 75") == rule
+  expect broken_by("cora", db => db.slots.remove(each("kiruna 30", "troll 60"))) == rule
+  expect broken_by("cora", db => db.slots.remove("inuvik 90")) is none
 }

@@ -103,8 +103,48 @@ pub State is saved_state.Stored {
 
     tx.guard_rule("a slot never changes", rules.slots_are_unedited(before, after))
     tx.guard_rule("an antenna's slots never overlap", rules.new_slots_are_apart(before, after))
+
+    kept_owners = tx.keeps_rule(
+      "only its operator or a coordinator changes a command",
+      rules.may_change_commands(before, after, tx),
+    )
+    proved require kept_owners
+
+    kept_time = tx.keeps_rule(
+      "nobody reserves a slot that has begun",
+      rules.new_reservations_are_ahead(before, after, tx),
+    )
+    proved require kept_time
+
+    // Only the tests that break a rule on purpose skip this proof.
+    if not tx.skips_proof {
+      proved require if before.is_safe() { after.is_safe() }
+    }
+  }
+
+  // A new release also tests these on the rows that it starts with.
+  fn invariants(before: State, after: State, edit checks: saved_state.Checks) {
+    checks.guard_rule("reservations fit together", rules.reservations_fit_together(before, after))
+    checks.guard_rule(
+      "a command's slots are in the book",
+      rules.reserved_slots_are_real(before, after) and rules.held_slots_stay(before, after),
+    )
   }
 }
+
+// The brief's promise, for the whole book. share/pair.stet shows that pairs which fit never
+// collide.
+spec fn State.is_safe(self) -> Bool {
+  every id: Int {
+    if @commands.row(id) is some(one) {
+      one.id == id and every other_id: Int {
+        if other_id != id and @commands.row(other_id) is some(other) { one.fits_beside(other) }
+      }
+    }
+  }
+}
+
+pub proof fn an_empty_book_is_safe() { claim State {}.is_safe() }
 
 // Older rows stay saved, but pages aren't sent them.
 const shown_history = 24h
