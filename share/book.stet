@@ -2,7 +2,7 @@
 // nothing that's private belongs in these types.
 import ./command { Command }
 import ./slot { Slot }
-import ./station { Station }
+import ./station { Outage, Station }
 import ./utc
 
 pub data Book {
@@ -29,4 +29,23 @@ pub fn Book.slots_left_at(self, station_id: Str) -> List<Slot> {
 // The other commands whose backup is this slot.
 pub fn Book.sharers(self, command: Command, slot: Slot) -> List<Command> {
   @commands.filter(other => other.id != command.id and other.pair()?.backup.id == slot.id)
+}
+
+pub fn Book.lost_at(self, slot: Slot) -> Moment? { (try @station(slot.station_id)).lost_at(slot) }
+
+pub fn Book.is_lost(self, slot: Slot) -> Bool { @lost_at(slot) is not none }
+
+// The book as it would be if this station went down now.
+pub fn Book.without(self, station_id: Str) -> Book {
+  // A page's `now` is rounded down, but this outage has to come after every real one.
+  latest = @stations.flat_map(station => station.outages.map(it => it.from + 1ms)).max() else @now
+
+  var book = copy self
+  for edit station in book.stations {
+    if station.id == station_id and not station.is_down() {
+      station.outages.push(Outage { from: max(@now, latest) })
+    }
+  }
+
+  book
 }

@@ -4,11 +4,14 @@ import ./book { Book }
 import ./command { Command }
 import ./pair { Pair }
 import ./slot { Slot }
+import ./standing
 
 // Why a command can't have a slot. A text is the title of the command that's in the way.
 pub type Obstacle =
   | begun
   | after_deadline
+  | station_down
+  | in_use_by(Text)
   | main_of(Text)
   | backup_of(Text)
   | same_main_station_as(Text)
@@ -19,6 +22,8 @@ pub fn Obstacle.phrase(self) -> Text {
   match self {
     :begun => "has already begun"
     :after_deadline => "ends after the deadline"
+    :station_down => "is at a station that's down"
+    :in_use_by(title) => "is in use by {title}"
     :main_of(title) => "is the main slot of {title}"
     :backup_of(title) => "is the backup of {title}, so it can't be a main slot"
     :same_main_station_as(title) =>
@@ -31,6 +36,7 @@ pub fn Obstacle.phrase(self) -> Text {
 pub fn obstacle(book: Book, command: Command, slot: Slot) -> Obstacle? {
   if slot.starts <= book.now { return :begun }
   if command.request.deadline < slot.ends { return :after_deadline }
+  if book.is_lost(slot) { return :station_down }
   if rival(book, command, pair => pair.main.id == slot.id) is some(title) { return :main_of(title) }
   if not command.request.in_view.has(slot.id) { return :out_of_view }
   none
@@ -43,6 +49,10 @@ pub fn main_obstacle(book: Book, command: Command, slot: Slot) -> Obstacle? {
 
 pub fn backup_obstacle(book: Book, command: Command, wanted: Pair) -> Obstacle? {
   if obstacle(book, command, wanted.backup) is some(found) { return found }
+  if standing.user_of(book, wanted.backup.id) is some(user) and user.id != command.id {
+    return :in_use_by(user.title())
+  }
+
   title = try rival(book, command, pair => {
     pair.backup.id == wanted.backup.id and pair.main.station_id == wanted.main.station_id
   })
@@ -75,10 +85,10 @@ fn pairs_with(book: Book, command: Command, main: Slot) -> List<Pair> {
     .filter(pair => backup_obstacle(book, command, pair) is none)
 }
 
-// A command that only needs a new backup keeps its main slot. After that, sharing a backup comes
+// A command that only needs a new backup keeps its contact. After that, sharing a backup comes
 // first, since it leaves a slot free for the next emergency, and then the earliest slots.
 fn rank(book: Book, command: Command, pair: Pair) -> (Bool, Bool, Moment, Moment) {
-  keeps_main = command.pair()?.main.id == pair.main.id
+  keeps_contact = standing.contact(book, command)?.id == pair.main.id
   shares_backup = not book.sharers(command, pair.backup).is_empty()
-  (not keeps_main, not shares_backup, pair.main.starts, pair.backup.starts)
+  (not keeps_contact, not shares_backup, pair.main.starts, pair.backup.starts)
 }

@@ -1,10 +1,28 @@
-// A ground station.
+// A ground station, and the times when it has been down.
 import json { Json }
+import ./slot { Slot }
 
 // A form shows the message that follows each `where`.
 pub type StationName = Text
   where not it.is_blank() and it.char_count() <= 40, "Enter a name of up to 40 characters."
 
-pub data Station { key id: Text, name: StationName }
+pub type Reason = Text where it.char_count() <= 200, "Keep the reason to 200 characters."
+
+pub data Outage { from: Moment, until: Moment? = none, reason: Reason = "" }
+
+pub Outage is Json
+
+// The outages are in order, and only the last can still be going on.
+pub data Station { key id: Text, name: StationName, outages: List<Outage> = [] }
 
 pub Station is Json
+
+pub fn Station.current_outage(self) -> read Outage? { @outages.last_where(it => it.until is none) }
+
+pub fn Station.is_down(self) -> Bool { @current_outage() is not none }
+
+// Returns when the slot was lost, if the station is down for any part of it. An outage that hasn't
+// ended is taken to go on for good.
+pub fn Station.lost_at(self, slot: Slot) -> Moment? {
+  @outages.first_where(it => it.from < slot.ends and slot.starts < (it.until else slot.ends))?.from
+}

@@ -5,9 +5,11 @@ import server/scenarios { TestClient }
 import ../share/book { Book }
 import ../share/command { Version }
 import ../share/slot { Slot }
+import ../share/standing { Standing }
 import ../share/utc { ClockTime }
 import ./board
 import ./commands { Details }
+import ./outages
 import ./people { invited }
 import ./reservations { Choice }
 import ./slots { Series }
@@ -80,4 +82,19 @@ pub fn reserved_slots(client: TestClient) -> List<Text> {
     pair = try command.pair()
     some("#{command.id} {slot_name(book, pair.main)}, {slot_name(book, pair.backup)}")
   })
+}
+
+pub fn station_id(client: TestClient, name: Str) -> Text {
+  book = client.send(Server.board.current())
+  book.stations.first_where(it => it.name == name)?.id else panic("no such station")
+}
+
+pub fn mark_down(client: TestClient, name: Str) {
+  client.send(Server.outages.mark_down(station_id(client, name), "High wind"))
+}
+
+// Each command's standing, in the order of their numbers.
+pub fn standings(client: TestClient) -> List<Standing> {
+  book = client.send(Server.board.current())
+  book.commands.sorted_by(it => it.id).map(command => standing.of(book, command))
 }

@@ -5,6 +5,7 @@ import ./account
 import ./account_mail
 import ./board
 import ./commands
+import ./outages
 import ./people
 import ./reservations
 import ./reset
@@ -24,6 +25,7 @@ pub fn add(edit router: backend.Router) {
   account.add_routes(edit router)
   board.add_routes(edit router)
   commands.add_routes(edit router)
+  outages.add_routes(edit router)
   people.add_routes(edit router)
   reservations.add_routes(edit router)
   reset.add_routes(edit router)

@@ -47,6 +47,17 @@ pub fn new_reservations_are_ahead(before: State, after: State, tx: Tx) -> Bool {
   )
 }
 
+pub fn new_reservations_are_up(before: State, after: State) -> Bool {
+  after.commands.all_new_values(
+    before.commands,
+    command => command.stage,
+    stage => {
+      :reserved(pair) = stage else return true
+      [pair.main, pair.backup].all(slot => after.stations.get(slot.station_id)?.is_down() != true)
+    },
+  )
+}
+
 // ## How rows agree with one another
 
 pub fn reservations_fit_together(before: State, after: State) -> Bool {

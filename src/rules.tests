@@ -2,7 +2,7 @@
 // rule were weakened or removed.
 import ../share/examples { book_of, minute, reserved, slot_at, waiting }
 import ../share/slot { Slot }
-import ../share/station { Station }
+import ../share/station { Outage, Station }
 
 // Ann's command 1 has "kiruna 30", with "troll 60" as its backup.
 fn sample_state() -> State {
@@ -87,4 +87,14 @@ test "a command's slots are in the book" {
   expect broken_by_reserving("inuvik 20", "troll 75") == rule
   expect broken_by("cora", db => db.slots.remove(each("kiruna 30", "troll 60"))) == rule
   expect broken_by("cora", db => db.slots.remove("inuvik 90")) is none
+}
+
+test "nobody reserves at a station that's down" {
+  var before = sample_state()
+  _ = before.stations.update(each("inuvik", "troll"), it => it.outages.push(Outage {
+    from: minute(0),
+  }))
+
+  expect broken_from("ann", before, db => db.commands.put(2, reserved(2, "inuvik 20", "troll 60")))
+    == "nobody reserves at a station that's down"
 }

@@ -116,6 +116,11 @@ pub State is saved_state.Stored {
     )
     proved require kept_time
 
+    tx.guard_rule(
+      "nobody reserves at a station that's down",
+      rules.new_reservations_are_up(before, after),
+    )
+
     // Only the tests that break a rule on purpose skip this proof.
     if not tx.skips_proof {
       proved require if before.is_safe() { after.is_safe() }

@@ -1,0 +1,64 @@
+// Which slot each command should use now. None of this is saved. It follows from the reservations,
+// the outages and the time, so a command returns to its main slot if its station is back in time.
+import ./book { Book }
+import ./command { Command }
+import ./pair { Pair }
+import ./slot { Slot }
+
+// These are in order of how urgently someone should look at the command.
+pub table Standing | label: Str        | tone: Literal {
+  stranded         | "Stranded"        | "danger"
+  needs_slots      | "Needs slots"     | "danger"
+  overdue          | "Deadline passed" | "danger"
+  on_backup        | "On backup"       | "warning"
+  no_backup        | "No backup"       | "warning"
+  covered          | "Covered"         | "success"
+  sent             | "Sent"            | "muted"
+}
+
+pub fn of(book: Book, command: Command) -> Standing {
+  if command.stage is :sent(_) { return :sent }
+  if command.request.deadline <= book.now { return :overdue }
+  pair = command.pair() else return :needs_slots
+  if contact(book, command) is none { return :stranded }
+  if needs_backup(book, pair) { return :on_backup }
+  if book.is_lost(pair.backup) or user_of(book, pair.backup.id) is not none {
+    :no_backup
+  } else {
+    :covered
+  }
+}
+
+// The slot in which the command should be sent, if it still has one.
+pub fn contact(book: Book, command: Command) -> Slot? {
+  pair = try command.pair()
+  if not needs_backup(book, pair) { return pair.main }
+  if book.is_lost(pair.backup) or pair.backup.ends <= book.now { return none }
+  if user_of(book, pair.backup.id)?.id == command.id { pair.backup } else { none }
+}
+
+// Until someone marks a command as sent, a main slot that has gone by counts as missed.
+pub fn needs_backup(book: Book, pair: Pair) -> Bool {
+  book.is_lost(pair.main) or pair.main.ends <= book.now
+}
+
+// The command that has used this backup, or is to use it.
+pub fn user_of(book: Book, backup_id: Str) -> Command? {
+  sent = book.commands.first_where(it => it.stage is :sent(slot) and slot.id == backup_id)
+  if sent is some(command) { return command }
+  in_need = book.commands.filter(it => {
+    it.stage is :reserved(pair) and pair.backup.id == backup_id and needs_backup(book, pair)
+  })
+
+  in_need.min_by(command => place_in_line(book, command))
+}
+
+// It takes two failures to put two commands in line. A backup is promised against an outage, so
+// that beats a missed slot, which may only be unreported. Otherwise the first in need keeps it.
+fn place_in_line(book: Book, command: Command) -> (Int, Moment, Int) {
+  pair = command.pair() else panic("only a reserved command is in line")
+  match book.lost_at(pair.main) {
+    some(moment) => (0, moment, command.id)
+    none => (1, pair.main.ends, command.id)
+  }
+}

@@ -1,0 +1,65 @@
+import server/scenarios { kill, start }
+import ./account { joined }
+import ./helpers { booking, choice, enter, mark_down, network, seen_version, standings, station_id }
+import ./main { play }
+import ./reservations
+
+with scenarios
+
+test "an outage brings a backup into use, lasts through a restart, and ends" {
+  play(() => {
+    (cora, ann) = (network(), joined("ann"))
+    _ = enter(ann, "Kiruna 10:00", "Svalbard 12:00")
+    _ = enter(ann, "Troll 10:30", "Svalbard 12:00")
+    mark_down(cora, "Kiruna")
+    kill()
+    start([])
+    expect standings(ann) == [:on_backup, :no_backup]
+    cora.send(Server.outages.mark_up(station_id(cora, "Kiruna"), Seen.of(1)))
+    expect standings(ann) == [:covered, :covered]
+  })
+}
+
+test "an old screen can't reserve at a station that's down, or share a backup that's in use" {
+  play(() => {
+    (cora, ann) = (network(), joined("ann"))
+    _ = enter(ann, "Kiruna 10:00", "Svalbard 12:00")
+    sharing = booking(ann, "Troll 10:30", "Svalbard 12:00")
+    mark_down(cora, "Kiruna")
+    expect ann.send(sharing) fails e and e.message.contains("is in use by #1 TERN")
+    expect enter(ann, "Kiruna 11:30", "Troll 14:00") fails e and e.message.contains("that's down")
+    expect enter(ann, "Troll 10:30", "Kiruna 11:30") fails e and e.message.contains("that's down")
+  })
+}
+
+test "only a coordinator marks a station, and an old screen can't end a newer outage" {
+  play(() => {
+    (cora, ann) = (network(), joined("ann"))
+    end_first_outage = Server.outages.mark_up(station_id(cora, "Troll"), Seen.of(1))
+    expect mark_down(ann, "Troll") fails e and e.kind is :forbidden
+    mark_down(cora, "Troll")
+    expect mark_down(cora, "Troll") fails e and e.message == "Troll is already marked as down."
+    expect ann.send(end_first_outage) fails e and e.kind is :forbidden
+    cora.send(end_first_outage)
+    expect cora.send(end_first_outage) fails e and e.message == "Troll is already back up."
+    mark_down(cora, "Troll")
+    expect cora.send(end_first_outage) fails e and e.code == "changed_elsewhere"
+  })
+}
+
+test "a command on its backup can make that its main slot, unless it's still shared" {
+  play(() => {
+    (cora, ann) = (network(), joined("ann"))
+    first = enter(ann, "Kiruna 10:00", "Svalbard 12:00")
+    second = enter(cora, "Troll 10:30", "Svalbard 12:00")
+    mark_down(cora, "Kiruna")
+    promote = Server.reservations.reserve(
+      seen_version(ann, first),
+      choice(ann, "Svalbard 12:00", "Troll 14:00"),
+    )
+    expect ann.send(promote) fails e and e.message.contains("is the backup of #2")
+    cora.send(Server.reservations.release(seen_version(cora, second)))
+    ann.send(promote)
+    expect standings(ann) == [:covered, :needs_slots]
+  })
+}
