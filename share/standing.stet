@@ -44,8 +44,10 @@ pub fn needs_backup(book: Book, pair: Pair) -> Bool {
 
 // The command that has used this backup, or is to use it.
 pub fn user_of(book: Book, backup_id: Str) -> Command? {
-  sent = book.commands.first_where(it => it.stage is :sent(slot) and slot.id == backup_id)
-  if sent is some(command) { return command }
+  for command in book.commands {
+    if command.stage is :sent(slot) and slot.id == backup_id { return command }
+  }
+
   in_need = book.commands.filter(it => {
     it.stage is :reserved(pair) and pair.backup.id == backup_id and needs_backup(book, pair)
   })

@@ -1,14 +1,17 @@
 import calls { Edit }
 import server/access_test { Customer }
-import server/scenarios { TestClient, anonymous }
+import server/scenarios { TestClient, anonymous, wait }
 import server/two_worlds
+import ../share/utc
 import ./account { joined, signed_in }
+import ./board
 import ./commands { Details }
 import ./helpers { add_station, choice, details, seen_version, ten_minutes_from }
 import ./slots
 import ./main { play }
 import ./people { invited }
-import ./reservations { Choice }
+import ./reservations
+import ./sending
 
 // This fails if a user can see or change what's another's, or use what's only for staff. It finds
 // each export by itself, so keep it when you replace the example. If the app is meant to share
@@ -47,9 +50,7 @@ test "only staff can tell what a member's email address is" with scenarios {
 
 // two_worlds makes up every other call itself, but not one with a time of day or a seen command.
 fn send_forms(coordinator: TestClient, outsider: TestClient) {
-  add_station(coordinator, "North", ["10:00"])
-  add_station(coordinator, "South", ["11:00"])
-  use_each_command_route(outsider, choice(outsider, "North 10:00", "South 11:00"))
+  use_each_command_route(coordinator, outsider, "Pole")
   typed = details(outsider)
   _ = outsider.post_call(Server.commands.update(1, Edit.of(typed, typed)))
   _ = outsider.post_call(Server.slots.add("troll", ten_minutes_from("10:00")))
@@ -68,9 +69,7 @@ fn set_up_users(name: Str) -> Customer {
   expect signed_out.post("/_calls/sign_out", "").status() == 204
   ((clerk, _), (leaver, leaver_id)) =
     (invited("clerk-{name}", :coordinator), invited("left-{name}", :coordinator))
-  add_station(admin, "North {name}", ["10:00", "10:30"])
-  add_station(admin, "South {name}", ["11:00", "11:30"])
-  use_each_command_route(user, choice(user, "North {name} 10:00", "South {name} 11:00"))
+  use_each_command_route(admin, user, name)
   Customer {
     people: [user],
     staff: [copy admin, copy clerk],  // They may see every user's data.
@@ -81,11 +80,24 @@ fn set_up_users(name: Str) -> Customer {
 }
 
 // These routes only work with a command as it was last seen, which the test can't guess.
-fn use_each_command_route(user: TestClient, chosen: Choice) {
-  wanted = Details { ..details(user), in_view: [chosen.main_id, chosen.backup_id] }
+fn use_each_command_route(coordinator: TestClient, user: TestClient, name: Str) {
+  soon = utc.clock(user.send(Server.board.current()).now + 2m)
+  add_station(coordinator, "North {name}", [soon, "10:00"])
+  add_station(coordinator, "South {name}", ["11:00"])
+  chosen = choice(user, "North {name} 10:00", "South {name} 11:00")
+  imminent = choice(user, "North {name} {soon}", "South {name} 11:00")
+  wanted = Details {
+    ..details(user),
+    in_view: [imminent.main_id, chosen.main_id, chosen.backup_id],
+  }
+
   id = user.send(Server.commands.add(none, wanted))
   user.send(Server.reservations.reserve(seen_version(user, id), chosen))
   user.send(Server.reservations.release(seen_version(user, id)))
   unwanted = user.send(Server.commands.add(chosen, wanted))
   user.send(Server.commands.withdraw(seen_version(user, unwanted)))
+
+  sent = user.send(Server.commands.add(imminent, wanted))
+  wait(2m)
+  user.send(Server.sending.mark_sent(seen_version(user, sent), :main))
 }

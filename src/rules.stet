@@ -36,6 +36,10 @@ pub fn may_change_commands(before: State, after: State, tx: Tx) -> Bool {
   })
 }
 
+pub fn sent_commands_stay(before: State, after: State) -> Bool {
+  after.commands.all_old_rows(before.commands, command => command.stage is not :sent(_))
+}
+
 pub fn new_reservations_are_ahead(before: State, after: State, tx: Tx) -> Bool {
   after.commands.all_new_values(
     before.commands,

@@ -98,3 +98,9 @@ test "nobody reserves at a station that's down" {
   expect broken_from("ann", before, db => db.commands.put(2, reserved(2, "inuvik 20", "troll 60")))
     == "nobody reserves at a station that's down"
 }
+
+test "a sent command never changes" {
+  var before = sample_state()
+  before.commands.put(1, Command { ..waiting(1, []), stage: :sent(slot_at("inuvik 10")) })
+  expect broken_from("cora", before, db => db.commands.remove(1)) == "a sent command never changes"
+}

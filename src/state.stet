@@ -35,6 +35,7 @@ pub SlotIndexes is store.Indexes<Text, Slot> {
 pub data CommandIndexes {
   stage: store.Index<Text>,
   sent_at: store.Index<Moment>,
+  sent_in: store.Index<Text>,
   slot: store.Index<Text>,  // each slot that it has reserved, or was sent in
 }
 
@@ -49,6 +50,7 @@ pub CommandIndexes is store.Indexes<Int, Command> {
       }
       :sent(slot) => {
         @sent_at.add(slot.starts)
+        @sent_in.add_unique(slot.id)
         @slot.add(slot.id)
       }
     }
@@ -109,6 +111,10 @@ pub State is saved_state.Stored {
       rules.may_change_commands(before, after, tx),
     )
     proved require kept_owners
+
+    kept_sent =
+      tx.keeps_rule("a sent command never changes", rules.sent_commands_stay(before, after))
+    proved require kept_sent
 
     kept_time = tx.keeps_rule(
       "nobody reserves a slot that has begun",

@@ -1,0 +1,27 @@
+// Recording that a command has gone up, which frees the slot that it didn't use.
+import calls { Seen }
+import server/backend { Tx, User }
+import ../share/command { Command, Version }
+import ../share/standing
+import ./access
+import ./state { State }
+
+pub type Via = main | backup
+
+export mutation mark_sent(user: User, edit db: State, edit tx: Tx, seen: Seen<Version>, via: Via) {
+  command = access.command_to_decide(db, user, seen)
+  pair = command.pair() else fail calls.invalid("That command has no slots reserved.")
+  slot = if via is :main { pair.main } else { pair.backup }
+  if tx.now < slot.starts { fail calls.invalid("That slot hasn't begun yet.") }
+  if user_of(db, tx.now, slot.id) is some(other) and other.id != command.id {
+    fail calls.invalid("That backup went to {other.title()}.")
+  }
+
+  db.commands.put(command.id, Command { ..command, stage: :sent(slot) })
+}
+
+// The book leaves out commands that were sent long ago, so the table is asked first.
+fn user_of(db: State, now: Moment, slot_id: Str) -> Command? {
+  if db.commands.find(it => it.sent_in, slot_id) is some((_, sent)) { return sent }
+  standing.user_of(db.book(now), slot_id)
+}

@@ -1,0 +1,40 @@
+import server/scenarios { TestClient, wait }
+import ./account { joined }
+import ./commands
+import ./helpers { enter, network, seen_version, standings }
+import ./main { play }
+
+with scenarios
+
+fn send(client: TestClient, id: Int, via: Via) {
+  client.send(Server.sending.mark_sent(seen_version(client, id), via))
+}
+
+test "a command is sent once its slot has begun, which frees its backup and is final" {
+  play(() => {
+    (_, ann, bo) = (network(), joined("ann"), joined("bo"))
+    id = enter(ann, "Kiruna 10:00", "Svalbard 12:00")
+    expect send(ann, id, :main) fails e and e.message == "That slot hasn't begun yet."
+    wait(1h)
+    expect send(bo, id, :main) fails e and e.kind is :forbidden
+    send(ann, id, :main)
+    _ = enter(bo, "Svalbard 12:00", "Troll 14:00")
+    expect standings(ann) == [:sent, :covered]
+    expect ann.send(Server.commands.withdraw(seen_version(ann, id))) fails e
+      and e.message == "That command has already been sent."
+  })
+}
+
+test "of two commands that missed their main slots, only the first goes in the shared backup" {
+  play(() => {
+    (_, ann) = (network(), joined("ann"))
+    second = enter(ann, "Troll 10:30", "Awarua 11:00")
+    first = enter(ann, "Kiruna 10:00", "Awarua 11:00")
+    wait(2h)
+    expect send(ann, second, :backup) fails e and e.message == "That backup went to #2 TERN."
+    send(ann, first, :backup)
+    wait(25h)
+    expect send(ann, second, :backup) fails e and e.message == "That backup went to #2 TERN."
+    expect standings(ann) == [:overdue]
+  })
+}
