@@ -26,6 +26,14 @@ pub fn Book.slots_left_at(self, station_id: Str) -> List<Slot> {
   @slots.filter(slot => slot.station_id == station_id and @now < slot.ends)
 }
 
+// The commands that have reserved this slot. That's one for a main slot, and any number for a
+// backup.
+pub fn Book.holders(self, slot: Slot) -> List<Command> {
+  @commands.filter(
+    it => it.stage is :reserved(pair) and (pair.main.id == slot.id or pair.backup.id == slot.id)
+  )
+}
+
 // The other commands whose backup is this slot.
 pub fn Book.sharers(self, command: Command, slot: Slot) -> List<Command> {
   @commands.filter(other => other.id != command.id and other.pair()?.backup.id == slot.id)

@@ -17,6 +17,14 @@ pub fn day(moment: Moment) -> Text {
 
 pub fn day_and_clock(moment: Moment) -> Text { "{day(moment)} {clock(moment)}" }
 
+// A length of time in its two largest units, as in "2 h 5 min".
+pub fn span(length: Duration) -> Text {
+  minutes = length.ms() / 60_000
+  if minutes < 60 { return "{minutes} min" }
+  if minutes < 1_440 { return "{minutes / 60} h {minutes % 60} min" }
+  "{minutes / 1_440} d {minutes % 1_440 / 60} h"
+}
+
 pub fn round_down(moment: Moment, step: Duration) -> Moment {
   Moment.epoch() + step * moment.ms().floor_div(step.ms())
 }
@@ -25,3 +33,4 @@ expect day_and_clock(Moment.epoch() + 9h + 5m) == "Thu 1 Jan 09:05"
 expect day(Moment.epoch() + 95h) == "Sun 4 Jan" and day(Moment.epoch() + 96h) == "Mon 5 Jan"
 expect round_down(Moment.epoch() + 119s, 1m) == Moment.epoch() + 1m
 expect round_down(Moment.epoch() + 1ms / 2, 1m) == Moment.epoch()
+expect span(59m) == "59 min" and span(125m) == "2 h 5 min" and span(51h) == "2 d 3 h"

@@ -3,6 +3,14 @@
 /* The build works out the page's colors from this one. `stet doc PAGE-PARTS.look` has the other settings, and the classes. */
 @palette { color: #2a56c6; gray: cool }
 
+/* Every screen draws a main slot, a backup, a backup in use and a lost slot in the same colors. */
+:root {
+  --main: light-dark(#2a56c6, #8fb0ff);
+  --backup: light-dark(#0b7268, #5fd4c4);
+  --in-use: light-dark(#a85400, #fbbf4d);
+  --lost: light-dark(#c22626, #ff8d8d);
+}
+
 .sign-in { width: 100%; max-width: 24rem; margin-inline: auto }
 .signed-out { visibility: hidden }
 .sign-in-again { width: 26rem; border: 0; background: none; box-shadow: none }
@@ -17,3 +25,13 @@ fieldset[name=code] { display: contents }
 .lobby-name { font-size: 1.75rem; font-weight: 650; color: var(--foreground) }
 
 .field-grid { display: grid; grid-template-columns: repeat(auto-fit, minmax(9rem, 1fr)); gap: 1rem }
+.field-grid.alternatives { grid-template-columns: repeat(auto-fit, minmax(15rem, 1fr)) }
+.obstacles { font-size: 0.875rem }
+.obstacles:not(:has(li)) { display: none }
+
+.with-aside { display: grid; grid-template-columns: minmax(0, 1fr); align-items: start; gap: 1.5rem }
+
+@media (width >= 60rem) {
+  .with-aside { grid-template-columns: minmax(0, 1fr) 22rem }
+  form.with-aside > aside { position: sticky; top: 5rem }
+}

@@ -1,0 +1,40 @@
+// Small pieces that several screens draw.
+import icons { Icon }
+import ../../share/book { Book }
+import ../../share/command { Command }
+import ../../share/pair { Pair }
+import ../../share/slot { Slot }
+import ../../share/standing { Standing }
+import ../../share/utc
+
+pub view StandingBadge(standing: Standing) {
+  <span class="badge {standing.tone}">{standing.label}</span>
+}
+
+pub fn titles(commands: [Command]) -> Text { commands.map(it => it.title()).join(", ") }
+
+// A main slot and its backup, whether they're reserved or only proposed.
+pub view PairCards(book: Book, command: Command, pair: Pair) {
+  live sharers = book.sharers(command, pair.backup)
+
+  <div class="pair">
+    <SlotCard book={book} slot={pair.main} kind="main" heading="Main slot">
+      "For this command alone"
+    </SlotCard>
+    <SlotCard book={book} slot={pair.backup} kind="backup" heading="Backup">
+      if @sharers.is_empty() { "Not shared" } else { "Shared with {titles(@sharers)}" }
+    </SlotCard>
+  </div>
+}
+
+view SlotCard(book: Book, slot: Slot, kind: Literal, heading: Str, children: view()) {
+  <div class="slot-card {kind}" class.lost={book.is_lost(slot)}>
+    <h3>
+      {heading}
+      if book.is_lost(slot) { <span class="badge danger">"Lost to an outage"</span> }
+    </h3>
+    <p class="hours">{slot.hours()} <small>" UTC, {utc.day(slot.starts)}"</small></p>
+    <p class="place"><Icon name={icons.radio_tower}/>{book.place(slot)}</p>
+    <p class="sharing muted">children()</p>
+  </div>
+}
