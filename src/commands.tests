@@ -1,8 +1,8 @@
-// Entering a command through the page.
+// Entering and looking after a command, through the page.
 import test_tabs { BrowserTab, css, role }
 import server/scenarios { TestClient, becomes_true, wait }
 import ./account { joined }
-import ./helpers { enter, network, reserved_slots, standings }
+import ./helpers { add_station, enter, mark_down, network, reserved_slots, standings }
 import ./main { play }
 
 with scenarios, test_tabs
@@ -81,5 +81,68 @@ test "with no pair, the page says what's in the way, and the command can wait wi
       == ["Kiruna A1 at Mon 1 Mar 10:00 is the main slot of #1 TERN."]
     tab.click("Save without slots")
     expect standings(ann) == [:covered, :needs_slots]
+  })
+}
+
+test "a waiting command gets more ticks and its slots, and then gives them up" {
+  play(() => {
+    (_, ann) = (network(), joined("ann"))
+    tab = filled_form(ann, "18:00", ["Kiruna 10:00"])
+    tab.click("Save without slots")
+    expect tab.is_visible("Needs slots") and tab.is_visible("9 h 0 min left")
+
+    tab.click("Tick other slots")
+    tab.click(role(:checkbox, "Troll A1 at Mon 1 Mar 10:30"))
+    tab.click(role(:checkbox, "Troll A1 at Mon 1 Mar 14:00"))
+    tab.click("Save")
+    tab.click("Reserve both slots")
+    expect tab.texts(css(".advice")) == ["Send it from Kiruna A1 at Mon 1 Mar 10:00."]
+
+    tab.click("Change slots")
+    tab.click("Move to these slots")
+    expect reserved_slots(ann) == ["#1 Kiruna 10:00, Troll 14:00"]
+
+    tab.click("Release slots")
+    tab.click("Release")
+    expect standings(ann) == [:needs_slots]
+    tab.click("Withdraw")
+    tab.click("Withdraw it")
+    expect tab.address() == "/" and standings(ann).is_empty()
+  })
+}
+
+test "an operator's screen follows an outage, and they send the command in its backup" {
+  play(() => {
+    (cora, ann) = (network(), joined("ann"))
+    add_station(cora, "Inuvik", ["09:02"])
+    add_station(cora, "Dongara", ["09:12"])
+    tab = ann.open_tab("/commands/{enter(ann, "Inuvik 09:02", "Dongara 09:12")}")
+    mark_down(cora, "Inuvik")
+    expect becomes_true(5s, () => tab.is_visible("On backup"))
+    expect tab.texts(css(".advice"))
+      == ["Its main slot is lost to an outage. Send it from Dongara A1 at Mon 1 Mar 09:12."]
+    expect not tab.is_visible("Sent in the backup")
+
+    wait(13m)
+    tab.click("Sent in the backup")
+    tab.click("Mark as sent")
+    expect tab.texts(css(".advice")) == ["It was sent from Dongara A1 at Mon 1 Mar 09:12."]
+  })
+}
+
+test "an operator whose shared backup comes into use is proposed another" {
+  play(() => {
+    (cora, ann) = (network(), joined("ann"))
+    _ = enter(cora, "Kiruna 10:00", "Svalbard 12:00")
+    id = enter(ann, "Awarua 11:00", "Svalbard 12:00")
+    mark_down(cora, "Kiruna")
+    tab = ann.open_tab("/commands/{id}")
+    expect tab.texts(css(".advice"))
+      == ["Send it from Awarua A1 at Mon 1 Mar 11:00. Its backup has gone to #1 TERN."]
+    tab.click("Move to these slots")
+    expect reserved_slots(ann)[1] == "#2 Awarua 11:00, Svalbard 13:00" and tab.is_visible("Covered")
+
+    tab.visit("/commands/1")
+    expect tab.is_visible("On backup") and tab.count(css("main button")) == 0
   })
 }

@@ -13,6 +13,12 @@ pub view StandingBadge(standing: Standing) {
 
 pub fn titles(commands: [Command]) -> Text { commands.map(it => it.title()).join(", ") }
 
+// Returns none once the deadline has passed or no longer matters.
+pub fn time_left(book: Book, command: Command) -> Text? {
+  if command.stage is :sent(_) or command.request.deadline <= book.now { return none }
+  "{utc.span(command.request.deadline - book.now)} left"
+}
+
 // A main slot and its backup, whether they're reserved or only proposed.
 pub view PairCards(book: Book, command: Command, pair: Pair) {
   live sharers = book.sharers(command, pair.backup)

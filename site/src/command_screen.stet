@@ -1,0 +1,72 @@
+// One command: where it stands, its slots, and what can be done about them.
+import calls
+import router
+import widgets/dialog
+import ../../share/book { Book }
+import ../../share/command { Command }
+import ../../share/standing
+import ../../share/utc
+import ../../src/board
+import ../../src/commands { CommandFile }
+import ./command_slots { CommandSlots }
+import ./layout { Shell }
+import ./parts { StandingBadge, time_left }
+
+view CommandScreen(id: Int) at "/commands/{id}" in Shell {
+  live book = await Server.board.current()
+  live file = await Server.commands.one(id)
+  live command = @file.command
+
+  <title>{@command.title()}</title>
+  <main class="flow">
+    <header>
+      <hgroup class="row">
+        <h1>{@command.title()}</h1>
+        <StandingBadge standing={standing.of(@book, @command)}/>
+      </hgroup>
+      if @file.may_change {
+        <a class="button" href="/commands/{id}/edit">"Edit"</a>
+        <WithdrawButton command={@command}/>
+      }
+    </header>
+    <div class="with-aside">
+      <CommandSlots book={@book} command={@command} may_change={@file.may_change}/>
+      <Facts book={@book} file={@file}/>
+    </div>
+  </main>
+}
+
+view Facts(book: Book, file: CommandFile) {
+  live request = file.command.request
+
+  <dl class="card facts">
+    <dt>"Deadline"</dt>
+    <dd>"{utc.day_and_clock(@request.deadline)} UTC"</dd>
+    if time_left(book, file.command) is some(text) { <dd class="muted">{text}</dd> }
+    <dt>"Operator"</dt>
+    <dd>{file.operator}</dd>
+    <dt>"In view"</dt>
+    <dd>{@request.in_view.size.with_noun("slot", "slots")}</dd>
+  </dl>
+}
+
+view WithdrawButton(command: Command) {
+  live decision = calls.deciding_on(command.version())
+
+  action withdraw() {
+    skip if running
+
+    detail = "It leaves the book, and its slots are free for others."
+    if await dialog.confirm(
+      "Withdraw {command.title()}?",
+      detail,
+      accept: "Withdraw it",
+      is_destructive: true,
+    ) {
+      await Server.commands.withdraw(@decision.seen)
+      router.push("/")
+    }
+  }
+
+  <button on.click={withdraw()}>"Withdraw"</button>
+}
