@@ -73,7 +73,10 @@ fn set_up_users(name: Str) -> Customer {
   Customer {
     people: [user],
     staff: [copy admin, copy clerk],  // They may see every user's data.
-    staff_only: ["/_calls/outages/*", "/_calls/people/*", "/_calls/slots/*", "/_calls/stations/*"],
+    staff_only: [
+      "/_calls/outages/*", "/_calls/people/*", "/_calls/sample/*", "/_calls/slots/*",
+      "/_calls/stations/*",
+    ],
     refused: [(signed_out, "/_calls/account/me"), (clerk, only_for_admins)],
     leavers: [(leaver, admin.new_call(Server.people.set_disabled(leaver_id, true)))],
   }

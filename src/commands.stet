@@ -36,15 +36,12 @@ export mutation add(
   choice: Choice?,
   details: Details,
 ) -> Int {
-  db.last_command_id += 1
-  id = db.last_command_id
-  command = Command { id, operator_id: user.id, request: request_from(db, tx.now, details) }
-  db.commands.insert(id, command)
+  command = db.add_command(user.id, request_from(db, tx.now, details))
   if choice is some(chosen) {
     _ = reservations.reserve_for(edit db, tx.now, command, chosen)
   }
 
-  id
+  command.id
 }
 
 export mutation update(

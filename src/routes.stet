@@ -9,6 +9,7 @@ import ./outages
 import ./people
 import ./reservations
 import ./reset
+import ./sample
 import ./sending
 import ./slots
 import ./state { database }
@@ -30,6 +31,7 @@ pub fn add(edit router: backend.Router) {
   people.add_routes(edit router)
   reservations.add_routes(edit router)
   reset.add_routes(edit router)
+  sample.add_routes(edit router)
   sending.add_routes(edit router)
   slots.add_routes(edit router)
   stations.add_routes(edit router)

@@ -5,7 +5,7 @@ import server/members
 import server/saved_state
 import server/store
 import ../share/book { Book }
-import ../share/command { Command }
+import ../share/command { Command, Request }
 import ../share/slot { Slot, longest_slot }
 import ../share/station { Station }
 import ./roles { Role }
@@ -169,6 +169,13 @@ pub fn State.book(self, now: Moment) -> Book {
       + @commands.all_with_key(it => it.stage, "waiting").values()
       + @commands.all_by(it => it.sent_at).from(now - shown_history).values(),
   }
+}
+
+pub fn State.add_command(edit self, operator_id: Str, take request: Request) -> Command {
+  @last_command_id += 1
+  command = Command { id: @last_command_id, operator_id, request }
+  @commands.insert(command.id, command)
+  command
 }
 
 pub fn State.reserved_commands(self) -> List<Command> {
