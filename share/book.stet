@@ -10,6 +10,7 @@ pub data Book {
   stations: List<Station> = [],  // by name
   slots: List<Slot> = [],        // by when they start
   commands: List<Command> = [],
+  operator_names: Map<Text, Text> = Map(),
 }
 
 pub fn Book.station(self, id: Str) -> read Station? { @stations.first_where(it => it.id == id) }

@@ -11,6 +11,7 @@ import ./slots
 import ./main { play }
 import ./people { invited }
 import ./reservations
+import ./sample
 import ./sending
 
 // This fails if a user can see or change what's another's, or use what's only for staff. It finds
@@ -53,6 +54,7 @@ fn send_forms(coordinator: TestClient, outsider: TestClient) {
   use_each_command_route(coordinator, outsider, "Pole")
   typed = details(outsider)
   _ = outsider.post_call(Server.commands.update(1, Edit.of(typed, typed)))
+  _ = outsider.post_call(Server.sample.load())
   _ = outsider.post_call(Server.slots.add("troll", ten_minutes_from("10:00")))
 }
 

@@ -161,13 +161,19 @@ pub proof fn an_empty_book_is_safe() { claim State {}.is_safe() }
 const shown_history = 24h
 
 pub fn State.book(self, now: Moment) -> Book {
+  commands = @reserved_commands()
+    + @commands.all_with_key(it => it.stage, "waiting").values()
+    + @commands.all_by(it => it.sent_at).from(now - shown_history).values()
+
   Book {
     now,
     stations: @stations.all_by(it => it.name).values(),
     slots: @slots.all_by(it => it.starts).from(now - shown_history).values(),
-    commands: @reserved_commands()
-      + @commands.all_with_key(it => it.stage, "waiting").values()
-      + @commands.all_by(it => it.sent_at).from(now - shown_history).values(),
+    operator_names: Map.of(
+      commands,
+      it => (copy it.operator_id, Text(@names.get(it.operator_id) else "")),
+    ),
+    commands,
   }
 }
 

@@ -8,7 +8,7 @@ import ./main { play }
 
 test "a coordinator adds stations, but not the same one twice" with scenarios, test_tabs {
   play(() => {
-    tab = signed_in("admin").open_tab("/")
+    tab = signed_in("admin").open_tab("/stations")
     expect tab.is_visible("No coordinator has entered a station yet.")
     for name in ["Troll", "Kiruna", " troll "] {
       tab.type("Station name", name)

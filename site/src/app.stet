@@ -4,6 +4,7 @@ import calls { CallError }
 import site
 import ./layout { Lobby }
 import ./account_screen
+import ./board_screen
 import ./command_forms
 import ./command_screen
 import ./people_screen

@@ -46,7 +46,10 @@ pub view Shell(children: view()) in Layout {
     <header>
       <a class="brand" href="/"><Icon name={icons.satellite_dish}/>"A Pass and a Spare"</a>
       <nav>
-        <a href="/" aria-current={if @section is "" | "stations" { "page" }}>
+        <a href="/" aria-current={if @section is "" | "new" | "commands" { "page" }}>
+          <Icon name={icons.satellite}/>"Book"
+        </a>
+        <a href="/stations" aria-current={if @section == "stations" { "page" }}>
           <Icon name={icons.radio_tower}/>"Stations"
         </a>
         if @me.is_coordinator {

@@ -11,6 +11,8 @@ pub view StandingBadge(standing: Standing) {
   <span class="badge {standing.tone}">{standing.label}</span>
 }
 
+pub fn numbers(commands: [Command]) -> Text { commands.map(it => "#{it.id}").join(", ") }
+
 pub fn titles(commands: [Command]) -> Text { commands.map(it => it.title()).join(", ") }
 
 // Returns none once the deadline has passed or no longer matters.

@@ -5,6 +5,7 @@ import ../../share/slot { Slot }
 import ../../share/station { Station }
 import ../../share/utc
 import ../../src/commands { Details }
+import ./parts { numbers }
 
 pub view SlotTicks(book: Book, deadline: Moment?, edit draft: Draft<Details>) {
   live ticked = @draft.in_view.value() else []
@@ -53,11 +54,10 @@ view StationTicks(book: Book, station: Station, slots: List<Slot>, edit draft: D
 
 view Holders(book: Book, slot: Slot) {
   live holders = book.holders(slot)
-  live numbers = @holders.map(it => "#{it.id}").join(", ")
 
   if @holders.any(it => it.pair()?.main.id == slot.id) {
-    <small class="held-main">"Main of {@numbers}"</small>
+    <small class="held-main">"Main of {numbers(@holders)}"</small>
   } else if not @holders.is_empty() {
-    <small class="held-backup">"Backup of {@numbers}"</small>
+    <small class="held-backup">"Backup of {numbers(@holders)}"</small>
   }
 }

@@ -38,7 +38,7 @@ view StationMenu(station: Station) {
 
     if await dialog.confirm("Remove {station.name}?", accept: "Remove", is_destructive: true) {
       await Server.stations.remove(station.id)
-      router.push("/")
+      router.push("/stations")
     }
   }
 

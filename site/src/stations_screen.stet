@@ -6,7 +6,7 @@ import ../../src/board
 import ../../src/stations
 import ./layout { Shell }
 
-view StationsScreen() at "/" in Shell {
+view StationsScreen() at "/stations" in Shell {
   live me = await Server.account.me()
   live book = await Server.board.current()
 

@@ -1,0 +1,4 @@
+.cell { display: grid; justify-items: start; padding-block: 0.3rem; font-variant-numeric: tabular-nums }
+.cell a { font-weight: 600 }
+.cell small { color: var(--muted-foreground) }
+.lost { color: var(--lost); text-decoration: line-through }

@@ -1,0 +1,88 @@
+// Every command in the book, with the ones in most trouble first.
+import fields
+import extra/data_table
+import ../../share/book { Book }
+import ../../share/command { Command }
+import ../../share/slot { Slot }
+import ../../share/standing { Standing }
+import ../../share/utc
+import ./parts { StandingBadge, numbers, time_left }
+
+// The table sorts and searches by these fields, and its cells are drawn from the command.
+data CommandRow { id: Int, title: Text, standing: Standing, deadline: Moment, operator: Text }
+
+CommandRow is fields.Fields
+
+fn row_for(book: Book, command: Command) -> CommandRow {
+  CommandRow {
+    id: command.id,
+    title: command.title(),
+    standing: standing.of(book, command),
+    deadline: command.request.deadline,
+    operator: book.operator_names.get(command.operator_id) else "",
+  }
+}
+
+pub view CommandTable(book: Book, my_id: Text) {
+  var is_only_mine = false
+  live rows = book.commands
+    .filter(it => not @is_only_mine or it.operator_id == my_id)
+    .map(it => row_for(book, it))
+  live columns = [
+    data_table.column("title", "Command", also_shows: ["operator"]),
+    data_table.column("standing", "Standing", cell_class: "card-top", searchable: false),
+    data_table.column("main", "Main slot", has_data: false),
+    data_table.column("backup", "Backup", has_data: false),
+    data_table.column("deadline", "Deadline", searchable: false),
+  ]
+  live table =
+    data_table.table(@rows, row => "{row.id}", @columns, default_sort: "standing,deadline")
+
+  <section>
+    <header>
+      <h2>"Commands"</h2>
+      <label><input type="checkbox" role="switch" checked={edit @is_only_mine}/>"Only mine"</label>
+      <data_table.Search table={@table}/>
+    </header>
+    <data_table.Table table={@table} label="Commands" empty="There are no commands to show.">
+      view cell(row, field) {
+        if book.commands.first_where(it => it.id == row.id) is some(command) {
+          <Cell book={book} command={command} row={row} field={field}/>
+        }
+      }
+    </data_table.Table>
+    if @table.page_count > 1 { <data_table.Footer table={@table}/> }
+  </section>
+}
+
+view Cell(book: Book, command: Command, row: CommandRow, field: Str) {
+  <div class="cell">
+    match (field, command.stage) {
+      ("title", _) => {
+        <a class="row-link" href="/commands/{row.id}">{row.title}</a>
+        <small>{row.operator}</small>
+      }
+      ("standing", _) => <StandingBadge standing={row.standing}/>
+      ("deadline", _) => {
+        <span>{utc.day_and_clock(row.deadline)}</span>
+        <small>{time_left(book, command) else ""}</small>
+      }
+      ("main", :reserved(pair)) => <SlotCell book={book} slot={pair.main}/>
+      ("main", :sent(slot)) => <SlotCell book={book} slot={slot} note=" · sent here"/>
+      ("backup", :reserved(pair)) => {
+        sharers = book.sharers(command, pair.backup)
+        note = if sharers.is_empty() { "" } else { " · shared with {numbers(sharers)}" }
+        <SlotCell book={book} slot={pair.backup} note={note}/>
+      }
+      else => <span class="muted">"—"</span>
+    }
+  </div>
+}
+
+view SlotCell(book: Book, slot: Slot, note: Str = "") {
+  <span class.lost={book.is_lost(slot)}>
+    if utc.day(slot.starts) != utc.day(book.now) { "{utc.day(slot.starts)} " }
+    {slot.hours()}
+  </span>
+  <small>"{book.place(slot)}{note}"</small>
+}

@@ -1,0 +1,55 @@
+// These read back what the first screen shows, and compare it with answers worked out by hand.
+import test_tabs { BrowserTab, css }
+import server/scenarios { TestClient, becomes_true }
+import ./account { joined, signed_in }
+import ./commands { Details }
+import ./helpers { clock, details, enter, mark_down, network }
+import ./main { play }
+
+with scenarios, test_tabs
+
+// Commands 1 and 2 share a backup, 3 has its own, and 4 has no slots. Returns Cora and Ann.
+fn busy_morning() -> (TestClient, TestClient) {
+  (cora, ann) = (network(), joined("ann"))
+  _ = enter(ann, "Kiruna 10:00", "Svalbard 12:00")
+  _ = enter(cora, "Troll 10:30", "Svalbard 12:00")
+  _ = enter(cora, "Awarua 11:00", "Svalbard 13:00")
+  _ = ann.send(Server.commands.add(none, Details { ..details(ann), clock: clock("11:15") }))
+  (cora, ann)
+}
+
+fn column(tab: BrowserTab, position: Int) -> List<Text> {
+  tab.texts(css("tbody tr > :nth-child({position}) .cell > *"))
+}
+
+test "the table and the figures show each command, and follow an outage" {
+  play(() => {
+    (cora, ann) = busy_morning()
+    tab = ann.open_tab("/")
+    expect tab.texts(css(".stats dd")) == ["3", "0", "1", "1"]
+    expect column(tab, 1)
+      == ["#4 TERN", "ann", "#1 TERN", "ann", "#2 TERN", "cora", "#3 TERN", "cora"]
+    expect column(tab, 3)[..3] == ["—", "10:00–10:10", "Kiruna A1"]
+    expect column(tab, 4)[3..]
+      == ["12:00–12:10", "Svalbard A1 · shared with #1", "13:00–13:10", "Svalbard A1"]
+    expect column(tab, 5)[..2] == ["Mon 1 Mar 11:15", "2 h 15 min left"]
+
+    mark_down(cora, "Troll")
+    expect becomes_true(5s, () => tab.texts(css(".stats dd")) == ["1", "1", "2", "0"])
+    expect tab.texts(css("tbody a")) == ["#4 TERN", "#2 TERN", "#1 TERN", "#3 TERN"]
+    expect column(tab, 2) == ["Needs slots", "On backup", "No backup", "Covered"]
+
+    tab.click("Only mine")
+    expect tab.texts(css("tbody a")) == ["#4 TERN", "#1 TERN"]
+  })
+}
+
+test "an empty book offers its sample to a coordinator alone" {
+  play(() => {
+    waiting = joined("ann").open_tab("/")
+    expect waiting.is_visible("The book is empty")
+      and not waiting.is_visible("Load a sample network")
+    signed_in("admin").open_tab("/").click("Load a sample network")
+    expect becomes_true(5s, () => waiting.texts(css(".stats dd")) == ["5", "0", "0", "2"])
+  })
+}
