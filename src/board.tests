@@ -53,3 +53,27 @@ test "an empty book offers its sample to a coordinator alone" {
     expect becomes_true(5s, () => waiting.texts(css(".stats dd")) == ["5", "0", "0", "2"])
   })
 }
+
+test "the timeline draws each slot in its place, and ties each main slot to its backup" {
+  play(() => {
+    (cora, ann) = busy_morning()
+    tab = ann.open_tab("/")
+    expect tab.texts(css(".axis span")) == ["08:30", "09:30", "10:30", "11:30", "12:30", "13:30"]
+    expect tab.texts(css(".lane b")) == ["Awarua", "Kiruna", "Svalbard", "Troll"]
+    expect tab.texts(css(".kind-main a")) == ["3", "1", "2"]
+    expect tab.texts(css(".kind-backup a")) == ["1", "2", "3"]
+      and tab.count(css(".bar.kind-free")) == 3
+
+    // Command 1's main slot is from minute 90 to 100 of the 360 shown, and its backup is at 210.
+    mark_down(cora, "Kiruna")
+    expect becomes_true(5s, () => tab.texts(css(".kind-lost a")) == ["1"])
+    expect tab.attribute(css(".bar.kind-lost", text: "1"), "style")?.contains("left: 25") == true
+    expect tab.attribute(css(".tie-on_backup"), "d") == "M 27.8 1.5 C 43.1 1.5 43.1 2.5 58.3 2.5"
+    expect tab.name_of(css(".bar.kind-in_use"))
+      == "Svalbard A1, 12:00–12:10. Backup in use: #1 TERN"
+
+    tab.click("3 h")
+    tab.click("Later")
+    expect tab.texts(css(".axis span"))[..2] == ["10:00", "10:30"] and tab.count(css(".bar")) == 6
+  })
+}

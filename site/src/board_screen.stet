@@ -8,6 +8,7 @@ import ../../src/board
 import ../../src/sample
 import ./command_table { CommandTable }
 import ./layout { Shell }
+import ./timeline { Timeline }
 
 view BoardScreen() at "/" in Shell {
   live me = await Server.account.me()
@@ -25,6 +26,7 @@ view BoardScreen() at "/" in Shell {
       <EmptyBook is_coordinator={@me.is_coordinator}/>
     } else {
       <Figures book={@book}/>
+      <Timeline book={@book}/>
       <CommandTable book={@book} my_id={@me.id}/>
     }
   </main>
