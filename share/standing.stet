@@ -29,6 +29,13 @@ pub fn of(book: Book, command: Command) -> Standing {
   }
 }
 
+// The commands whose standing differs between two books, with those in most trouble first.
+pub fn changed(before: Book, after: Book) -> List<Command> {
+  after.commands
+    .filter(command => of(before, command) != of(after, command))
+    .sorted_by(command => Int(of(after, command)))
+}
+
 // The slot in which the command should be sent, if it still has one.
 pub fn contact(book: Book, command: Command) -> Slot? {
   pair = try command.pair()

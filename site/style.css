@@ -35,3 +35,7 @@ fieldset[name=code] { display: contents }
   .with-aside { grid-template-columns: minmax(0, 1fr) 22rem }
   form.with-aside > aside { position: sticky; top: 5rem }
 }
+
+.what-if { width: auto; max-width: 14rem }
+.rehearsal { border: 2px dashed var(--in-use) }
+dialog.roomy { width: 40rem }

@@ -1,3 +1,4 @@
+import test_tabs { css }
 import server/scenarios { kill, start }
 import ./account { joined }
 import ./helpers { booking, choice, enter, mark_down, network, seen_version, standings, station_id }
@@ -61,5 +62,45 @@ test "a command on its backup can make that its main slot, unless it's still sha
     cora.send(Server.reservations.release(seen_version(cora, second)))
     ann.send(promote)
     expect standings(ann) == [:covered, :needs_slots]
+  })
+}
+
+test "a coordinator sees which backups will come into use, and then that they have" with test_tabs {
+  play(() => {
+    cora = network()
+    _ = enter(cora, "Troll 10:30", "Svalbard 12:00")
+    _ = enter(cora, "Kiruna 10:00", "Svalbard 12:00")
+    _ = enter(cora, "Awarua 11:00", "Troll 14:00")
+    tab = cora.open_tab("/stations")
+    tab.click("Mark Kiruna as down")
+    expect tab.texts(css(".impact b, .impact .badge"))
+      == ["#2 TERN", "On backup", "#1 TERN", "No backup"]
+    tab.type("Reason (optional)", "Ice on the dish")
+    tab.click("Mark as down")
+    expect tab.texts(css(".status")) == ["Up", "Down", "Up", "Up"]
+    expect tab.texts(css(".counts dd")).join("") == "1100" + "0000" + "1001" + "0110"
+
+    tab.click("Slots at Svalbard")
+    expect tab.texts(css("tbody tr > :nth-child(4)")) == ["Backup in use: #2 TERN", "Free"]
+    tab.click("Book")
+    expect tab.texts(css(".outage"))
+      == ["Kiruna has been down since Mon 1 Mar 09:00. Ice on the dish"]
+    tab.click(css(".outage a"))
+    tab.click("Mark Kiruna as back up")
+    expect standings(cora) == [:covered, :covered, :covered]
+  })
+}
+
+test "an operator rehearses an outage, which changes nothing" with test_tabs {
+  play(() => {
+    (_, ann) = (network(), joined("ann"))
+    _ = enter(ann, "Kiruna 10:00", "Svalbard 12:00")
+    tab = ann.open_tab("/")
+    tab.type("Rehearse an outage", "What if Kiruna fails?")
+    expect tab.texts(css("tbody .badge")) == ["On backup"] and standings(ann) == [:covered]
+    tab.click("End rehearsal")
+    expect tab.texts(css("tbody .badge")) == ["Covered"]
+    tab.click("Stations")
+    expect tab.count(css("main button")) == 0
   })
 }

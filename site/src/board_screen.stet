@@ -2,34 +2,61 @@
 import icons { Icon }
 import ../../share/book { Book }
 import ../../share/standing
+import ../../share/station { Station }
 import ../../share/utc
 import ../../src/account
 import ../../src/board
 import ../../src/sample
 import ./command_table { CommandTable }
 import ./layout { Shell }
+import ./outage_controls { Impact, OutageAlert }
 import ./timeline { Timeline }
 
-view BoardScreen() at "/" in Shell {
+// `what_if` is the id of a station whose loss is being rehearsed. That changes only this screen.
+view BoardScreen(edit what_if: Text = "") at "/" in Shell {
   live me = await Server.account.me()
   live book = await Server.board.current()
+  live shown = @book.without(@what_if)
 
   <title>"Antenna book"</title>
   <main class="flow">
     <header>
       <hgroup><h1>"Antenna book"</h1><p>"{utc.day_and_clock(@book.now)} UTC"</p></hgroup>
       if not @book.stations.is_empty() {
+        <select class="what-if" aria-label="Rehearse an outage" value={edit @what_if}>
+          <option value="">"Rehearse an outage…"</option>
+          for station in @book.stations if not station.is_down() or station.id == @what_if {
+            <option value={station.id}>"What if {station.name} fails?"</option>
+          }
+        </select>
         <a class="button primary" href="/new"><Icon name={icons.plus}/>"New command"</a>
       }
     </header>
     if @book.stations.is_empty() and @book.commands.is_empty() {
       <EmptyBook is_coordinator={@me.is_coordinator}/>
     } else {
-      <Figures book={@book}/>
-      <Timeline book={@book}/>
-      <CommandTable book={@book} my_id={@me.id}/>
+      for station in @book.stations { <OutageAlert station={station}/> }
+      if @book.station(@what_if) is some(station) and not station.is_down() {
+        <Rehearsal book={@book} station={station} on.close={@what_if = ""}/>
+      }
+      <Figures book={@shown}/>
+      <Timeline book={@shown}/>
+      <CommandTable book={@shown} my_id={@me.id}/>
     }
   </main>
+}
+
+view Rehearsal(book: Book, station: Station, on.close) {
+  <div class="card stack rehearsal">
+    <div class="row">
+      <hgroup>
+        <h2>"Rehearsal: if {station.name} failed now"</h2>
+        <p>"Nothing has changed. This whole screen shows what would happen."</p>
+      </hgroup>
+      <button class="end" on.click={on.close()}>"End rehearsal"</button>
+    </div>
+    <Impact book={book} station_id={station.id}/>
+  </div>
 }
 
 view EmptyBook(is_coordinator: Bool) {

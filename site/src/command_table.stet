@@ -42,7 +42,7 @@ pub view CommandTable(book: Book, my_id: Text) {
     <header>
       <h2>"Commands"</h2>
       <label><input type="checkbox" role="switch" checked={edit @is_only_mine}/>"Only mine"</label>
-      <data_table.Search table={@table}/>
+      <div class="search"><data_table.Search table={@table}/></div>
     </header>
     <data_table.Table table={@table} label="Commands" empty="There are no commands to show.">
       view cell(row, field) {

@@ -8,6 +8,7 @@ import ../../src/account
 import ../../src/board
 import ../../src/stations
 import ./layout { Field, Shell }
+import ./outage_controls { OutageAlert, OutageButton }
 import ./station_slots { NewSlotsForm, SlotTable }
 
 view StationScreen(id: Text) at "/stations/{id}" in Shell {
@@ -19,8 +20,12 @@ view StationScreen(id: Text) at "/stations/{id}" in Shell {
       <title>{station.name}</title>
       <header>
         <h1>{station.name}</h1>
-        if @me.is_coordinator { <StationMenu station={station}/> }
+        if @me.is_coordinator {
+          <OutageButton book={@book} station={station}/>
+          <StationMenu station={station}/>
+        }
       </header>
+      <OutageAlert station={station}/>
       if @me.is_coordinator { <NewSlotsForm station_id={id} now={@book.now}/> }
       <h2>"Antenna slots"</h2>
       <SlotTable book={@book} station_id={id} may_remove={@me.is_coordinator}/>

@@ -9,6 +9,7 @@ import ../../share/slot { Slot }
 import ../../share/utc
 import ../../src/slots
 import ./layout { Field }
+import ./slot_usage
 
 pub view NewSlotsForm(station_id: Text, now: Moment) {
   // allow(unchecked-edit): it only suggests today's date, and replaces nothing.
@@ -33,15 +34,17 @@ pub view NewSlotsForm(station_id: Text, now: Moment) {
   </form>
 }
 
-data SlotRow { slot: Slot }
+data SlotRow { slot: Slot, usage: Text }
 
 SlotRow is fields.Fields
 
 pub view SlotTable(book: Book, station_id: Text, may_remove: Bool) {
-  live rows = book.slots_left_at(station_id).map(slot => SlotRow { slot })
+  live rows = book.slots_left_at(station_id)
+    .map(slot => SlotRow { slot, usage: slot_usage.of(book, slot).summary() })
   live columns = [
     data_table.column("slot.starts", "When (UTC)"),
     data_table.column("slot.antenna", "Antenna"),
+    data_table.column("usage", "Use"),
   ]
   live table = data_table.table(@rows, row => row.slot.id, @columns, selectable: may_remove)
 
