@@ -27,6 +27,9 @@ pub spec fn Pair.slot_without(self, station_id: Text) -> Text {
 // This is the harm that the rule is there to prevent.
 pub proof fn one_loss_never_collides(one: Pair, other: Pair, lost: Text) {
   claim if one.fits_beside(other) { one.slot_without(lost) != other.slot_without(lost) }
+  claim if one.fits_beside(other) {
+    one.main.id != other.backup.id and one.main.id != other.main.id
+  }
 }
 
 // And the rule is no stricter than it has to be. Pairs that it refuses already collide, or would if

@@ -1,3 +1,4 @@
+import ./command { Request }
 import ./examples { book_of, minute, reserved, waiting }
 
 fn offers(command: Command, others: List<Command> = [], now: Int = 0) -> List<Text> {
@@ -52,4 +53,70 @@ test "a command's own slots aren't in its way, and it keeps its main slot if it 
   var command = reserved(1, "kiruna 30", "awarua 90")
   command.request.in_view.push("kiruna 10")
   expect offers(command) == ["kiruna 30, awarua 90", "kiruna 10, awarua 90"]
+}
+
+// ## Generated books
+
+// The bits of one of these tick some of twelve slots, four at each of three stations.
+type Ticks = Int where 0 <= it < 4_096
+type Deadline = Int where 0 <= it <= 30
+
+const all_slots: List<Text> = [
+  "a 10", "b 10", "c 15", "a 20", "b 25", "c 30", "a 35", "b 40", "c 40", "a 50", "b 55", "c 60",
+]
+
+// Small numbers are the likeliest, so a set bit unticks a slot, and a deadline counts back.
+fn generated(id: Int, unticked: Ticks, earlier: Deadline) -> Command {
+  var in_view = List<Text>()
+  for bit, slot_id in all_slots {
+    if (unticked >> bit) % 2 == 0 { in_view.push(slot_id) }
+  }
+
+  waiting(id, in_view, deadline: 70 - earlier)
+}
+
+// A slow model of the brief. It loses each station in turn, and looks for two commands in one slot.
+fn survives_each_loss(all: [Pair]) -> Bool {
+  ["a", "b", "c", "no station"].all(lost => {
+    used = all.map(pair => if pair.main.station_id == lost { pair.backup.id } else { pair.main.id })
+    Set.of(used).size == all.size
+  })
+}
+
+fn model_pairs(book: Book, request: Request, taken: List<Pair>) -> List<Pair> {
+  usable = book.slots.filter(slot => request.in_view.has(slot.id) and slot.ends <= request.deadline)
+  var found = List<Pair>()
+  for main in usable {
+    for backup in usable {
+      if main.ends > backup.starts or main.station_id == backup.station_id { continue }
+      if survives_each_loss(taken + [Pair { main, backup }]) { found.push(Pair { main, backup }) }
+    }
+  }
+
+  found
+}
+
+test "just the safe pairs are offered, and every reserved command survives any one loss" (
+  requests: [(Ticks, Deadline, u8)],
+) {
+  var book = Book { ..book_of([waiting(0, all_slots)]), commands: [] }, taken = List<Pair>()
+  for id, (unticked, earlier, pick) in requests {
+    command = generated(id, unticked, earlier)
+    (offered, expected) = (pairs(book, command), model_pairs(book, command.request, taken))
+    expect offered.size == expected.size and expected.all(pair => offered.has(pair))
+    if offered.is_empty() { continue }
+
+    sharing = offered.filter(pair => taken.any(other => other.backup == pair.backup))
+    expect sharing.is_empty() or sharing.has(offered[0])
+    pair = offered[Int(pick) % offered.size]
+    taken.push(pair)
+    book.commands.push(Command { ..command, stage: :reserved(pair) })
+  }
+
+  for station in book.stations {
+    after = book.without(station.id)
+    contacts = after.commands.filter_map(command => standing.contact(after, command))
+    expect Set.of(contacts.map(slot => slot.id)).size == taken.size
+    expect contacts.all(slot => slot.station_id != station.id)
+  }
 }

@@ -38,6 +38,10 @@ pub fn changed(before: Book, after: Book) -> List<Command> {
 
 // The slot in which the command should be sent, if it still has one.
 pub fn contact(book: Book, command: Command) -> Slot? {
+  claim if result is some(slot) {
+    book.now < slot.ends <= command.request.deadline and not book.is_lost(slot)
+  }
+
   pair = try command.pair()
   if not needs_backup(book, pair) { return pair.main }
   if book.is_lost(pair.backup) or pair.backup.ends <= book.now { return none }
@@ -70,4 +74,30 @@ fn place_in_line(book: Book, command: Command) -> (Int, Moment, Int) {
     some(moment) => (0, moment, command.id)
     none => (1, pair.main.ends, command.id)
   }
+}
+
+// However many stations are down, two commands are never told to use the same slot.
+pub proof fn contacts_never_collide(book: Book, one: Command, other: Command) {
+  require one.id != other.id and one.fits_beside(other)
+  claim if contact(book, one) is some(mine) and contact(book, other) is some(theirs) {
+    mine.id != theirs.id
+  }
+}
+
+// If the only main slots that have failed are at this command's own station, nobody else has a
+// claim on its backup. So it gets that, as long as the slot itself is still there to be used.
+pub proof fn one_loss_leaves_a_contact(book: Book, command: Command, pair: Pair) {
+  require command.stage == :reserved(pair) and book.commands.has(command)
+  require not book.is_lost(pair.backup) and book.now < pair.backup.ends
+  require every other in book.commands {
+    match other.stage {
+      :waiting => true
+      :sent(slot) => slot.id != pair.backup.id
+      :reserved(theirs) => other.id == command.id
+        or (pair.fits_beside(theirs)
+          and if needs_backup(book, theirs) { theirs.main.station_id == pair.main.station_id })
+    }
+  }
+
+  claim if contact(book, command) returns slot { slot is not none }
 }

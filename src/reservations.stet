@@ -30,6 +30,8 @@ export mutation release(user: User, edit db: State, seen: Seen<Version>) {
 
 // Saves the command with the chosen slots, in place of any that it had.
 pub fn reserve_for(edit db: State, now: Moment, command: Command, choice: Choice) -> Pair {
+  claim if (old db).is_safe() { db.is_safe() }
+
   pair = Pair.of(access.slot(db, choice.main_id), access.slot(db, choice.backup_id))
     else fail calls.invalid("A backup has to be later than its main slot, and at another station.")
 

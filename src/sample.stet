@@ -1,6 +1,7 @@
 // A made-up network for trying the app, which a coordinator can load into an empty book.
 import calls
 import server/backend { Staff, Tx }
+import ../share/book { Book }
 import ../share/command { Command, Request }
 import ../share/planner
 import ../share/slot { Slot }
@@ -18,16 +19,7 @@ const sites: List<(Text, Text, Int)> = [
   ("Punta Arenas", "PA1", 105),
 ]
 
-// Each satellite's name, the hours until its deadline, and the positions of the slots in view.
-const satellites: List<(Text, Int, List<Int>)> = [
-  ("KESTREL-2", 4, [0, 3, 6]),
-  ("AURORA-7", 5, [1, 2, 3, 9]),
-  ("TERN-1", 6, [5, 9, 11, 13]),
-  ("HALCYON-B", 7, [7, 8, 9, 14]),
-  ("PETREL-4", 8, [10, 13, 16, 17]),
-]
-
-export mutation load(staff: Staff, edit db: State, edit tx: Tx) {
+export mutation load(_: Staff, edit db: State, edit tx: Tx) {
   if db.stations.size() > 0 {
     fail calls.invalid("The sample only goes in a book with no stations.")
   }
@@ -37,17 +29,11 @@ export mutation load(staff: Staff, edit db: State, edit tx: Tx) {
     add_station(edit db, edit tx, name, antenna, start + 1m * minutes)
   }
 
-  slots = copy db.book(tx.now).slots
-  for (satellite, hours, positions) in satellites {
-    request = Request {
-      satellite,
-      deadline: start + 1h * hours,
-      in_view: positions.map(at => slots[at].id),
-    }
-
-    command = db.add_command(staff.id, request)
-    reserve_best(edit db, edit tx, command)
-  }
+  add_command(edit db, edit tx, "KESTREL-2", start + 4h, [0, 3, 6])
+  add_command(edit db, edit tx, "AURORA-7", start + 5h, [1, 2, 3, 9])
+  add_command(edit db, edit tx, "TERN-1", start + 6h, [5, 9, 11, 13])
+  add_command(edit db, edit tx, "HALCYON-B", start + 7h, [7, 8, 9, 14])
+  add_command(edit db, edit tx, "PETREL-4", start + 8h, [10, 13, 16, 17])
 }
 
 fn add_station(edit db: State, edit tx: Tx, name: Str, antenna: Str, first_start: Moment) {
@@ -59,11 +45,18 @@ fn add_station(edit db: State, edit tx: Tx, name: Str, antenna: Str, first_start
   }
 }
 
-fn reserve_best(edit db: State, edit tx: Tx, command: Command) {
-  pairs = planner.pairs(db.book(tx.now), command)
+// `ticks` has the positions in the book of the slots that are in view.
+fn add_command(edit db: State, edit tx: Tx, satellite: Str, deadline: Moment, ticks: [Int]) {
+  claim if (old db).is_safe() { db.is_safe() }
+
+  book = db.book(tx.now)
+  in_view = ticks.map(position => book.slots[position].id)
+  command = db.add_command(tx.user_id, Request { satellite, deadline, in_view })
+  _ = reservations.reserve_for(edit db, tx.now, command, proposed(book, command))
+}
+
+fn proposed(book: Book, command: Command) -> Choice {
+  pairs = planner.pairs(book, command)
   best = pairs.first() else panic("each sample command has a pair")
-  _ = reservations.reserve_for(edit db, tx.now, command, Choice {
-    main_id: best.main.id,
-    backup_id: best.backup.id,
-  })
+  Choice { main_id: best.main.id, backup_id: best.backup.id }
 }

@@ -145,7 +145,7 @@ pub State is saved_state.Stored {
 
 // The brief's promise, for the whole book. share/pair.stet shows that pairs which fit never
 // collide.
-spec fn State.is_safe(self) -> Bool {
+pub spec fn State.is_safe(self) -> Bool {
   every id: Int {
     if @commands.row(id) is some(one) {
       one.id == id and every other_id: Int {

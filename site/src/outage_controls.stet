@@ -1,5 +1,5 @@
 // Marking a station as down or back up, and showing what an outage does to the commands.
-import calls { Seen }
+import calls
 import icons { Icon }
 import widgets/dialog
 import ../../share/advice
@@ -12,12 +12,13 @@ import ./layout { Field }
 import ./parts { StandingBadge }
 
 pub view OutageButton(book: Book, station: Station) {
+  live decision = calls.deciding_on(Int(station.outages.size))
   var is_asking = false
 
   if station.is_down() {
     <button
       aria-label="Mark {station.name} as back up"
-      on.click={await Server.outages.mark_up(station.id, Seen.of(station.outages.size))}
+      on.click={await Server.outages.mark_up(station.id, @decision.seen)}
     >
       "Mark as back up"
     </button>
@@ -33,6 +34,7 @@ pub view OutageButton(book: Book, station: Station) {
 
 view MarkDownDialog(book: Book, station: Station, on.close) {
   <dialog.Dialog aria-label="Report an outage" class="roomy" on.close={on.close()}>
+    // allow(unchecked-edit): the reason starts blank, and belongs to a new outage.
     <form
       on.submit={
         await Server.outages.mark_down(station.id, form)
