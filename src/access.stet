@@ -2,11 +2,12 @@
 // that takes `Staff` is only for coordinators.
 import calls { Seen }
 import server/backend { User }
+import server/private_rows { Private }
 import ../share/command { Command, Version }
 import ../share/slot { Slot }
 import ../share/station { Station }
 import ./roles { Role }
-import ./state { State }
+import ./state { Note, State }
 
 pub fn station(db: State, id: Str) -> Station {
   db.stations.get(id) else fail calls.not_found("That station has been removed.")
@@ -46,4 +47,16 @@ pub fn command_to_decide(db: State, user: User, seen: Seen<Version>) -> Command 
   saved = command_to_change(db, user, seen.value.id)
   seen.check_unchanged(saved.version())
   saved
+}
+
+// Returns none unless the user is the command's operator or a coordinator.
+pub fn read_note(user: User, stored: Private<Note>) -> read Note? {
+  from stored
+
+  claim if result is not none {
+    stored.owner == user.id or user.role >= Role.coordinator.rank()
+  }
+
+  if not is_responsible(user, stored.owner) { return none }
+  stored.read(private_rows.read_as(stored.owner))
 }

@@ -15,8 +15,7 @@ import ./sample
 import ./sending
 
 // This fails if a user can see or change what's another's, or use what's only for staff. It finds
-// each export by itself, so keep it when you replace the example. If the app is meant to share
-// something, list that here.
+// each export by itself, so whatever is meant to be shared has to be listed here.
 test "each route keeps users apart" with scenarios {
   set_time_limit(5m)
   access_test.run(play, set_up_users, [
@@ -32,9 +31,8 @@ test "each route keeps users apart" with scenarios {
 }
 
 // The test above lets a `:shared` route send anything. This one plays a scene twice, changing only
-// a secret, and fails if any route then sends an outsider something different. Copy it for each
-// thing that your app hides, such as a private title or a bid.
-test "only staff can tell what a member's email address is" with scenarios {
+// a secret, and fails if any route then sends an outsider something different.
+test "only coordinators can tell what someone's email address is" with scenarios {
   set_time_limit(5m)
   two_worlds.run(play, worlds => {
     (admin, (bo, _)) = (signed_in("admin"), invited("bo"))
@@ -46,6 +44,21 @@ test "only staff can tell what a member's email address is" with scenarios {
     )
 
     send_forms(admin, bo)
+  })
+}
+
+test "nothing that another operator is sent depends on a command's notes" with scenarios {
+  set_time_limit(5m)
+  two_worlds.run(play, worlds => {
+    (ann, bo) = (joined("ann"), joined("bo"))
+    send_forms(signed_in("admin"), bo)
+    typed = details(ann)
+    _ = worlds.secretly_either(
+      owner: ann,
+      outsiders: [bo, anonymous()],
+      () => ann.post_call(Server.commands.add(none, Details { ..typed, notes: "Burn early" })),
+      () => ann.post_call(Server.commands.add(none, Details { ..typed, notes: "Burn later" })),
+    )
   })
 }
 

@@ -2,11 +2,12 @@
 import calls { Edit, Seen }
 import time
 import server/backend { Tx, User }
+import server/private_rows { Private }
 import ../share/command { Command, Request, SatelliteName, TickedSlots, Version }
 import ../share/utc { ClockTime }
 import ./access
 import ./reservations { Choice }
-import ./state { State }
+import ./state { Note, NoteText, State }
 
 // What the command's form holds.
 pub data Details {
@@ -14,6 +15,7 @@ pub data Details {
   date: time.Date,
   clock: ClockTime,
   in_view: TickedSlots,
+  notes: NoteText = "",  // This is blank for anyone who may not read them.
 }
 
 pub data CommandFile { command: Command, details: Details, operator: Text, may_change: Bool }
@@ -22,7 +24,7 @@ export query one(user: User, db: State, id: Int) -> CommandFile {
   command = access.command(db, id)
   CommandFile {
     command,
-    details: details_of(command),
+    details: details_of(db, user, command),
     operator: db.names.get(command.operator_id) else "",
     may_change: access.refusal_to_change(user, command) is none,
   }
@@ -37,6 +39,7 @@ export mutation add(
   details: Details,
 ) -> Int {
   command = db.add_command(user.id, request_from(db, tx.now, details))
+  save_notes(edit db, command, details.notes)
   if choice is some(chosen) {
     _ = reservations.reserve_for(edit db, tx.now, command, chosen)
   }
@@ -52,7 +55,8 @@ export mutation update(
   change: Edit<Details>,
 ) -> Details {
   saved = access.command_to_change(db, user, id)
-  request = request_from(db, tx.now, change.over(details_of(saved)))
+  details = change.over(details_of(db, user, saved))
+  request = request_from(db, tx.now, details)
   if saved.stage is :reserved(pair) and not request.allows(pair) {
     fail calls.invalid(
       "Both reserved slots have to stay ticked, and end by the deadline. To change that, release them first."
@@ -61,17 +65,34 @@ export mutation update(
 
   edited = Command { ..saved, request }
   db.commands.put(id, edited)
-  details_of(edited)
+  save_notes(edit db, edited, details.notes)
+  details_of(db, user, edited)
 }
 
 export mutation withdraw(user: User, edit db: State, seen: Seen<Version>) {
   command = access.command_to_decide(db, user, seen)
   db.commands.remove(command.id)
+  db.notes.remove(command.id)
 }
 
-fn details_of(command: Command) -> Details {
+fn save_notes(edit db: State, command: Command, text: NoteText) {
+  db.notes.put(command.id, Private(command.operator_id, Note { text }))
+}
+
+fn notes_for(db: State, user: User, id: Int) -> Text {
+  stored = db.notes.get(id) else return ""
+  access.read_note(user, stored)?.text else ""
+}
+
+fn details_of(db: State, user: User, command: Command) -> Details {
   Request { satellite, deadline, in_view } = command.request
-  Details { satellite, date: time.date(deadline), clock: time.time_of_day(deadline), in_view }
+  Details {
+    satellite,
+    date: time.date(deadline),
+    clock: time.time_of_day(deadline),
+    in_view,
+    notes: notes_for(db, user, command.id),
+  }
 }
 
 fn request_from(db: State, now: Moment, details: Details) -> Request {

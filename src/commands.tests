@@ -146,3 +146,14 @@ test "an operator whose shared backup comes into use is proposed another" {
     expect tab.is_visible("On backup") and tab.count(css("main button")) == 0
   })
 }
+
+test "maneuver notes are shown to their operator and a coordinator, and to nobody else" {
+  play(() => {
+    (cora, ann) = (network(), joined("ann"))
+    tab = filled_form(ann, "18:00", [])
+    tab.type("Maneuver notes", "Burn 4 cm/s")
+    tab.click("Save without slots")
+    expect tab.is_visible("Burn 4 cm/s") and cora.open_tab("/commands/1").is_visible("Burn 4 cm/s")
+    expect joined("bo").send(Server.commands.one(1)).details.notes == ""
+  })
+}

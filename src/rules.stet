@@ -36,6 +36,10 @@ pub fn may_change_commands(before: State, after: State, tx: Tx) -> Bool {
   })
 }
 
+pub fn may_change_notes(before: State, after: State, tx: Tx) -> Bool {
+  is_coordinator(tx) or after.notes.all_old_rows(before.notes, note => note.owner == tx.user_id)
+}
+
 pub fn sent_commands_stay(before: State, after: State) -> Bool {
   after.commands.all_old_rows(before.commands, command => command.stage is not :sent(_))
 }

@@ -1,5 +1,6 @@
 // These tests break each rule on purpose. The mutations never do, so nothing else would notice if a
 // rule were weakened or removed.
+import server/private_rows { Private }
 import ../share/examples { book_of, minute, reserved, slot_at, waiting }
 import ../share/slot { Slot }
 import ../share/station { Outage, Station }
@@ -103,4 +104,12 @@ test "a sent command never changes" {
   var before = sample_state()
   before.commands.put(1, Command { ..waiting(1, []), stage: :sent(slot_at("inuvik 10")) })
   expect broken_from("cora", before, db => db.commands.remove(1)) == "a sent command never changes"
+}
+
+test "only its operator or a coordinator changes a note" {
+  var before = sample_state()
+  before.notes.put(1, Private("ann", state.Note { text: "Burn early" }))
+  expect broken_from(each("ann", "cora"), before, db => db.notes.remove(1)) is none
+  expect broken_from("bo", before, db => db.notes.remove(1))
+    == "only its operator or a coordinator changes a note"
 }

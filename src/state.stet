@@ -2,6 +2,7 @@
 // synced to a log on disk before the reply is sent.
 import unicode
 import server/members
+import server/private_rows { Private }
 import server/saved_state
 import server/store
 import ../share/book { Book }
@@ -14,6 +15,10 @@ import ./rules
 // A form shows the message that follows each `where`.
 pub type UserName = Text
   where not it.is_blank() and it.char_count() <= 100, "Enter a name of up to 100 characters."
+
+pub type NoteText = Text where it.char_count() <= 2_000, "Keep the notes to 2,000 characters."
+
+pub data Note { text: NoteText }
 
 pub data StationIndexes { name: store.Index<Text> }
 
@@ -57,6 +62,7 @@ pub CommandIndexes is store.Indexes<Int, Command> {
   }
 }
 
+// Every user may see all of these rows, apart from the notes.
 pub type State {
   // By user id. Show these to others, and not email addresses.
   pub names: store.Table<Text, UserName> = store.Table(),
@@ -64,6 +70,9 @@ pub type State {
   pub slots: store.Table<Text, Slot, store.InMemory, SlotIndexes> = store.Table(),
   pub commands: store.Table<Int, Command, store.InMemory, CommandIndexes> = store.Table(),
   pub last_command_id: Int = 0,
+
+  // By command. Teams share antennas, but not the details of their maneuvers.
+  pub notes: store.Table<Int, Private<Note>> = store.Table(),
 }
 
 pub State is store.Tables
@@ -90,7 +99,7 @@ pub State is saved_state.Stored {
   // also has `stet prove` show that no mutation can break its rule.
   fn rules(before: State, after: State, edit tx: saved_state.Tx) {
     // A new table won't compile until it's listed here. Give it a rule in rules.stet.
-    State { names: _, stations: _, slots: _, commands: _, last_command_id: _ } = after
+    State { names: _, stations: _, slots: _, commands: _, last_command_id: _, notes: _ } = after
 
     tx.guard_rule(
       "only a coordinator sets someone else's name",
@@ -111,6 +120,11 @@ pub State is saved_state.Stored {
       rules.may_change_commands(before, after, tx),
     )
     proved require kept_owners
+
+    tx.guard_rule(
+      "only its operator or a coordinator changes a note",
+      rules.may_change_notes(before, after, tx),
+    )
 
     kept_sent =
       tx.keeps_rule("a sent command never changes", rules.sent_commands_stay(before, after))

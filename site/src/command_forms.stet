@@ -90,6 +90,11 @@ view CommandFields(book: Book, edit draft: Draft<Details>) {
       </p>
     </hgroup>
     <SlotTicks book={book} deadline={deadline_of(@draft)} draft={edit @draft}/>
+    <label>
+      "Maneuver notes"
+      <textarea aria-label="Maneuver notes" value={edit @draft.notes}></textarea>
+      <small>"Optional. Only this command's operator and the coordinators can read them."</small>
+    </label>
   </div>
 }
 

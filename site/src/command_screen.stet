@@ -47,6 +47,10 @@ view Facts(book: Book, file: CommandFile) {
     <dd>{file.operator}</dd>
     <dt>"In view"</dt>
     <dd>{@request.in_view.size.with_noun("slot", "slots")}</dd>
+    if not file.details.notes.is_blank() {
+      <dt>"Maneuver notes (private)"</dt>
+      <dd>{file.details.notes}</dd>
+    }
   </dl>
 }
 
