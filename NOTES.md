@@ -23,7 +23,7 @@
 ### People
 12. Only people who were invited see anything. Each of them sees every station, slot, command and log entry.
 13. An **operator** enters commands in their own name. They edit, reserve for, withdraw and mark as sent only their own.
-14. A **coordinator** can do that for anyone's command. Only coordinators enter stations and slots, and mark a station as down or back up. They also invite and disable operators.
+14. A **coordinator** can do that for anyone's command. Only coordinators enter stations and slots, and mark a station as down or working. They also invite and disable operators.
 15. An **admin** is a coordinator who also gives out roles.
 16. A command's maneuver notes are seen only by its operator and the coordinators. Only coordinators see email addresses.
 

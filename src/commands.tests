@@ -121,7 +121,7 @@ test "an operator's screen follows an outage, and they send the command in its b
     expect becomes_true(5s, () => tab.is_visible("On backup"))
     expect tab.texts(css(".advice"))
       == ["Its main slot is lost to an outage. Send it from Dongara A1 at Mon 1 Mar 09:12."]
-    expect not tab.is_visible("Sent in the backup")
+    expect tab.is_visible("Needed by this command") and not tab.is_visible("Sent in the backup")
 
     wait(13m)
     tab.click("Sent in the backup")
@@ -139,6 +139,7 @@ test "an operator whose shared backup comes into use is proposed another" {
     tab = ann.open_tab("/commands/{id}")
     expect tab.texts(css(".advice"))
       == ["Send it from Awarua A1 at Mon 1 Mar 11:00. Its backup has gone to #1 TERN."]
+    expect tab.is_visible("Gone to #1 TERN")
     tab.click("Move to these slots")
     expect reserved_slots(ann)[1] == "#2 Awarua 11:00, Svalbard 13:00" and tab.is_visible("Covered")
 

@@ -1,4 +1,4 @@
-// A coordinator marks a station as down, and later as back up. No reservation changes, since
+// A coordinator marks a station as down, and later as working. No reservation changes, since
 // share/standing.stet works out from the outages which backups are in use.
 import calls { Seen }
 import server/backend { Staff, Tx }
@@ -19,7 +19,10 @@ export mutation mark_down(_: Staff, edit db: State, edit tx: Tx, id: Text, reaso
 // `outage_count` keeps an old screen from ending a newer outage than the one that it shows.
 export mutation mark_up(_: Staff, edit db: State, edit tx: Tx, id: Text, outage_count: Seen<Int>) {
   var station = access.station(db, id)
-  if not station.is_down() { fail calls.invalid("{station.name} is already back up.") }
+  if not station.is_down() {
+    fail calls.invalid("{station.name} is already marked as working.")
+  }
+
   outage_count.check_unchanged(station.outages.size)
   station.outages[station.outages.size - 1].until = tx.now
   db.stations.put(id, station)

@@ -42,7 +42,8 @@ test "only a coordinator marks a station, and an old screen can't end a newer ou
     expect mark_down(cora, "Troll") fails e and e.message == "Troll is already marked as down."
     expect ann.send(end_first_outage) fails e and e.kind is :forbidden
     cora.send(end_first_outage)
-    expect cora.send(end_first_outage) fails e and e.message == "Troll is already back up."
+    expect cora.send(end_first_outage) fails e
+      and e.message == "Troll is already marked as working."
     mark_down(cora, "Troll")
     expect cora.send(end_first_outage) fails e and e.code == "changed_elsewhere"
   })
@@ -86,7 +87,7 @@ test "a coordinator sees which backups will come into use, and then that they ha
     expect tab.texts(css(".outage"))
       == ["Kiruna has been down since Mon 1 Mar 09:00. Ice on the dish"]
     tab.click(css(".outage a"))
-    tab.click("Mark Kiruna as back up")
+    tab.click("Mark Kiruna as working")
     expect standings(cora) == [:covered, :covered, :covered]
   })
 }

@@ -60,6 +60,7 @@ view EditCommandScreen(id: Int) at "/commands/{id}/edit" in Shell {
   <main class="flow">
     <h1>"Edit {@file.command.title()}"</h1>
     <form
+      class="full-width"
       edits={edit @draft}
       key={id}
       on.submit={

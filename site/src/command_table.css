@@ -2,4 +2,4 @@
 .cell a { font-weight: 600 }
 .cell small { color: var(--muted-foreground) }
 .lost { color: var(--lost); text-decoration: line-through }
-.search { width: 15rem }
+.search { max-width: 15rem }

@@ -1,4 +1,4 @@
-// Marking a station as down or back up, and showing what an outage does to the commands.
+// Marking a station as down or working, and showing what an outage does to the commands.
 import calls
 import icons { Icon }
 import widgets/dialog
@@ -17,10 +17,10 @@ pub view OutageButton(book: Book, station: Station) {
 
   if station.is_down() {
     <button
-      aria-label="Mark {station.name} as back up"
+      aria-label="Mark {station.name} as working"
       on.click={await Server.outages.mark_up(station.id, @decision.seen)}
     >
-      "Mark as back up"
+      "Mark as working"
     </button>
   } else {
     <button aria-label="Mark {station.name} as down" on.click={@is_asking = true}>

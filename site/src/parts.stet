@@ -23,16 +23,26 @@ pub fn time_left(book: Book, command: Command) -> Text? {
 
 // A main slot and its backup, whether they're reserved or only proposed.
 pub view PairCards(book: Book, command: Command, pair: Pair) {
-  live sharers = book.sharers(command, pair.backup)
+  live backup_look = backup_kind_and_caption(book, command, pair.backup)
 
   <div class="pair">
     <SlotCard book={book} slot={pair.main} kind="main" heading="Main slot">
       "For this command alone"
     </SlotCard>
-    <SlotCard book={book} slot={pair.backup} kind="backup" heading="Backup">
-      if @sharers.is_empty() { "Not shared" } else { "Shared with {titles(@sharers)}" }
+    <SlotCard book={book} slot={pair.backup} kind={@backup_look.0} heading="Backup">
+      {@backup_look.1}
     </SlotCard>
   </div>
+}
+
+fn backup_kind_and_caption(book: Book, command: Command, backup: Slot) -> (Literal, Text) {
+  sharers = book.sharers(command, backup)
+  match standing.user_of(book, backup.id) {
+    some(user) if user.id == command.id => ("in-use", "Needed by this command")
+    some(user) => ("taken", "Gone to {user.title()}")
+    none if sharers.is_empty() => ("backup", "Not shared")
+    none => ("backup", "Shared with {titles(sharers)}")
+  }
 }
 
 view SlotCard(book: Book, slot: Slot, kind: Literal, heading: Str, children: view()) {

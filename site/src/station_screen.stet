@@ -26,9 +26,13 @@ view StationScreen(id: Text) at "/stations/{id}" in Shell {
         }
       </header>
       <OutageAlert station={station}/>
-      if @me.is_coordinator { <NewSlotsForm station_id={id} now={@book.now}/> }
-      <h2>"Antenna slots"</h2>
-      <SlotTable book={@book} station_id={id} may_remove={@me.is_coordinator}/>
+      <div class.with-aside={@me.is_coordinator}>
+        <div class="stack">
+          <h2>"Antenna slots"</h2>
+          <SlotTable book={@book} station_id={id} may_remove={@me.is_coordinator}/>
+        </div>
+        if @me.is_coordinator { <NewSlotsForm station_id={id} now={@book.now}/> }
+      </div>
     } else {
       <p class="empty">"That station isn't in the book."</p>
     }
