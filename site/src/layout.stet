@@ -24,7 +24,10 @@ pub view Layout(children: view()) {
 }
 
 // Goes around the screens that need no account.
-pub view Lobby(children: view()) in Layout {
+pub view Lobby(children: view()) in Layout { <Masthead>children()</Masthead> }
+
+// A narrow column under the app's name.
+pub view Masthead(children: view()) {
   <main class="flow narrow lobby">
     <hgroup>
       <Icon name={icons.satellite_dish}/>
