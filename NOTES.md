@@ -18,14 +18,23 @@
 8. A slot's station and times never change, and it isn't removed while a command holds it.
 9. An antenna's slots never overlap.
 10. A command that has been sent is never changed, and a slot carries only one command.
-11. Nothing in the log is changed or removed.
 
 ### People
-12. Only people who were invited see anything. Each of them sees every station, slot, command and log entry.
-13. An **operator** enters commands in their own name. They edit, reserve for, withdraw and mark as sent only their own.
-14. A **coordinator** can do that for anyone's command. Only coordinators enter stations and slots, and mark a station as down or working. They also invite and disable operators.
-15. An **admin** is a coordinator who also gives out roles.
-16. A command's maneuver notes are seen only by its operator and the coordinators. Only coordinators see email addresses.
+11. Only people who were invited see anything. Each of them sees every station, slot and command.
+12. An **operator** enters commands in their own name. They edit, reserve for, withdraw and mark as sent only their own.
+13. A **coordinator** can do that for anyone's command. Only coordinators enter stations and slots, and mark a station as down or working. They also invite and disable operators.
+14. An **admin** is a coordinator who also gives out roles.
+15. A command's maneuver notes are seen only by its operator and the coordinators. Only coordinators see email addresses.
 
 ## Other rules
 - Every time is in UTC, in whole minutes.
+- The proposal keeps a command's present contact if it can. Then it prefers a shared backup, the earliest main slot and the earliest backup. The operator may pick any other safe pair.
+- A backup may start as its main slot ends, and may end exactly at the deadline.
+- If a new command's slots are refused, the command isn't entered, and its form stays open.
+- A slot is lost if its station is down for any part of it. If the station is working again before it begins, its command returns to it.
+- A main slot that goes by counts as missed until the command is marked as sent. That can be done once the slot has begun, even after the deadline, and it frees the other slot.
+- An edit can't untick a reserved slot or put it past the deadline, and a deadline can't be in the past.
+- A command can have up to 100 ticks. A slot lasts up to a day. Up to 100 are added at once, and the first starts in the coming year.
+- Two stations can't have the same name. A station is removed only if it has no slots to come, and no command holds or was sent in one of its slots.
+- Slots and sent commands leave the first screen a day after the slot began. An unsent command stays until it's withdrawn or marked as sent.
+- The sample network only goes in a book with no stations, and its commands belong to whoever loads it.
