@@ -71,18 +71,12 @@ fn rival(book: Book, command: Command, test_pair: pure fn(Pair) -> Bool) -> Text
 
 // Every pair that the command may reserve, with the one to propose first.
 pub fn pairs(book: Book, command: Command) -> List<Pair> {
-  var found = List<Pair>()
-  for main in book.slots {
-    if main_obstacle(book, command, main) is none { found.append(pairs_with(book, command, main)) }
-  }
-
-  found.sorted_by(pair => rank(book, command, pair))
-}
-
-fn pairs_with(book: Book, command: Command, main: Slot) -> List<Pair> {
-  book.slots
-    .filter_map(backup => Pair.of(main, backup))
+  ticked = book.slots.filter(slot => command.request.in_view.has(slot.id))
+  ticked
+    .filter(main => main_obstacle(book, command, main) is none)
+    .flat_map(main => ticked.filter_map(backup => Pair.of(main, backup)))
     .filter(pair => backup_obstacle(book, command, pair) is none)
+    .sorted_by(pair => rank(book, command, pair))
 }
 
 // A command that only needs a new backup keeps its contact. After that, sharing a backup comes

@@ -55,6 +55,14 @@ test "a command's own slots aren't in its way, and it keeps its main slot if it 
   expect offers(command) == ["kiruna 30, awarua 90", "kiruna 10, awarua 90"]
 }
 
+test "a command with the most ticks is planned in a book of a thousand slots" {
+  ids = List.filled_by(100, i => "station{i % 2} {10 + 10 * i}")
+  others = List.filled_by(450, i => reserved(i + 2, "north{i} 10", "south{i} 20"))
+
+  // Each of one station's 50 slots makes a pair with each of the other's.
+  expect offers(waiting(1, ids, deadline: 20_000), others).size == 2_500
+}
+
 // ## Generated books
 
 // The bits of one of these tick some of twelve slots, four at each of three stations.
