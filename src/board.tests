@@ -3,8 +3,9 @@ import test_tabs { BrowserTab, css }
 import server/scenarios { TestClient, becomes_true }
 import ./account { joined, signed_in }
 import ./commands { Details }
-import ./helpers { clock, details, enter, mark_down, network }
+import ./helpers { clock, details, enter, mark_down, network, station_id, ten_minutes_from }
 import ./main { play }
+import ./slots { Series }
 
 with scenarios, test_tabs
 
@@ -75,5 +76,19 @@ test "the timeline draws each slot in its place, and ties each main slot to its 
     tab.click("3 h")
     tab.click("Later")
     expect tab.texts(css(".axis span"))[..2] == ["10:00", "10:30"] and tab.count(css(".bar")) == 6
+  })
+}
+
+test "each of a station's antennas has a lane of its own" {
+  play(() => {
+    cora = network()
+    cora.send(Server.slots.add(station_id(cora, "Troll"), Series {
+      ..ten_minutes_from("10:30"),
+      antenna: "A2",
+    }))
+
+    tab = cora.open_tab("/")
+    expect tab.texts(css(".lane small")) == ["A1", "A1", "A1", "A1", "A2"]
+    expect tab.count(css(".lane:last-child .bar")) == 1
   })
 }

@@ -89,7 +89,8 @@ test "a waiting command gets more ticks and its slots, and then gives them up" {
     (_, ann) = (network(), joined("ann"))
     tab = filled_form(ann, "18:00", ["Kiruna 10:00"])
     tab.click("Save without slots")
-    expect tab.is_visible("Needs slots") and tab.is_visible("9 h 0 min left")
+    expect tab.is_visible("Needs slots")
+    expect tab.texts(css(".facts dd")) == ["Mon 1 Mar 18:00 UTC", "9 h 0 min left", "ann", "1 slot"]
 
     tab.click("Tick other slots")
     tab.click(role(:checkbox, "Troll A1 at Mon 1 Mar 10:30"))

@@ -99,6 +99,8 @@ test "an operator rehearses an outage, which changes nothing" with test_tabs {
     tab = ann.open_tab("/")
     tab.type("Rehearse an outage", "What if Kiruna fails?")
     expect tab.texts(css("tbody .badge")) == ["On backup"] and standings(ann) == [:covered]
+    expect tab.texts(css(".stats dd")) == ["0", "1", "0", "0"]
+    expect tab.texts(css(".kind-in_use a")) == ["1"]
     tab.click("End rehearsal")
     expect tab.texts(css("tbody .badge")) == ["Covered"]
     tab.click("Stations")
