@@ -14,7 +14,7 @@
 4. Nobody's backup is anybody's main slot, whichever was reserved first, and however old the screen.
 5. Commands share a backup only if their main slots are at different stations. So the loss of any one station never sends two commands to the same backup.
 6. However many stations are down, two commands are never told to use the same slot.
-7. Nobody reserves a slot that has begun, a slot at a station that's down, or a backup that's already in use.
+7. Nobody reserves a slot that has begun, a slot at a station that's down, or a backup that's already in use. A command that's on its backup can keep that as it moves, unless another command is in line for it.
 8. A slot's station and times never change, and it isn't removed while a command holds it.
 9. An antenna's slots never overlap.
 10. A command that has been sent is never changed, and a slot carries only one command.

@@ -12,6 +12,7 @@ pub type Obstacle =
   | after_deadline
   | station_down
   | in_use_by(Text)
+  | needed_by(Text)
   | main_of(Text)
   | backup_of(Text)
   | same_main_station_as(Text)
@@ -24,6 +25,7 @@ pub fn Obstacle.phrase(self) -> Text {
     :after_deadline => "ends after the deadline"
     :station_down => "is at a station that's down"
     :in_use_by(title) => "is in use by {title}"
+    :needed_by(title) => "is needed by {title}, whose main slot has failed too"
     :main_of(title) => "is the main slot of {title}"
     :backup_of(title) => "is the backup of {title}, so it can't be a main slot"
     :same_main_station_as(title) =>
@@ -49,8 +51,15 @@ pub fn main_obstacle(book: Book, command: Command, slot: Slot) -> Obstacle? {
 
 pub fn backup_obstacle(book: Book, command: Command, wanted: Pair) -> Obstacle? {
   if obstacle(book, command, wanted.backup) is some(found) { return found }
-  if standing.user_of(book, wanted.backup.id) is some(user) and user.id != command.id {
-    return :in_use_by(user.title())
+  if standing.user_of(book, wanted.backup.id) is some(user) {
+    if user.id != command.id { return :in_use_by(user.title()) }
+
+    // With a new main slot, this command would hand the backup to the next in line.
+    next = rival(book, command, pair => {
+      pair.backup.id == wanted.backup.id and standing.needs_backup(book, pair)
+    })
+
+    if next is some(title) { return :needed_by(title) }
   }
 
   title = try rival(book, command, pair => {

@@ -55,6 +55,14 @@ test "a command's own slots aren't in its way, and it keeps its main slot if it 
   expect offers(command) == ["kiruna 30, awarua 90", "kiruna 10, awarua 90"]
 }
 
+test "a command that moves doesn't keep a backup that the next in line would take from it" {
+  var first = reserved(1, "kiruna 30", "awarua 90")
+  first.request.in_view += ["inuvik 70", "troll 120"]
+  second = reserved(2, "troll 50", "awarua 90")
+  expect offers(first, [second], now: 59) == ["inuvik 70, awarua 90", "inuvik 70, troll 120"]
+  expect offers(first, [second], now: 60) == ["inuvik 70, troll 120"]
+}
+
 test "a command with the most ticks is planned in a book of a thousand slots" {
   ids = List.filled_by(100, i => "station{i % 2} {10 + 10 * i}")
   others = List.filled_by(450, i => reserved(i + 2, "north{i} 10", "south{i} 20"))

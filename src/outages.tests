@@ -66,6 +66,24 @@ test "a command on its backup can make that its main slot, unless it's still sha
   })
 }
 
+test "a command on its backup can keep that as it moves, unless another is in line for it" {
+  play(() => {
+    (cora, ann) = (network(), joined("ann"))
+    first = enter(ann, "Kiruna 10:00", "Svalbard 12:00")
+    second = enter(cora, "Troll 10:30", "Svalbard 12:00")
+    mark_down(cora, "Kiruna")
+    mark_down(cora, "Troll")
+    move = Server.reservations.reserve(
+      seen_version(ann, first),
+      choice(ann, "Awarua 11:00", "Svalbard 12:00"),
+    )
+    expect ann.send(move) fails e and e.message.contains("is needed by #2 TERN")
+    cora.send(Server.reservations.release(seen_version(cora, second)))
+    ann.send(move)
+    expect standings(ann) == [:covered, :needs_slots]
+  })
+}
+
 test "a coordinator sees which backups will come into use, and then that they have" with test_tabs {
   play(() => {
     cora = network()
