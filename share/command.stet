@@ -15,8 +15,8 @@ pub data Request { satellite: SatelliteName, deadline: Moment, in_view: TickedSl
 pub Request is Json
 
 pub fn Request.allows(self, pair: Pair) -> Bool {
-  claim if result {
-    pair.main.ends <= @deadline and pair.backup.ends <= @deadline
+  claim result == every slot in [pair.main, pair.backup] {
+    slot.ends <= @deadline and any ticked in @in_view { ticked == slot.id }
   }
 
   @in_view.has(pair.main.id) and @in_view.has(pair.backup.id) and pair.backup.ends <= @deadline

@@ -8,6 +8,10 @@ pub data Pair { main: Slot, backup: Slot }
 pub Pair is Json
 
 pub fn Pair.of(main: Slot, backup: Slot) -> Pair? {
+  claim (result is not none)
+    == (main.ends <= backup.starts and main.station_id != backup.station_id)
+  claim if result is some(pair) { pair.main == main and pair.backup == backup }
+
   if backup.starts < main.ends or backup.station_id == main.station_id { return none }
   Pair { main, backup }
 }

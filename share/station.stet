@@ -12,6 +12,15 @@ pub data Outage { from: Moment, until: Moment? = none, reason: Reason = "" }
 
 pub Outage is Json
 
+pub spec fn Outage.is_on_at(self, moment: Moment) -> Bool {
+  @from <= moment and if @until is some(until) { moment < until }
+}
+
+// Whether any moment of the slot falls in this outage.
+pub spec fn Outage.covers_part_of(self, slot: Slot) -> Bool {
+  any moment: Moment { slot.starts <= moment < slot.ends and @is_on_at(moment) }
+}
+
 // The outages are in order, and only the last can still be going on.
 pub data Station { key id: Text, name: StationName, outages: List<Outage> = [] }
 
@@ -19,10 +28,27 @@ pub Station is Json
 
 pub fn Station.current_outage(self) -> read Outage? { @outages.last_where(it => it.until is none) }
 
-pub fn Station.is_down(self) -> Bool { @current_outage() is not none }
+pub fn Station.is_down(self) -> Bool {
+  claim result == any outage in @outages { outage.until is none }
+
+  @current_outage() is not none
+}
 
 // Returns when the slot was lost, if the station is down for any part of it. An outage that hasn't
 // ended is taken to go on for good.
 pub fn Station.lost_at(self, slot: Slot) -> Moment? {
+  claim if result is none {
+    every outage in @outages { not outage.covers_part_of(slot) }
+  }
+
+  // An outage that's marked during the slot counts even if it's ended in the same millisecond.
+  claim if result is some(since) {
+    any at, outage in @outages {
+      outage.from == since
+        and (outage.covers_part_of(slot) or slot.starts < since < slot.ends)
+        and every earlier in @outages[..at] { not earlier.covers_part_of(slot) }
+    }
+  }
+
   @outages.first_where(it => it.from < slot.ends and slot.starts < (it.until else slot.ends))?.from
 }
