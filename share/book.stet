@@ -13,6 +13,15 @@ pub data Book {
   operator_names: Map<Text, Text> = Map(),
 }
 
+// A number names one command, and any two commands fit together.
+pub spec fn Book.is_safe(self) -> Bool {
+  every one in @commands {
+    every other in @commands {
+      if one.id == other.id { one == other } else { one.fits_beside(other) }
+    }
+  }
+}
+
 pub fn Book.station(self, id: Str) -> read Station? { @stations.first_where(it => it.id == id) }
 
 pub fn Book.place(self, slot: Slot) -> Text {

@@ -55,6 +55,19 @@ pub fn needs_backup(book: Book, pair: Pair) -> Bool {
 
 // The command that has used this backup, or is to use it.
 pub fn user_of(book: Book, backup_id: Str) -> Command? {
+  claim (result is none) == every other in book.commands {
+    not was_sent_in(other, backup_id) and not is_in_line(book, other, backup_id)
+  }
+
+  claim if result is some(user) {
+    book.commands.has(user)
+      and (was_sent_in(user, backup_id)
+        or (is_in_line(book, user, backup_id) and every other in book.commands {
+          not was_sent_in(other, backup_id)
+            and if is_in_line(book, other, backup_id) { not has_better_claim(book, other, user) }
+        }))
+  }
+
   for command in book.commands {
     if command.stage is :sent(slot) and slot.id == backup_id { return command }
   }
@@ -73,6 +86,29 @@ fn place_in_line(book: Book, command: Command) -> (Int, Moment, Int) {
   match book.lost_at(pair.main) {
     some(moment) => (0, moment, command.id)
     none => (1, pair.main.ends, command.id)
+  }
+}
+
+pub spec fn was_sent_in(command: Command, slot_id: Str) -> Bool {
+  command.stage is :sent(slot) and slot.id == slot_id
+}
+
+// Whether this is the command's backup, and its main slot is lost or has gone by.
+pub spec fn is_in_line(book: Book, command: Command, backup_id: Str) -> Bool {
+  command.stage is :reserved(pair)
+    and pair.backup.id == backup_id
+    and (book.is_lost(pair.main) or pair.main.ends <= book.now)
+}
+
+// An outage comes before a missed slot, and otherwise the earlier need does. The lower number wins
+// a tie.
+spec fn has_better_claim(book: Book, one: Command, other: Command) -> Bool {
+  (:reserved(mine), :reserved(theirs)) = (one.stage, other.stage) else return false
+  match (book.lost_at(mine.main), book.lost_at(theirs.main)) {
+    (some(_), none) => true
+    (none, some(_)) => false
+    (some(my_loss), some(their_loss)) => (my_loss, one.id) < (their_loss, other.id)
+    (none, none) => (mine.main.ends, one.id) < (theirs.main.ends, other.id)
   }
 }
 
@@ -100,4 +136,19 @@ pub proof fn one_loss_leaves_a_contact(book: Book, command: Command, pair: Pair)
   }
 
   claim if contact(book, command) returns slot { slot is not none }
+}
+
+// The brief's promise. If outages have only taken main slots at one station, a command that has
+// lost its own is given its backup, even if others have let theirs go by unreported.
+pub proof fn an_outage_gets_the_backup(book: Book, command: Command, pair: Pair) {
+  require book.is_safe() and book.commands.has(command) and command.stage == :reserved(pair)
+  require book.is_lost(pair.main) and not book.is_lost(pair.backup) and book.now < pair.backup.ends
+  require every other in book.commands {
+    not was_sent_in(other, pair.backup.id)
+      and if other.stage is :reserved(theirs) and book.is_lost(theirs.main) {
+        theirs.main.station_id == pair.main.station_id
+      }
+  }
+
+  claim if contact(book, command) returns slot { slot == pair.backup }
 }
