@@ -17,6 +17,21 @@ pub table Standing | label: Str        | tone: Literal {
 }
 
 pub fn of(book: Book, command: Command) -> Standing {
+  // The badge names the same slot as `contact`, or else there's none.
+  claim match result {
+    :covered | :no_backup =>
+      command.stage is :reserved(pair) and contact(book, command) == pair.main
+    :on_backup => command.stage is :reserved(pair) and contact(book, command) == pair.backup
+    :stranded => command.stage is :reserved(_) and contact(book, command) is none
+    :needs_slots => command.stage is :waiting and contact(book, command) is none
+    :overdue | :sent => contact(book, command) is none
+  }
+
+  claim (result is :sent) == (command.stage is :sent(_))
+  claim (result is :overdue)
+    == (command.stage is not :sent(_) and command.request.deadline <= book.now)
+  claim (result is :covered) == (command.stage is :reserved(pair) and is_covered(book, pair))
+
   if command.stage is :sent(_) { return :sent }
   if command.request.deadline <= book.now { return :overdue }
   pair = command.pair() else return :needs_slots
@@ -40,6 +55,12 @@ pub fn changed(before: Book, after: Book) -> List<Command> {
 pub fn contact(book: Book, command: Command) -> Slot? {
   claim if result is some(slot) {
     book.now < slot.ends <= command.request.deadline and not book.is_lost(slot)
+  }
+
+  claim if command.stage is :reserved(pair)
+      and not book.is_lost(pair.main)
+      and book.now < pair.main.ends {
+    result == pair.main
   }
 
   pair = try command.pair()
@@ -98,6 +119,16 @@ pub spec fn is_in_line(book: Book, command: Command, backup_id: Str) -> Bool {
   command.stage is :reserved(pair)
     and pair.backup.id == backup_id
     and (book.is_lost(pair.main) or pair.main.ends <= book.now)
+}
+
+// Both slots can still be used, and no command has a claim on the backup.
+pub spec fn is_covered(book: Book, pair: Pair) -> Bool {
+  book.now < pair.main.ends
+    and not book.is_lost(pair.main)
+    and not book.is_lost(pair.backup)
+    and every other in book.commands {
+      not was_sent_in(other, pair.backup.id) and not is_in_line(book, other, pair.backup.id)
+    }
 }
 
 // An outage comes before a missed slot, and otherwise the earlier need does. The lower number wins
