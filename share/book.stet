@@ -53,8 +53,18 @@ pub fn Book.lost_at(self, slot: Slot) -> Moment? { (try @station(slot.station_id
 
 pub fn Book.is_lost(self, slot: Slot) -> Bool { @lost_at(slot) is not none }
 
+// Whether this is the earlier book, apart from which slots are lost at one station.
+pub spec fn Book.differs_only_at(self, earlier: Book, station_id: Str) -> Bool {
+  @now == earlier.now and @commands == earlier.commands and every slot: Slot {
+    if slot.station_id != station_id { @lost_at(slot) == earlier.lost_at(slot) }
+  }
+}
+
 // The book as it would be if this station went down now.
 pub fn Book.without(self, station_id: Str) -> Book {
+  claim result.differs_only_at(self, station_id)
+  claim if @station(station_id) is not none { result.station(station_id)?.is_down() == true }
+
   // A page's `now` is rounded down, but this outage has to come after every real one.
   latest = @stations.flat_map(station => station.outages.map(it => it.from + 1ms)).max() else @now
 

@@ -183,3 +183,17 @@ pub proof fn an_outage_gets_the_backup(book: Book, command: Command, pair: Pair)
 
   claim if contact(book, command) returns slot { slot == pair.backup }
 }
+
+// What the badge "Covered" promises. Whichever station fails next, the command still has a contact,
+// whatever has already happened to other stations and other commands.
+pub proof fn covered_survives_any_one_loss(
+  book: Book,
+  after: Book,
+  station_id: Text,
+  command: Command,
+) {
+  require book.is_safe() and book.commands.has(command) and of(book, command) is :covered
+  require after.differs_only_at(book, station_id)
+
+  claim if contact(after, command) returns slot { slot is not none }
+}
