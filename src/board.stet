@@ -1,9 +1,29 @@
 // The one query that most screens draw from.
 import server/backend { Now, User }
 import ../share/book { Book }
+import ../share/standing
 import ../share/utc
 import ./state { State }
 
 // Slots begin and end on whole minutes, so rounding the time loses nothing, and an idle page is
 // sent news only once a minute.
-export query current(_user: User, db: State, now: Now) -> Book { db.book(utc.round_down(now, 1m)) }
+export query current(_user: User, db: State, now: Now) -> Book {
+  claim succeeds and db.is_shown_by(result)
+  claim succeeds and result.now <= now and now - result.now < 1m
+  claim if succeeds and db.is_safe() { result.is_safe() }
+
+  // In the book that people are sent, no two commands are told to use the same slot.
+  claim if succeeds and db.is_safe() {
+    every one in result.commands {
+      every other in result.commands {
+        if one.id != other.id
+            and standing.contact(result, one) is some(mine)
+            and standing.contact(result, other) is some(theirs) {
+          mine.id != theirs.id
+        }
+      }
+    }
+  }
+
+  db.book(utc.round_down(now, 1m))
+}

@@ -96,3 +96,7 @@ pub fn held_slots_stay(before: State, after: State) -> Bool {
     (id, _, now) => now is not none or after.commands_in(id).is_empty(),
   )
 }
+
+pub fn stations_match_keys(before: State, after: State) -> Bool {
+  after.stations.all_changes(before.stations, (id, _, now) => now is none or now?.id == id)
+}

@@ -90,6 +90,11 @@ test "a command's slots are in the book" {
   expect broken_by("cora", db => db.slots.remove("inuvik 90")) is none
 }
 
+test "a station is saved under its id" {
+  expect broken_by("cora", db => db.stations.put("awarua", Station { id: "troll", name: "Awarua" }))
+    == "a station is saved under its id"
+}
+
 test "nobody reserves at a station that's down" {
   var before = sample_state()
   _ = before.stations.update(each("inuvik", "troll"), it => it.outages.push(Outage {

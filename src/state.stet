@@ -1,5 +1,7 @@
 // What the server saves, and the rules that it follows. Rows are held in memory, and each change is
 // synced to a log on disk before the reply is sent.
+part promises
+
 import unicode
 import server/members
 import server/private_rows { Private }
@@ -144,6 +146,7 @@ pub State is saved_state.Stored {
     // Only the tests that break a rule on purpose skip this proof.
     if not tx.skips_proof {
       proved require if before.is_safe() { after.is_safe() }
+      proved require if before.stations_match_keys() { after.stations_match_keys() }
     }
   }
 
@@ -154,41 +157,52 @@ pub State is saved_state.Stored {
       "a command's slots are in the book",
       rules.reserved_slots_are_real(before, after) and rules.held_slots_stay(before, after),
     )
+
+    checks.guard_rule("a station is saved under its id", rules.stations_match_keys(before, after))
   }
 }
-
-// The brief's promise, for the whole book. share/pair.stet shows that pairs which fit never
-// collide.
-pub spec fn State.is_safe(self) -> Bool {
-  every id: Int {
-    if @commands.row(id) is some(one) {
-      one.id == id and every other_id: Int {
-        if other_id != id and @commands.row(other_id) is some(other) { one.fits_beside(other) }
-      }
-    }
-  }
-}
-
-pub proof fn an_empty_book_is_safe() { claim State {}.is_safe() }
 
 // Older rows stay saved, but pages aren't sent them.
 const shown_history = 24h
 
 pub fn State.book(self, now: Moment) -> Book {
-  commands = @reserved_commands()
-    + @commands.all_with_key(it => it.stage, "waiting").values()
-    + @commands.all_by(it => it.sent_at).from(now - shown_history).values()
+  claim result.now == now and @is_shown_by(result)
+  claim if @is_safe() { result.is_safe() }
+  claim if @stations_match_keys() {
+    every id: Text { result.station(id) == @stations.row(id) }
+  }
 
+  commands = @shown_commands(now)
   Book {
     now,
-    stations: @stations.all_by(it => it.name).values(),
-    slots: @slots.all_by(it => it.starts).from(now - shown_history).values(),
+    stations: @shown_stations(),
+    slots: @shown_slots(now),
     operator_names: Map.of(
       commands,
       it => (copy it.operator_id, Text(@names.get(it.operator_id) else "")),
     ),
     commands,
   }
+}
+
+fn State.shown_stations(self) -> List<Station> {
+  claim @is_shown_by_stations(result)
+
+  @stations.all_by(it => it.name).values()
+}
+
+fn State.shown_slots(self, now: Moment) -> List<Slot> {
+  claim @is_shown_by_slots(result, now)
+
+  @slots.all_by(it => it.starts).from(now - shown_history).values()
+}
+
+fn State.shown_commands(self, now: Moment) -> List<Command> {
+  claim @is_shown_by_commands(result, now)
+
+  @reserved_commands()
+    + @commands.all_with_key(it => it.stage, "waiting").values()
+    + @commands.all_by(it => it.sent_at).from(now - shown_history).values()
 }
 
 pub fn State.add_command(edit self, operator_id: Str, take request: Request) -> Command {

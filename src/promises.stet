@@ -1,0 +1,62 @@
+// What's true of all the saved rows at once. None of this runs. state.stet proves that every change
+// keeps it true, and that the book which people are sent agrees with it.
+part of state
+
+// The brief's promise, for the whole book. share/pair.stet shows that pairs which fit never
+// collide.
+pub spec fn State.is_safe(self) -> Bool {
+  every id: Int {
+    if @commands.row(id) is some(one) {
+      one.id == id and every other_id: Int {
+        if other_id != id and @commands.row(other_id) is some(other) { one.fits_beside(other) }
+      }
+    }
+  }
+}
+
+// A slot names its station by id, and that's how a book finds its outages.
+pub spec fn State.stations_match_keys(self) -> Bool {
+  every id: Text {
+    if @stations.row(id) is some(station) { station.id == id }
+  }
+}
+
+pub proof fn an_empty_book_is_safe() { claim State {}.is_safe() and State {}.stations_match_keys() }
+
+// ## What a book has to show
+
+// It has only saved rows. It leaves out only slots that are over, and commands sent in those.
+pub spec fn State.is_shown_by(self, book: Book) -> Bool {
+  @is_shown_by_stations(book.stations)
+    and @is_shown_by_slots(book.slots, book.now)
+    and @is_shown_by_commands(book.commands, book.now)
+}
+
+spec fn State.is_shown_by_stations(self, shown: [Station]) -> Bool {
+  (every station in shown {
+    any id: Text { @stations.row(id) == station }
+  })
+    and every id: Text {
+      if @stations.row(id) is some(station) { shown.has(station) }
+    }
+}
+
+spec fn State.is_shown_by_slots(self, shown: [Slot], now: Moment) -> Bool {
+  (every slot in shown {
+    any id: Text { @slots.row(id) == slot }
+  })
+    and every id: Text {
+      if @slots.row(id) is some(slot) and now < slot.ends { shown.has(slot) }
+    }
+}
+
+spec fn State.is_shown_by_commands(self, shown: [Command], now: Moment) -> Bool {
+  (every command in shown {
+    any id: Int { @commands.row(id) == command }
+  })
+    and every id: Int {
+      if @commands.row(id) is some(command) {
+        shown.has(command) or (command.stage is :sent(slot) and slot.ends <= now)
+      }
+    }
+}
