@@ -2,11 +2,23 @@
 // share/standing.stet works out from the outages which backups are in use.
 import calls { Seen }
 import server/backend { Staff, Tx }
+import ../share/slot { Slot }
 import ../share/station { Outage, Reason }
 import ./access
 import ./state { State }
 
 export mutation mark_down(_: Staff, edit db: State, edit tx: Tx, id: Text, reason: Reason) {
+  claim succeeds == ((old db).stations.row(id) is some(was) and not was.is_down())
+  claim identical(db.commands, (old db).commands)
+    and db.stations.differs_only_at((old db).stations, id)
+
+  // Every slot that the station has left is lost, including one that's under way.
+  claim if succeeds {
+    db.stations.row(id) is some(down) and every slot: Slot {
+      if tx.now < slot.ends { down.lost_at(slot) is not none }
+    }
+  }
+
   var station = access.station(db, id)
   if station.is_down() {
     fail calls.invalid("{station.name} is already marked as down.")

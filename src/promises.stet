@@ -60,3 +60,38 @@ spec fn State.is_shown_by_commands(self, shown: [Command], now: Moment) -> Bool 
       }
     }
 }
+
+// ## Losing a station
+
+spec fn State.has_lost(self, slot: Slot) -> Bool {
+  @stations.row(slot.station_id) is some(station) and station.lost_at(slot) is not none
+}
+
+// The brief's promise, from the saved rows to the book that people are sent. If outages have taken
+// reserved slots at only one station, a command has its main slot, or its backup if that was lost.
+// It makes no difference whose main slots have gone by unreported.
+pub proof fn losing_one_station_leaves_a_contact(
+  db: State,
+  now: Moment,
+  station_id: Text,
+  command: Command,
+  pair: Pair,
+) {
+  require db.is_safe() and db.stations_match_keys()
+  require db.commands.row(command.id) == command and command.stage == :reserved(pair)
+  require every id: Int {
+    if db.commands.row(id) is some(other) {
+      match other.stage {
+        :waiting => true
+        :sent(slot) => slot.id != pair.backup.id
+        :reserved(theirs) => (if db.has_lost(theirs.main) { theirs.main.station_id == station_id })
+          and if db.has_lost(theirs.backup) { theirs.backup.station_id == station_id }
+      }
+    }
+  }
+
+  spec expected = if db.has_lost(pair.main) { pair.backup } else { pair.main }
+  claim if now < expected.ends and db.book(now) returns book {
+    if standing.contact(book, command) returns slot { slot == expected }
+  }
+}

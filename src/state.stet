@@ -9,7 +9,9 @@ import server/saved_state
 import server/store
 import ../share/book { Book }
 import ../share/command { Command, Request }
+import ../share/pair { Pair }
 import ../share/slot { Slot, longest_slot }
+import ../share/standing
 import ../share/station { Station }
 import ./roles { Role }
 import ./rules
