@@ -45,11 +45,15 @@ pub fn obstacle(book: Book, command: Command, slot: Slot) -> Obstacle? {
 }
 
 pub fn main_obstacle(book: Book, command: Command, slot: Slot) -> Obstacle? {
+  claim (result is none) == may_be_main(book, command, slot)
+
   if obstacle(book, command, slot) is some(found) { return found }
   :backup_of(try rival(book, command, pair => pair.backup.id == slot.id))
 }
 
 pub fn backup_obstacle(book: Book, command: Command, wanted: Pair) -> Obstacle? {
+  claim if is_unsent(book, command) { (result is none) == may_be_backup(book, command, wanted) }
+
   if obstacle(book, command, wanted.backup) is some(found) { return found }
   if standing.user_of(book, wanted.backup.id) is some(user) {
     if user.id != command.id { return :in_use_by(user.title()) }
@@ -80,18 +84,110 @@ fn rival(book: Book, command: Command, test_pair: pure fn(Pair) -> Bool) -> Text
 
 // Every pair that the command may reserve, with the one to propose first.
 pub fn pairs(book: Book, command: Command) -> List<Pair> {
+  claim if is_unsent(book, command) { are_all_the_options(book, command, result) }
+  claim every i, earlier in result {
+    every later in result[i..] { not is_better(book, command, later, earlier) }
+  }
+
+  options(book, command).sorted_by(pair => rank(book, command, pair))
+}
+
+fn options(book: Book, command: Command) -> List<Pair> {
+  claim if is_unsent(book, command) { are_all_the_options(book, command, result) }
+
   ticked = book.slots.filter(slot => command.request.in_view.has(slot.id))
-  ticked
-    .filter(main => main_obstacle(book, command, main) is none)
-    .flat_map(main => ticked.filter_map(backup => Pair.of(main, backup)))
-    .filter(pair => backup_obstacle(book, command, pair) is none)
-    .sorted_by(pair => rank(book, command, pair))
+  mains = ticked.filter(main => main_obstacle(book, command, main) is none)
+  pairs_among(mains, ticked).filter(pair => backup_obstacle(book, command, pair) is none)
+}
+
+fn pairs_among(mains: [Slot], backups: [Slot]) -> List<Pair> {
+  claim every pair: Pair {
+    result.has(pair) == (mains.has(pair.main) and backups.has(pair.backup))
+  }
+
+  mains.flat_map(main => backups.filter_map(backup => Pair.of(main, backup)))
 }
 
 // A command that only needs a new backup keeps its contact. After that, sharing a backup comes
 // first, since it leaves a slot free for the next emergency, and then the earliest slots.
 fn rank(book: Book, command: Command, pair: Pair) -> (Bool, Bool, Moment, Moment) {
+  claim result.0 == not has_contact_as_main(book, command, pair)
+  claim result.1 == not is_shared(book, command, pair.backup)
+  claim result.2 == pair.main.starts and result.3 == pair.backup.starts
+
   keeps_contact = standing.contact(book, command)?.id == pair.main.id
   shares_backup = not book.sharers(command, pair.backup).is_empty()
   (not keeps_contact, not shares_backup, pair.main.starts, pair.backup.starts)
+}
+
+// ## The rules, as NOTES.md gives them
+
+pub spec fn may_reserve(book: Book, command: Command, pair: Pair) -> Bool {
+  may_be_main(book, command, pair.main) and may_be_backup(book, command, pair)
+}
+
+spec fn is_usable(book: Book, command: Command, slot: Slot) -> Bool {
+  command.request.in_view.has(slot.id)
+    and book.now < slot.starts
+    and slot.ends <= command.request.deadline
+    and not book.is_lost(slot)
+}
+
+pub spec fn may_be_main(book: Book, command: Command, slot: Slot) -> Bool {
+  is_usable(book, command, slot) and every other in book.commands {
+    if other.id != command.id and other.stage is :reserved(theirs) {
+      slot.id != theirs.main.id and slot.id != theirs.backup.id
+    }
+  }
+}
+
+pub spec fn may_be_backup(book: Book, command: Command, pair: Pair) -> Bool {
+  is_usable(book, command, pair.backup) and every other in book.commands {
+    other.id == command.id or match other.stage {
+      :waiting => true
+      :sent(slot) => slot.id != pair.backup.id
+      :reserved(theirs) => pair.backup.id != theirs.main.id
+        and if pair.backup.id == theirs.backup.id {
+          pair.main.station_id != theirs.main.station_id
+            and not standing.is_in_line(book, other, pair.backup.id)
+        }
+    }
+  }
+}
+
+pub spec fn are_all_the_options(book: Book, command: Command, offered: [Pair]) -> Bool {
+  every pair: Pair {
+    offered.has(pair)
+      == (book.slots.has(pair.main)
+        and book.slots.has(pair.backup)
+        and may_reserve(book, command, pair))
+  }
+}
+
+pub spec fn is_unsent(book: Book, command: Command) -> Bool {
+  every saved in book.commands {
+    if saved.id == command.id { saved.stage is not :sent(_) }
+  }
+}
+
+spec fn is_better(book: Book, command: Command, one: Pair, other: Pair) -> Bool {
+  if has_contact_as_main(book, command, one) != has_contact_as_main(book, command, other) {
+    has_contact_as_main(book, command, one)
+  } else if is_shared(book, command, one.backup) != is_shared(book, command, other.backup) {
+    is_shared(book, command, one.backup)
+  } else if one.main.starts != other.main.starts {
+    one.main.starts < other.main.starts
+  } else {
+    one.backup.starts < other.backup.starts
+  }
+}
+
+spec fn has_contact_as_main(book: Book, command: Command, pair: Pair) -> Bool {
+  standing.contact(book, command) is some(slot) and slot.id == pair.main.id
+}
+
+spec fn is_shared(book: Book, command: Command, backup: Slot) -> Bool {
+  any other in book.commands {
+    other.id != command.id and other.stage is :reserved(theirs) and theirs.backup.id == backup.id
+  }
 }

@@ -31,6 +31,21 @@ export mutation release(user: User, edit db: State, seen: Seen<Version>) {
 // Saves the command with the chosen slots, in place of any that it had.
 pub fn reserve_for(edit db: State, now: Moment, command: Command, choice: Choice) -> Pair {
   claim if (old db).is_safe() { db.is_safe() }
+  claim if succeeds {
+    (old db).slots.row(choice.main_id) == result.main
+      and (old db).slots.row(choice.backup_id) == result.backup
+      and db.commands.row(command.id) is some(saved)
+      and saved.stage == :reserved(result)
+  }
+
+  // The server accepts just the pairs that the page would offer.
+  claim if (old db).book(now) returns book and planner.is_unsent(book, command) {
+    succeeds == any pair: Pair {
+      (old db).slots.row(choice.main_id) == pair.main
+        and (old db).slots.row(choice.backup_id) == pair.backup
+        and planner.may_reserve(book, command, pair)
+    }
+  }
 
   pair = Pair.of(access.slot(db, choice.main_id), access.slot(db, choice.backup_id))
     else fail calls.invalid("A backup has to be later than its main slot, and at another station.")
