@@ -63,7 +63,7 @@ spec fn State.is_shown_by_commands(self, shown: [Command], now: Moment) -> Bool 
 
 // ## Losing a station
 
-spec fn State.has_lost(self, slot: Slot) -> Bool {
+pub spec fn State.has_lost(self, slot: Slot) -> Bool {
   @stations.row(slot.station_id) is some(station) and station.lost_at(slot) is not none
 }
 

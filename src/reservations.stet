@@ -47,6 +47,20 @@ pub fn reserve_for(edit db: State, now: Moment, command: Command, choice: Choice
     }
   }
 
+  // Whatever those rules say, nobody is left holding a backup that some command already needs.
+  claim if succeeds
+      and (old db).is_safe()
+      and db.stations_match_keys()
+      and (old db).commands.row(command.id)?.stage is not some(:sent(_)) {
+    every id: Int {
+      if db.commands.row(id) is some(holder)
+          and holder.stage is :reserved(held)
+          and held.backup.id == result.backup.id {
+        now < held.main.ends and not db.has_lost(held.main)
+      }
+    }
+  }
+
   pair = Pair.of(access.slot(db, choice.main_id), access.slot(db, choice.backup_id))
     else fail calls.invalid("A backup has to be later than its main slot, and at another station.")
 

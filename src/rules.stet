@@ -66,6 +66,22 @@ pub fn new_reservations_are_up(before: State, after: State) -> Bool {
   )
 }
 
+// This asks the tables themselves, so it doesn't share a mistake with the planner.
+pub fn new_backups_are_unused(before: State, after: State, tx: Tx) -> Bool {
+  after.commands.all_new_values(
+    before.commands,
+    command => command.stage,
+    stage => {
+      :reserved(pair) = stage else return true
+      after.commands_in(pair.backup.id).all(holder => {
+        :reserved(held) = holder.stage else return false
+        lost_at = after.stations.get(held.main.station_id)?.lost_at(held.main)
+        tx.now < held.main.ends and lost_at is none
+      })
+    },
+  )
+}
+
 // ## How rows agree with one another
 
 pub fn reservations_fit_together(before: State, after: State) -> Bool {

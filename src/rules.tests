@@ -105,6 +105,21 @@ test "nobody reserves at a station that's down" {
     == "nobody reserves at a station that's down"
 }
 
+test "nobody reserves a backup that's in use" {
+  rule = "nobody reserves a backup that's in use"
+  sharing = reserved(2, "inuvik 20", "troll 60")
+  var lost = sample_state(), missed = sample_state(), sent = sample_state()
+  _ = lost.stations.update("kiruna", it => it.outages.push(Outage { from: minute(0) }))
+  missed.commands.put(1, reserved(1, "kiruna 0", "troll 60"))
+  sent.commands.put(1, Command { ..waiting(1, []), stage: :sent(slot_at("troll 60")) })
+  for before in [copy lost, missed, sent] {
+    expect broken_from("ann", before, db => db.commands.put(2, sharing)) == rule
+  }
+
+  // Command 1 gives up its claim by moving.
+  expect broken_from("ann", lost, db => db.commands.put(1, Command { ..sharing, id: 1 })) is none
+}
+
 test "a sent command never changes" {
   var before = sample_state()
   before.commands.put(1, Command { ..waiting(1, []), stage: :sent(slot_at("inuvik 10")) })

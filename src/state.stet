@@ -145,6 +145,11 @@ pub State is saved_state.Stored {
       rules.new_reservations_are_up(before, after),
     )
 
+    tx.guard_rule(
+      "nobody reserves a backup that's in use",
+      rules.new_backups_are_unused(before, after, tx),
+    )
+
     // Only the tests that break a rule on purpose skip this proof.
     if not tx.skips_proof {
       proved require if before.is_safe() { after.is_safe() }
