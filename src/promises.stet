@@ -14,6 +14,18 @@ pub spec fn State.is_safe(self) -> Bool {
   }
 }
 
+pub spec fn State.slots_carry_one_command(self) -> Bool {
+  every id: Int {
+    if @commands.row(id) is some(one) and one.stage is :sent(slot) {
+      every other_id: Int {
+        if other_id != id and @commands.row(other_id) is some(other) {
+          not standing.was_sent_in(other, slot.id)
+        }
+      }
+    }
+  }
+}
+
 // A slot names its station by id, and that's how a book finds its outages.
 pub spec fn State.stations_match_keys(self) -> Bool {
   every id: Text {
@@ -21,7 +33,9 @@ pub spec fn State.stations_match_keys(self) -> Bool {
   }
 }
 
-pub proof fn an_empty_book_is_safe() { claim State {}.is_safe() and State {}.stations_match_keys() }
+pub proof fn an_empty_book_is_safe() {
+  claim State {}.is_safe() and State {}.slots_carry_one_command() and State {}.stations_match_keys()
+}
 
 // ## What a book has to show
 

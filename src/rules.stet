@@ -44,6 +44,14 @@ pub fn sent_commands_stay(before: State, after: State) -> Bool {
   after.commands.all_old_rows(before.commands, command => command.stage is not :sent(_))
 }
 
+pub fn sent_slots_were_reserved(before: State, after: State, tx: Tx) -> Bool {
+  after.commands.all_changes(before.commands, (_, was, now) => {
+    some(:sent(slot)) = now?.stage else return true
+    some(:reserved(pair)) = was?.stage else return false
+    (slot == pair.main or slot == pair.backup) and slot.starts <= tx.now
+  })
+}
+
 pub fn new_reservations_are_ahead(before: State, after: State, tx: Tx) -> Bool {
   after.commands.all_new_values(
     before.commands,

@@ -111,7 +111,7 @@ test "nobody reserves a backup that's in use" {
   var lost = sample_state(), missed = sample_state(), sent = sample_state()
   _ = lost.stations.update("kiruna", it => it.outages.push(Outage { from: minute(0) }))
   missed.commands.put(1, reserved(1, "kiruna 0", "troll 60"))
-  sent.commands.put(1, Command { ..waiting(1, []), stage: :sent(slot_at("troll 60")) })
+  sent.commands.put(1, sent_in(1, "troll 60"))
   for before in [copy lost, missed, sent] {
     expect broken_from("ann", before, db => db.commands.put(2, sharing)) == rule
   }
@@ -120,9 +120,24 @@ test "nobody reserves a backup that's in use" {
   expect broken_from("ann", lost, db => db.commands.put(1, Command { ..sharing, id: 1 })) is none
 }
 
+fn sent_in(id: Int, slot_id: Str) -> Command {
+  Command { ..waiting(id, []), stage: :sent(slot_at(slot_id)) }
+}
+
+test "a command is sent in a slot of its own that has begun" {
+  rule = "a command is sent in a slot of its own that has begun"
+  var before = sample_state()
+  before.commands.put(2, reserved(2, "inuvik 10", "troll 60"))
+  expect broken_from("ann", before, db => db.commands.put(2, sent_in(2, "inuvik 10"))) is none
+  expect broken_from("ann", before, db => db.commands.put(2, sent_in(2, "troll 60"))) == rule
+  other_id = each(1, 3)
+  expect broken_from("ann", before, db => db.commands.put(other_id, sent_in(other_id, "inuvik 10")))
+    == rule
+}
+
 test "a sent command never changes" {
   var before = sample_state()
-  before.commands.put(1, Command { ..waiting(1, []), stage: :sent(slot_at("inuvik 10")) })
+  before.commands.put(1, sent_in(1, "inuvik 10"))
   expect broken_from("cora", before, db => db.commands.remove(1)) == "a sent command never changes"
 }
 

@@ -134,6 +134,12 @@ pub State is saved_state.Stored {
       tx.keeps_rule("a sent command never changes", rules.sent_commands_stay(before, after))
     proved require kept_sent
 
+    kept_sending = tx.keeps_rule(
+      "a command is sent in a slot of its own that has begun",
+      rules.sent_slots_were_reserved(before, after, tx),
+    )
+    proved require kept_sending
+
     kept_time = tx.keeps_rule(
       "nobody reserves a slot that has begun",
       rules.new_reservations_are_ahead(before, after, tx),
@@ -153,6 +159,10 @@ pub State is saved_state.Stored {
     // Only the tests that break a rule on purpose skip this proof.
     if not tx.skips_proof {
       proved require if before.is_safe() { after.is_safe() }
+      proved require if before.is_safe() and before.slots_carry_one_command() {
+        after.slots_carry_one_command()
+      }
+
       proved require if before.stations_match_keys() { after.stations_match_keys() }
     }
   }
