@@ -36,6 +36,14 @@ pub fn Command.pair(self) -> read Pair? {
   if @stage is :reserved(pair) { pair } else { none }
 }
 
+pub spec fn Command.holds(self, slot_id: Str) -> Bool {
+  match @stage {
+    :waiting => false
+    :reserved(pair) => pair.main.id == slot_id or pair.backup.id == slot_id
+    :sent(slot) => slot.id == slot_id
+  }
+}
+
 pub fn Command.fits_beside(self, other: Command) -> Bool {
   :reserved(mine) = @stage else return true
   :reserved(theirs) = other.stage else return true

@@ -21,5 +21,10 @@ pub fn Slot.is_on_antenna(self, station_id: Str, antenna: Str) -> Bool {
 }
 
 pub fn Slot.overlaps(self, other: Slot) -> Bool {
+  claim result
+    == (@is_on_antenna(other.station_id, other.antenna) and any moment: Moment {
+      @starts <= moment < @ends and other.starts <= moment < other.ends
+    })
+
   @starts < other.ends and other.starts < @ends and @is_on_antenna(other.station_id, other.antenna)
 }

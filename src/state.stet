@@ -233,7 +233,13 @@ pub fn State.reserved_commands(self) -> List<Command> {
   @commands.all_with_key(it => it.stage, "reserved").values()
 }
 
+// The rules ask this too, so only a claim would notice a mistake in it.
 pub fn State.commands_in(self, slot_id: Str) -> List<Command> {
+  claim every command in result { command.holds(slot_id) }
+  claim every id: Int {
+    if @commands.row(id) is some(command) and command.holds(slot_id) { result.has(command) }
+  }
+
   @commands.all_with_key(it => it.slot, slot_id).values()
 }
 
@@ -241,7 +247,12 @@ pub fn State.slots_at(self, station_id: Str) -> List<Slot> {
   @slots.all_with_key(it => it.station, station_id).values()
 }
 
+// The same goes for this.
 pub fn State.slot_overlapping(self, slot: Slot) -> Slot? {
+  claim (result is none) == every id: Text {
+    if @slots.row(id) is some(other) and other.id != slot.id { not other.overlaps(slot) }
+  }
+
   nearby = @slots.all_by(it => it.starts).from(slot.starts - longest_slot).before(slot.ends)
   nearby.values().first_where(other => other.id != slot.id and other.overlaps(slot))
 }
