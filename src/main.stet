@@ -13,12 +13,17 @@ import server/http
 import server/private_rows
 import server/saved_state
 import ./access
+import ./commands
 import ./people
+import ./privacy
 import ./routes
 import ./state { database }
 
 // Only access.read_note can look inside a saved note.
 claim never uses private_rows.read_as except [access.read_note]
+
+// And only these exports call it. To add another, prove in privacy.stet that it reveals nothing.
+claim never uses access.read_note except [commands.one, commands.update]
 
 fn main() {
   system.private_file_modes()  // so that this machine's other users can't read what it saves

@@ -33,8 +33,16 @@ pub spec fn State.stations_match_keys(self) -> Bool {
   }
 }
 
+// Who may read a note goes by its owner, so that has to be its command's operator.
+pub spec fn State.notes_match_commands(self) -> Bool {
+  every id: Int {
+    if @notes.row(id) is some(note) { @commands.row(id)?.operator_id == note.owner }
+  }
+}
+
 pub proof fn an_empty_book_is_safe() {
-  claim State {}.is_safe() and State {}.slots_carry_one_command() and State {}.stations_match_keys()
+  claim State {}.is_safe() and State {}.slots_carry_one_command()
+  claim State {}.stations_match_keys() and State {}.notes_match_commands()
 }
 
 // ## What a book has to show

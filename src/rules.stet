@@ -124,3 +124,13 @@ pub fn held_slots_stay(before: State, after: State) -> Bool {
 pub fn stations_match_keys(before: State, after: State) -> Bool {
   after.stations.all_changes(before.stations, (id, _, now) => now is none or now?.id == id)
 }
+
+pub fn notes_match_commands(before: State, after: State) -> Bool {
+  after.notes.all_changes(before.notes, (id, _, _) => note_matches_command(after, id))
+    and after.commands.all_changes(before.commands, (id, _, _) => note_matches_command(after, id))
+}
+
+fn note_matches_command(db: State, id: Int) -> Bool {
+  note = db.notes.get(id) else return true
+  db.commands.get(id)?.operator_id == note.owner
+}

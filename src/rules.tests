@@ -148,3 +148,15 @@ test "only its operator or a coordinator changes a note" {
   expect broken_from("bo", before, db => db.notes.remove(1))
     == "only its operator or a coordinator changes a note"
 }
+
+test "a note belongs to its command's operator" {
+  rule = "a note belongs to its command's operator"
+  note = state.Note { text: "Burn early" }
+  expect broken_by("cora", db => db.notes.put(1, Private("ann", note))) is none
+  expect broken_by("cora", db => db.notes.put(1, Private("cora", note))) == rule
+  expect broken_by("cora", db => db.notes.put(2, Private("ann", note))) == rule
+
+  var before = sample_state()
+  before.notes.put(1, Private("ann", note))
+  expect broken_from("ann", before, db => db.commands.remove(1)) == rule
+}

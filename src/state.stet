@@ -163,6 +163,10 @@ pub State is saved_state.Stored {
         after.slots_carry_one_command()
       }
 
+      proved require if before.is_safe() and before.notes_match_commands() {
+        after.notes_match_commands()
+      }
+
       proved require if before.stations_match_keys() { after.stations_match_keys() }
     }
   }
@@ -175,6 +179,10 @@ pub State is saved_state.Stored {
       rules.reserved_slots_are_real(before, after) and rules.held_slots_stay(before, after),
     )
 
+    checks.guard_rule(
+      "a note belongs to its command's operator",
+      rules.notes_match_commands(before, after),
+    )
     checks.guard_rule("a station is saved under its id", rules.stations_match_keys(before, after))
   }
 }
