@@ -19,23 +19,32 @@ export mutation mark_down(_: Staff, edit db: State, edit tx: Tx, id: Text, reaso
     }
   }
 
+  begin(edit db, tx.now, id, reason)
+}
+
+// A test can't make a `Staff`, so the generated runs call this and `end`.
+pub fn begin(edit db: State, now: Moment, id: Str, reason: Reason) {
   var station = access.station(db, id)
   if station.is_down() {
     fail calls.invalid("{station.name} is already marked as down.")
   }
 
-  station.outages.push(Outage { from: tx.now, reason })
+  station.outages.push(Outage { from: now, reason })
   db.stations.put(id, station)
 }
 
 // `outage_count` keeps an old screen from ending a newer outage than the one that it shows.
 export mutation mark_up(_: Staff, edit db: State, edit tx: Tx, id: Text, outage_count: Seen<Int>) {
+  end(edit db, tx.now, id, outage_count)
+}
+
+pub fn end(edit db: State, now: Moment, id: Str, outage_count: Seen<Int>) {
   var station = access.station(db, id)
   if not station.is_down() {
     fail calls.invalid("{station.name} is already marked as working.")
   }
 
   outage_count.check_unchanged(station.outages.size)
-  station.outages[station.outages.size - 1].until = tx.now
+  station.outages[station.outages.size - 1].until = now
   db.stations.put(id, station)
 }

@@ -1,0 +1,283 @@
+// Generated mornings, in which time passes, stations fail and recover, and commands are entered,
+// moved, edited, released, withdrawn and sent. Each step goes to the real mutations and to
+// model.tests, which have to agree on whether it's accepted, and on what everyone is then shown.
+import calls { Edit, Seen }
+import random { Rng }
+import time
+import server/backend { Tx, fake_user }
+import server/saved_state
+import ../share/advice
+import ../share/book { Book }
+import ../share/command { Command, Request, Version }
+import ../share/examples { book_of, minute, waiting }
+import ../share/pair { Pair }
+import ../share/planner
+import ../share/slot { Slot }
+import ../share/standing
+import ./board
+import ./commands { Details }
+import ./model { Model, fits_request }
+import ./outages
+import ./reservations { Choice }
+import ./roles { Role }
+import ./sending { Via }
+import ./slots
+import ./state { State }
+
+const station_ids: List<Text> = ["a", "b", "c", "d"]
+
+// Some of these touch, some overlap and some start together. Ties are in the order of their ids, as
+// they are in a book.
+const slot_ids: List<Text> = [
+  "a 10", "b 10", "c 15", "a 20", "d 20", "b 25", "c 30", "a 35", "d 35", "b 40", "c 40", "a 50",
+  "d 50", "b 55", "c 60", "d 70", "a 75", "b 80",
+]
+
+table Step    | weight: F64 {
+  enter       | 4.0
+  reserve     | 5.0
+  edit_ticks  | 1.0
+  release     | 0.7
+  withdraw    | 0.3
+  send        | 3.0
+  wait        | 4.0
+  mark_down   | 1.2
+  mark_up     | 3.0
+  remove_slot | 0.3
+}
+
+type Run { db: State, model: Model, rng: Rng }
+
+fn Run.new(seed: u32) -> Run {
+  book = book_of([waiting(0, slot_ids)])
+  var db = State {}
+  for station in book.stations { db.stations.put(station.id, station) }
+  for slot in book.slots { db.slots.put(slot.id, slot) }
+  Run { db, model: Model { now: minute(0), slots: book.slots }, rng: random.new(seed) }
+}
+
+fn Run.one_of<T: Copy>(edit self, items: [T]) -> T { items[@rng.below(items.size)] }
+
+// Makes a change as the store would, and expects it to be accepted just when the model allows it.
+fn Run.attempt<E>(edit self, is_allowed: Bool, change: fn(edit State, edit Tx) fails E) -> Bool {
+  var after = copy @db, tx = saved_state.fake_tx("ann", @model.now, Role.coordinator.rank())
+  change(edit after, edit tx) catch _ {
+    expect not is_allowed
+    return false
+  }
+
+  expect is_allowed
+  saved_state.run_rules(@db, after, edit tx)
+  expect tx.broken_rule is none
+  @db = after
+  true
+}
+
+fn Run.take_step(edit self, step: Step) {
+  match step {
+    :enter => @enter()
+    :wait => @model.now += @one_of([1m, 4m, 5m, 5m, 10m])
+    :mark_down => @mark_down(@one_of(station_ids))
+    :mark_up => @mark_up(@one_of(station_ids))
+    :remove_slot => @remove_slot(@one_of(copy @model.slots))
+    _ if @model.commands.is_empty() => {}
+    :reserve => @reserve(@rng.below(@model.commands.size))
+    :edit_ticks => @edit_ticks(@rng.below(@model.commands.size))
+    :release => @release(@rng.below(@model.commands.size))
+    :withdraw => @withdraw(@rng.below(@model.commands.size))
+    :send => @send(@rng.below(@model.commands.size), @one_of([Via.main, :backup, :backup]))
+  }
+}
+
+// ## The steps
+
+fn Run.some_request(edit self) -> Request {
+  var in_view = List<Text>()
+  for slot in @model.slots {
+    if @rng.chance(0.8) { in_view.push(slot.id) }
+  }
+
+  Request { satellite: "SAT", deadline: minute(@one_of([50, 69, 70, 90, 90, 90])), in_view }
+}
+
+fn form_for(request: Request) -> Details {
+  Request { satellite, deadline, in_view } = request
+  Details { satellite, date: time.date(deadline), clock: time.time_of_day(deadline), in_view }
+}
+
+fn seen(command: Command) -> Seen<Version> { Seen.of(command.version()) }
+fn is_unsent(command: Command) -> Bool { command.stage is not :sent(_) }
+
+// Usually a pair that's on offer. Otherwise it's any two slots, as an old screen might ask for.
+fn Run.some_slots(edit self, command: Command) -> (Slot, Slot) {
+  offers = @model.offers(command)
+  if offers.is_empty() or @rng.chance(0.3) {
+    two = @rng.sample(@model.slots, 2).sorted_by(slot => slot.starts)
+    return (two[0], two[1])
+  }
+
+  pair = if @rng.chance(0.5) { offers[0] } else { @one_of(offers) }
+  (pair.main, pair.backup)
+}
+
+fn Run.enter(edit self) {
+  command = Command { id: @db.last_command_id + 1, operator_id: "ann", request: @some_request() }
+  (main, backup) = @some_slots(command)
+  choice = Choice { main_id: main.id, backup_id: backup.id }
+  if @attempt(@model.may_reserve(command, main, backup), (db, tx) => {
+    _ = commands.add(fake_user("ann"), edit db, edit tx, choice, form_for(command.request))
+  }) {
+    @model.commands.push(Command { ..command, stage: :reserved(Pair { main, backup }) })
+    @expect_covered(command.id)
+  }
+}
+
+fn Run.reserve(edit self, at: Int) {
+  command = copy @model.commands[at]
+  (main, backup) = @some_slots(command)
+  choice = Choice { main_id: main.id, backup_id: backup.id }
+  if @attempt(is_unsent(command) and @model.may_reserve(command, main, backup), (db, tx) => {
+    reservations.reserve(fake_user("ann"), edit db, edit tx, seen(command), choice)
+  }) {
+    @model.commands[at].stage = :reserved(Pair { main, backup })
+    @expect_covered(command.id)
+  }
+}
+
+fn Run.edit_ticks(edit self, at: Int) {
+  (command, request) = (copy @model.commands[at], @some_request())
+  is_allowed = @model.now < request.deadline and match command.stage {
+    :waiting => true
+    :reserved(pair) => fits_request(request, pair.main) and fits_request(request, pair.backup)
+    :sent(_) => false
+  }
+
+  change = Edit.of(form_for(command.request), form_for(request))
+  if @attempt(is_allowed, (db, tx) => {
+    _ = commands.update(fake_user("ann"), edit db, edit tx, command.id, change)
+  }) {
+    @model.commands[at].request = request
+  }
+}
+
+fn Run.release(edit self, at: Int) {
+  command = copy @model.commands[at]
+  if @attempt(
+    is_unsent(command),
+    (db, _) => reservations.release(fake_user("ann"), edit db, seen(command)),
+  ) {
+    @model.commands[at].stage = :waiting
+  }
+}
+
+fn Run.withdraw(edit self, at: Int) {
+  command = copy @model.commands[at]
+  if @attempt(
+    is_unsent(command),
+    (db, _) => commands.withdraw(fake_user("ann"), edit db, seen(command)),
+  ) {
+    @model.commands.remove(at)
+  }
+}
+
+fn Run.send(edit self, at: Int, via: Via) {
+  command = copy @model.commands[at]
+  slot = if command.stage is :reserved(pair) {
+    some(if via is :main { pair.main } else { pair.backup })
+  } else {
+    none
+  }
+
+  is_allowed = slot is some(used)
+    and used.starts <= @model.now
+    and (via is :main or @model.line_for(used)[0] == command.id)
+  if @attempt(
+    is_allowed,
+    (db, tx) => sending.mark_sent(fake_user("ann"), edit db, edit tx, seen(command), via),
+  ) {
+    @model.commands[at].stage = :sent(slot else panic("it was allowed"))
+  }
+}
+
+fn Run.mark_down(edit self, id: Text) {
+  if @attempt(not @model.down.has(id), (db, tx) => outages.begin(edit db, tx.now, id, "")) {
+    @model.mark_down(id)
+  }
+}
+
+fn Run.mark_up(edit self, id: Text) {
+  count = Seen.of(@db.stations.get(id)?.outages.size else 0)
+  if @attempt(@model.down.has(id), (db, tx) => outages.end(edit db, tx.now, id, count)) {
+    @model.mark_up(id)
+  }
+}
+
+fn Run.remove_slot(edit self, slot: Slot) {
+  if @attempt(not @model.is_held(slot), (db, _) => slots.remove_if_free(edit db, slot.id)) {
+    @model.slots.retain(it => it != slot)
+  }
+}
+
+// ## What's expected after each
+
+fn Run.book(self) -> Book {
+  board.current(fake_user("bo"), @db, saved_state.fake_tx("bo", @model.now).now)
+}
+
+fn Run.expect_covered(self, id: Int) {
+  command = @db.commands.get(id) else panic("it was just saved")
+  expect standing.of(@book(), command) is :covered
+}
+
+fn Run.expect_agreement(self, book: Book) {
+  expect book.commands.sorted_by(it => it.id) == @model.commands
+  for command in @model.commands {
+    contact = @model.contact(command)
+    expect standing.contact(book, command) == contact
+    expect standing.of(book, command) == @model.standing(command)
+    (_, order) = advice.about(book, command).cut_text("Send it from ")
+    expect order.map(it => it.cut('.').0) == contact.map(slot => book.describe(slot))
+    if is_unsent(command) {
+      expect planner.pairs(book, command) == @model.offers(command)
+    }
+  }
+}
+
+// These don't ask the model.
+fn expect_no_harm(before: Book, after: Book) {
+  // A slot is for one command, whether that has been sent in it or is being told to use it.
+  in_use = after.commands.filter_map(command => {
+    if command.stage is :sent(slot) { some(slot) } else { standing.contact(after, command) }
+  })
+
+  expect Set.of(in_use.map(slot => slot.id)).size == in_use.size
+  for command in after.commands {
+    if not before.commands.has(command) { continue }
+
+    // Nothing that another command does takes away a contact that's under way.
+    if standing.contact(before, command) is some(slot) and slot.starts <= before.now {
+      expect standing.contact(after, command) == slot
+        or after.is_lost(slot)
+        or slot.ends <= after.now
+    }
+
+    // And no one step, such as an outage, leaves a covered command with nowhere to go.
+    if standing.of(before, command) is :covered and before.now == after.now {
+      expect standing.contact(after, command) is not none
+    }
+  }
+}
+
+test "the server agrees with the model all morning, and no command comes to harm" (seed: u32) {
+  set_time_limit(2m)
+  var run = Run(seed)
+  for _ in 0..4 { run.take_step(:enter) }
+  while run.model.now < minute(95) {
+    before = run.book()
+    step = Step.all[run.rng.weighted(Step.all.map(it => it.weight)) else panic("there are steps")]
+    run.take_step(step)
+    after = run.book()
+    run.expect_agreement(after)
+    expect_no_harm(before, after)
+  }
+}
