@@ -1,0 +1,94 @@
+// Two calls that arrive together. A run tries only a dozen orders or so, and `--for 1m` tries more.
+import calls { ExportCall }
+import tasks
+import server/scenarios { TestClient, wait }
+import ./account { signed_in }
+import ./helpers {
+  add_station, booking, enter, reserved_slots, seen_version, slot_hours, slot_id, standings,
+  station_id,
+}
+import ./main { play }
+import ./outages
+import ./sending
+import ./slots
+
+with scenarios
+
+fn small_network() -> TestClient {
+  admin = signed_in("admin")
+  add_station(admin, "Kiruna", ["09:02"])
+  add_station(admin, "Troll", ["09:03"])
+  add_station(admin, "Awarua", ["09:15"])
+  add_station(admin, "Inuvik", ["09:30"])
+  admin
+}
+
+// Returns whether each call was accepted. A refusal has to be the app's own, and not a broken rule.
+fn race<A: Owned, B: Owned>(
+  client: TestClient,
+  one: ExportCall<A>,
+  other: ExportCall<B>,
+) -> (Bool, Bool) {
+  statuses = tasks.map_index(2, i => {
+    if i == 0 { client.post_call(one).status() } else { client.post_call(other).status() }
+  })
+
+  expect statuses.all(status => status is 200 | 400)
+  (statuses[0] == 200, statuses[1] == 200)
+}
+
+test "a slot that's wanted as a backup and as a main slot goes to just one" {
+  play(() => {
+    admin = small_network()
+    as_backup = booking(admin, "Kiruna 09:02", "Awarua 09:15")
+    as_main = booking(admin, "Awarua 09:15", "Inuvik 09:30")
+    simulate(only: [], () => {
+      (is_backup, is_main) = race(admin, as_backup, as_main)
+      expect is_backup != is_main
+      expect reserved_slots(admin) == [
+        if is_backup { "#1 Kiruna 09:02, Awarua 09:15" } else { "#1 Awarua 09:15, Inuvik 09:30" },
+      ]
+    })
+  })
+}
+
+test "a slot is either reserved or removed" {
+  play(() => {
+    admin = small_network()
+    reserving = booking(admin, "Kiruna 09:02", "Awarua 09:15")
+    removing = Server.slots.remove([slot_id(admin, "Awarua 09:15")])
+    simulate(only: [], () => {
+      (is_reserved, is_removed) = race(admin, reserving, removing)
+      expect is_reserved != is_removed
+      expect standings(admin).size == if is_reserved { 1 } else { 0 }
+      expect slot_hours(admin).has("09:15–09:25") == is_reserved
+    })
+  })
+}
+
+test "an outage gets its backup, even as another command asks to share it" {
+  play(() => {
+    admin = small_network()
+    _ = enter(admin, "Kiruna 09:02", "Awarua 09:15")
+    sharing = booking(admin, "Troll 09:03", "Awarua 09:15")
+    outage = Server.outages.mark_down(station_id(admin, "Kiruna"), "")
+    simulate(only: [], () => {
+      (is_shared, is_down) = race(admin, sharing, outage)
+      expect is_down
+      expect standings(admin) == if is_shared { [:on_backup, :no_backup] } else { [:on_backup] }
+    })
+  })
+}
+
+test "of two commands that are marked as sent in one backup, only the first in line is" {
+  play(() => {
+    admin = small_network()
+    ids = ["Troll 09:03", "Kiruna 09:02"].map(main => enter(admin, main, "Awarua 09:15"))
+    wait(15m)
+    sends = ids.map(id => Server.sending.mark_sent(seen_version(admin, id), :backup))
+    simulate(only: [], () => {
+      expect race(admin, sends[0], sends[1]) == (false, true)
+      expect standings(admin) == [:stranded, :sent]
+    })
+  })
+}
