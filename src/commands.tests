@@ -149,6 +149,28 @@ test "an operator whose shared backup comes into use is proposed another" {
   })
 }
 
+test "an outage takes a shared backup from a command that wasn't reported, and both are told" {
+  play(() => {
+    (cora, ann) = (network(), joined("ann"))
+    missed = enter(ann, "Kiruna 10:00", "Svalbard 12:00")
+    lost = enter(ann, "Awarua 11:00", "Svalbard 12:00")
+    wait(70m)
+    (first, second) = (ann.open_tab("/commands/{missed}"), ann.open_tab("/commands/{lost}"))
+    gone_by = "Its main slot has gone by, and it isn't marked as sent."
+    expect first.texts(css(".advice")) == ["{gone_by} Send it from Svalbard A1 at Mon 1 Mar 12:00."]
+    expect first.texts(css("hgroup .badge")) == ["On backup"]
+    expect second.texts(css("hgroup .badge")) == ["No backup"]
+
+    mark_down(cora, "Awarua")
+    expect becomes_true(5s, () => first.texts(css("hgroup .badge")) == ["Stranded"])
+    expect first.texts(css(".advice"))
+      == ["{gone_by} Its backup has gone to #2 TERN. It needs new slots."]
+    expect becomes_true(5s, () => second.texts(css("hgroup .badge")) == ["On backup"])
+    expect second.texts(css(".advice"))
+      == ["Its main slot is lost to an outage. Send it from Svalbard A1 at Mon 1 Mar 12:00."]
+  })
+}
+
 test "maneuver notes are shown to their operator and a coordinator, and to nobody else" {
   play(() => {
     (cora, ann) = (network(), joined("ann"))

@@ -1,7 +1,7 @@
 import server/scenarios { TestClient, wait }
 import ./account { joined }
 import ./commands
-import ./helpers { enter, network, seen_version, standings }
+import ./helpers { enter, network, seen_version, slot_hours, standings }
 import ./main { play }
 
 with scenarios
@@ -36,5 +36,21 @@ test "of two commands that missed their main slots, only the first goes in the s
     wait(25h)
     expect send(ann, second, :backup) fails e and e.message == "That backup went to #2 TERN."
     expect standings(ann) == [:overdue]
+  })
+}
+
+test "a slot and its sent command are shown for a day, and an unsent command stays" {
+  play(() => {
+    cora = network()
+    sent = enter(cora, "Kiruna 10:00", "Svalbard 12:00")
+    _ = enter(cora, "Troll 10:30", "Svalbard 12:00")
+    wait(1h)
+    send(cora, sent, :main)
+    wait(24h)
+    expect standings(cora) == [:sent, :overdue] and slot_hours(cora)[0] == "10:00–10:10"
+    wait(1m)
+    expect standings(cora) == [:overdue] and slot_hours(cora)[0] == "10:30–10:40"
+    wait(24h)
+    expect standings(cora) == [:overdue] and slot_hours(cora).is_empty()
   })
 }

@@ -2,7 +2,8 @@ import test_tabs { css }
 import server/scenarios { anonymous, wait }
 import ./account { joined, signed_in }
 import ./board
-import ./helpers { ten_minutes_from }
+import ./helpers { enter, network, seen_version, slot_hours, station_id, ten_minutes_from }
+import ./sending
 import ./slots
 import ./main { play }
 
@@ -51,5 +52,34 @@ test "a station is renamed, and removed once it has no slots to come" with scena
     tab.click("Remove station")
     tab.click("Remove")
     expect tab.is_visible("No coordinator has entered a station yet.")
+  })
+}
+
+test "a station can't be renamed as another, though it can be respelled" with scenarios {
+  play(() => {
+    cora = network()
+    troll = station_id(cora, "Troll")
+    expect cora.send(Server.stations.rename(troll, Edit.of("Troll", "KIRUNA"))) fails e
+      and e.message == "Kiruna is already in the book."
+    expect cora.send(Server.stations.rename(troll, Edit.of("Troll", "TROLL"))) == "TROLL"
+  })
+}
+
+test "a station stays while a command holds one of its slots, or was sent in one" with scenarios {
+  play(() => {
+    cora = network()
+    id = enter(cora, "Kiruna 10:00", "Svalbard 12:00")
+    (remove_kiruna, remove_svalbard) = (
+      Server.stations.remove(station_id(cora, "Kiruna")),
+      Server.stations.remove(station_id(cora, "Svalbard")),
+    )
+    wait(5h)
+    expect cora.send(remove_svalbard) fails e and e.message.contains("#1 TERN has the slot")
+    cora.send(Server.sending.mark_sent(seen_version(cora, id), :main))
+    expect cora.send(remove_kiruna) fails e and e.message.contains("#1 TERN has the slot")
+
+    cora.send(remove_svalbard)
+    expect slot_hours(cora).map(it => Text(it.first_bytes(5)))
+      == ["10:00", "10:30", "11:00", "11:30", "12:30", "14:00", "17:55"]
   })
 }
