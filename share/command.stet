@@ -32,6 +32,17 @@ pub data Command { key id: Int, operator_id: Text, request: Request, stage: Stag
 
 pub Command is Json
 
+// This rests on the `where` of Command and of Pair, so loosening either loses the proof.
+pub proof fn every_reservation_is_well_formed(command: Command) {
+  claim if command.stage is :reserved(pair) {
+    pair.main.ends <= pair.backup.starts
+      and pair.main.station_id != pair.backup.station_id
+      and every slot in [pair.main, pair.backup] {
+        command.request.in_view.has(slot.id) and slot.ends <= command.request.deadline
+      }
+  }
+}
+
 pub fn Command.pair(self) -> read Pair? {
   if @stage is :reserved(pair) { pair } else { none }
 }
