@@ -169,16 +169,18 @@ pub proof fn one_loss_leaves_a_contact(book: Book, command: Command, pair: Pair)
   claim if contact(book, command) returns slot { slot is not none }
 }
 
-// The brief's promise. If outages have only taken main slots at one station, a command that has
-// lost its own is given its backup, even if others have let theirs go by unreported.
+// The brief's promise. If those that share a backup have lost main slots at only one station, the
+// command that was there is given it, even if the others have let theirs go by unreported.
 pub proof fn an_outage_gets_the_backup(book: Book, command: Command, pair: Pair) {
   require book.is_safe() and book.commands.has(command) and command.stage == :reserved(pair)
   require book.is_lost(pair.main) and not book.is_lost(pair.backup) and book.now < pair.backup.ends
   require every other in book.commands {
     not was_sent_in(other, pair.backup.id)
-      and if other.stage is :reserved(theirs) and book.is_lost(theirs.main) {
-        theirs.main.station_id == pair.main.station_id
-      }
+      and if other.stage is :reserved(theirs)
+          and theirs.backup.id == pair.backup.id
+          and book.is_lost(theirs.main) {
+            theirs.main.station_id == pair.main.station_id
+          }
   }
 
   claim if contact(book, command) returns slot { slot == pair.backup }

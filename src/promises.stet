@@ -89,9 +89,9 @@ pub spec fn State.has_lost(self, slot: Slot) -> Bool {
   @stations.row(slot.station_id) is some(station) and station.lost_at(slot) is not none
 }
 
-// The brief's promise, from the saved rows to the book that people are sent. If outages have taken
-// reserved slots at only one station, a command has its main slot, or its backup if that was lost.
-// It makes no difference whose main slots have gone by unreported.
+// The brief's promise, from the saved rows to the book that people are sent. If a command and those
+// that share its backup have lost slots at only one station, it has its main slot, or its backup if
+// that was lost. It makes no difference whose main slots have gone by unreported.
 pub proof fn losing_one_station_leaves_a_contact(
   db: State,
   now: Moment,
@@ -106,8 +106,11 @@ pub proof fn losing_one_station_leaves_a_contact(
       match other.stage {
         :waiting => true
         :sent(slot) => slot.id != pair.backup.id
-        :reserved(theirs) => (if db.has_lost(theirs.main) { theirs.main.station_id == station_id })
-          and if db.has_lost(theirs.backup) { theirs.backup.station_id == station_id }
+        :reserved(theirs) => if theirs.backup.id == pair.backup.id {
+          every slot in [theirs.main, theirs.backup] {
+            if db.has_lost(slot) { slot.station_id == station_id }
+          }
+        }
       }
     }
   }
