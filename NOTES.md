@@ -2,7 +2,7 @@
 
 ## Open questions
 - **May more than two commands share a backup?** The brief says "two". We read that as a test for any two, so three may share if their main slots are at three stations. Losing one station still sends only one of them there.
-- **What if two commands need one backup?** That takes two failures, which the brief leaves open. Only one gets it. A command that lost its main slot to an outage comes before one whose main slot merely went by, and otherwise the first to need it keeps it. The other is shown as stranded.
+- **What if two commands need one backup?** That takes two failures, which the brief leaves open. Only one gets it. A command that lost its main slot to an outage comes before one whose main slot merely went by, and otherwise the first to need it keeps it, or in a tie the lower number. The other is shown as stranded.
 - **May a command have a main slot alone, if no backup can be found?** We say no, since the brief gives every command both. It waits in the book with no slots, and everyone sees that it needs them.
 - **Should an urgent newcomer move other reservations?** We say no: the app never moves one by itself. It shows who holds each slot, and that operator or a coordinator can move.
 

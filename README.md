@@ -10,32 +10,56 @@ The app sends no mail or alarm about an outage, and it doesn't predict passes or
 
 ## What's proved
 For every change that this server can make, starting from an empty book:
+- A backup is later than its main slot and at another station. Both slots are ticked, and end by the deadline.
 - No two commands have one main slot, nobody's backup is anybody's main slot, and commands that share a backup have their main slots at different stations. So losing one station never sends two to the same slot.
-- Nobody reserves a slot that has begun, and a command that was sent never changes.
+- Nobody reserves a slot that has begun.
+- A command is marked as sent only in a slot that it had reserved and that has begun. It then never changes, and no other is marked as sent in that slot.
 - Only a coordinator changes stations and slots. Only its operator or a coordinator changes a command.
 
-For the function that says which slot a command should use now:
-- It never gives two commands the same slot, however many stations are down, nor a slot that's over or ends after the deadline.
-- If the only main slots that have failed are at one station, each of those commands gets its backup, unless that's lost, over or already used. Working out which slots an outage covers is only tested.
+For the book that people are sent:
+- It has only saved rows, including every station, every unsent command and every slot that isn't over.
+- A slot is lost if its station is down for any part of it, and not otherwise. An outage that's marked during a slot counts however short it is.
+- No two commands are told to use the same slot, however many stations are down. None is told to use a slot that's lost, over or ends after its deadline.
+- A command has its main slot until that's lost or over.
+- If it's lost, the command gets its backup, even if others that share it have let their main slots go by unreported. That holds as long as those that share it have lost slots at just that one station, and the backup isn't over or already sent in.
+- After more failures, a backup goes to the command that's first by the order in NOTES.md.
+- A command that's shown as "Covered" still has a slot if any one station goes down at that moment.
+- The badge and the sentence "Send it from …" name that same slot. With no slot, they don't tell anyone to send.
 
-Only one function can open a saved maneuver note, and only for the operator that it's saved under or a coordinator.
+For reserving:
+- The pairs on offer are exactly those that the rules allow, in the order that NOTES.md gives. The server's one function for reserving accepts just the pairs that those rules allow, and saves the pair that was asked for.
+- It never reserves a lost slot, nor a backup that another command needs.
+
+For maneuver notes:
+- A note is always saved under its command's operator, and is opened only for them or a coordinator.
+- Only the calls that show and edit a command can open one. For anyone else, their replies and refusals are the same whatever it says.
+
+### Where the proofs stop
+- They end at the book, the badge and the sentence. Nothing is proved about how the page draws those, or how a slot's place and time are put in words. A command's screen fetches the command and the book separately.
+- They take the server's clock as right. If it's set back, a slot that had begun is on offer again, and an outage counts only from the time that was recorded.
+- They trust Stet's store and accounts, and say nothing of a call that panics, or of how long a reply takes.
+- Rows from a backup or another release aren't proved. A start checks that their reservations fit together and are in the book, and that notes and stations are filed correctly.
 
 ## What's checked on every change
-A backup is later than its main slot and at another station. Both slots are in the book, are ticked, end by the deadline, and are at working stations when they're reserved. A slot never changes, overlaps another on its antenna, or carries two commands.
+- Both slots are in the book, and stay there. When they're reserved, their stations are working and the backup isn't in use.
+- A slot never changes, or overlaps another on its antenna. The search for an overlap is proved, and matching the antennas' names is only tested.
+- Only its operator or a coordinator changes a note, and only a coordinator sets someone else's name.
 
 ## What's only tested
-- That every safe pair is offered, with a shared backup first. Generated books are compared with a slow model.
-- Who gets a backup after two failures.
-- That no reply gives away a note or an email address.
-- Old screens, races, lost replies and restarts.
-- Everything that the page shows. Nothing about the page is proved.
+- Whole mornings, in which time passes, stations fail and recover, and commands are entered, moved, edited, released, withdrawn and sent. src/runs.tests generates them, and compares every step with a slow model. Only tests show that:
+  - a valid edit, release, withdrawal or send is accepted, and a station that's marked as working gets its slots back;
+  - only the first in line is marked as sent in a shared backup, and nobody takes a backup that's under way;
+  - nobody is told to use a main slot in which another command was sent.
+- That only invited people get in, who may invite or give roles, and that no reply gives away an email address.
+- Old screens, lost replies, restarts and races. Each race is tried in only about ten orders.
+- Everything that the page shows.
 
 To check it all, run `stet prove --thorough` and `stet test --thorough --scripts`. Run `stet accept` after changing a saved type.
 
 ## Reading the code
 NOTES.md has the rules and the open questions.
 - share/ has the rules as plain functions, which both sides use. Start with pair.stet, planner.stet and standing.stet.
-- src/ is the server. state.stet and rules.stet say what's saved and how it may change, and access.stet says who may do what.
+- src/ is the server. state.stet and rules.stet say what's saved and how it may change, and access.stet says who may do what. promises.stet and privacy.stet are only for the proofs.
 - site/ is the page, which starts in site/src/app.stet.
 
 The page uses Stet's look, data_table, dialog, menus, toasts, tooltips and icons. It leaves out these parts:

@@ -255,7 +255,7 @@ pub fn State.slots_at(self, station_id: Str) -> List<Slot> {
   @slots.all_with_key(it => it.station, station_id).values()
 }
 
-// The same goes for this.
+// A route and its rule both rely on this too.
 pub fn State.slot_overlapping(self, slot: Slot) -> Slot? {
   claim (result is none) == every id: Text {
     if @slots.row(id) is some(other) and other.id != slot.id { not other.overlaps(slot) }
