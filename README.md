@@ -51,7 +51,7 @@ For maneuver notes:
   - only the first in line is marked as sent in a shared backup, and nobody takes a backup that's under way;
   - nobody is told to use a main slot in which another command was sent.
 - That only invited people get in, who may invite or give roles, and that no reply gives away an email address.
-- Old screens, lost replies, restarts and races. Each race is tried in only about ten orders.
+- Old screens, lost replies, restarts and races. Each race is tried in only 4 to 13 orders, unless you add `--for`.
 - Everything that the page shows.
 
 To check it all, run `stet prove --thorough` and `stet test --thorough --scripts`. Run `stet accept` after changing a saved type.

@@ -1,4 +1,4 @@
-// Two calls that arrive together. A run tries only a dozen orders or so, and `--for 1m` tries more.
+// Two calls that arrive together. A run tries only a few orders, and `--for 1m` tries thousands.
 import calls { ExportCall }
 import tasks
 import server/scenarios { TestClient, wait }
