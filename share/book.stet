@@ -53,6 +53,11 @@ pub fn Book.lost_at(self, slot: Slot) -> Moment? { (try @station(slot.station_id
 
 pub fn Book.is_lost(self, slot: Slot) -> Bool { @lost_at(slot) is not none }
 
+// Whether people see the slot's station as down. This doesn't go by an outage's times.
+pub spec fn Book.shows_as_down(self, slot: Slot) -> Bool {
+  @station(slot.station_id) is some(station) and station.is_down()
+}
+
 // Whether this is the earlier book, apart from which slots are lost at one station.
 pub spec fn Book.differs_only_at(self, earlier: Book, station_id: Str) -> Bool {
   @now == earlier.now and @commands == earlier.commands and every slot: Slot {

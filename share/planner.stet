@@ -36,6 +36,8 @@ pub fn Obstacle.phrase(self) -> Text {
 
 // What rules a slot out as a main slot and as a backup alike.
 pub fn obstacle(book: Book, command: Command, slot: Slot) -> Obstacle? {
+  claim if result is none { not book.shows_as_down(slot) }
+
   if slot.starts <= book.now { return :begun }
   if command.request.deadline < slot.ends { return :after_deadline }
   if book.is_lost(slot) { return :station_down }

@@ -31,6 +31,9 @@ pub fn of(book: Book, command: Command) -> Standing {
   claim (result is :overdue)
     == (command.stage is not :sent(_) and command.request.deadline <= book.now)
   claim (result is :covered) == (command.stage is :reserved(pair) and is_covered(book, pair))
+  claim if result is :covered and command.stage is :reserved(pair) {
+    not book.shows_as_down(pair.main) and not book.shows_as_down(pair.backup)
+  }
 
   if command.stage is :sent(_) { return :sent }
   if command.request.deadline <= book.now { return :overdue }
@@ -57,6 +60,7 @@ pub fn contact(book: Book, command: Command) -> Slot? {
     book.now < slot.ends <= command.request.deadline and not book.is_lost(slot)
   }
 
+  claim if result is some(slot) { not book.shows_as_down(slot) }
   claim if command.stage is :reserved(pair)
       and not book.is_lost(pair.main)
       and book.now < pair.main.ends {
