@@ -19,6 +19,7 @@ For every change that this server can make, starting from an empty book:
 For the book that people are sent:
 - It has only saved rows, including every station, every unsent command and every slot that isn't over.
 - A slot is lost if its station is down for any part of it, and not otherwise. An outage that's marked during a slot counts however short it is.
+- While a station is shown as down, no command is told to use it, shown as covered by it or offered a slot there, even if the clock was wrong when it was marked.
 - No two commands are told to use the same slot, however many stations are down. None is told to use a slot that's lost, over or ends after its deadline.
 - A command has its main slot until that's lost or over.
 - If it's lost, the command gets its backup, even if others that share it have let their main slots go by unreported. That holds as long as those that share it have lost slots at just that one station, and the backup isn't over or already sent in.
@@ -36,7 +37,7 @@ For maneuver notes:
 
 ### Where the proofs stop
 - They end at the book, the badge and the sentence. Nothing is proved about how the page draws those, or how a slot's place and time are put in words. A command's screen fetches the command and the book separately.
-- They take the server's clock as right. If it's set back, a slot that had begun is on offer again, and an outage counts only from the time that was recorded.
+- They take the server's clock as right. If it's set back, a slot that had begun is on offer again, and an outage that has ended keeps the times that were recorded.
 - They trust Stet's store and accounts, and say nothing of a call that panics, or of how long a reply takes.
 - Rows from a backup or another release aren't proved. A start checks that their reservations fit together and are in the book, and that notes and stations are filed correctly.
 

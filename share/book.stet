@@ -49,7 +49,9 @@ pub fn Book.sharers(self, command: Command, slot: Slot) -> List<Command> {
   @commands.filter(other => other.id != command.id and other.pair()?.backup.id == slot.id)
 }
 
-pub fn Book.lost_at(self, slot: Slot) -> Moment? { (try @station(slot.station_id)).lost_at(slot) }
+pub fn Book.lost_at(self, slot: Slot) -> Moment? {
+  (try @station(slot.station_id)).lost_at(slot, @now)
+}
 
 pub fn Book.is_lost(self, slot: Slot) -> Bool { @lost_at(slot) is not none }
 

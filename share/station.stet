@@ -12,13 +12,17 @@ pub data Outage { from: Moment, until: Moment? = none, reason: Reason = "" }
 
 pub Outage is Json
 
-pub spec fn Outage.is_on_at(self, moment: Moment) -> Bool {
-  @from <= moment and if @until is some(until) { moment < until }
+// One that hasn't ended is on from now, even if a fast clock dated it later.
+pub spec fn Outage.is_on_at(self, moment: Moment, now: Moment) -> Bool {
+  match @until {
+    some(until) => @from <= moment < until
+    none => @from <= moment or now <= moment
+  }
 }
 
 // Whether any moment of the slot falls in this outage.
-pub spec fn Outage.covers_part_of(self, slot: Slot) -> Bool {
-  any moment: Moment { slot.starts <= moment < slot.ends and @is_on_at(moment) }
+pub spec fn Outage.covers_part_of(self, slot: Slot, now: Moment) -> Bool {
+  any moment: Moment { slot.starts <= moment < slot.ends and @is_on_at(moment, now) }
 }
 
 // The outages are in order, and only the last can still be going on.
@@ -36,19 +40,24 @@ pub fn Station.is_down(self) -> Bool {
 
 // Returns when the slot was lost, if the station is down for any part of it. An outage that hasn't
 // ended is taken to go on for good.
-pub fn Station.lost_at(self, slot: Slot) -> Moment? {
+pub fn Station.lost_at(self, slot: Slot, now: Moment) -> Moment? {
   claim if result is none {
-    every outage in @outages { not outage.covers_part_of(slot) }
+    every outage in @outages { not outage.covers_part_of(slot, now) }
   }
 
   // An outage that's marked during the slot counts even if it's ended in the same millisecond.
   claim if result is some(since) {
     any at, outage in @outages {
       outage.from == since
-        and (outage.covers_part_of(slot) or slot.starts < since < slot.ends)
-        and every earlier in @outages[..at] { not earlier.covers_part_of(slot) }
+        and (outage.covers_part_of(slot, now) or slot.starts < since < slot.ends)
+        and every earlier in @outages[..at] { not earlier.covers_part_of(slot, now) }
     }
   }
 
-  @outages.first_where(it => it.from < slot.ends and slot.starts < (it.until else slot.ends))?.from
+  first = try @outages.first_where(it => match it.until {
+    some(until) => it.from < slot.ends and slot.starts < until
+    none => min(it.from, now) < slot.ends
+  })
+
+  first.from
 }

@@ -15,7 +15,7 @@ export mutation mark_down(_: Staff, edit db: State, edit tx: Tx, id: Text, reaso
   // Every slot that the station has left is lost, including one that's under way.
   claim if succeeds {
     db.stations.row(id) is some(down) and every slot: Slot {
-      if tx.now < slot.ends { down.lost_at(slot) is not none }
+      if tx.now < slot.ends { down.lost_at(slot, tx.now) is not none }
     }
   }
 

@@ -85,8 +85,8 @@ spec fn State.is_shown_by_commands(self, shown: [Command], now: Moment) -> Bool 
 
 // ## Losing a station
 
-pub spec fn State.has_lost(self, slot: Slot) -> Bool {
-  @stations.row(slot.station_id) is some(station) and station.lost_at(slot) is not none
+pub spec fn State.has_lost(self, slot: Slot, now: Moment) -> Bool {
+  @stations.row(slot.station_id) is some(station) and station.lost_at(slot, now) is not none
 }
 
 // The brief's promise, from the saved rows to the book that people are sent. If a command and those
@@ -108,14 +108,14 @@ pub proof fn losing_one_station_leaves_a_contact(
         :sent(slot) => slot.id != pair.backup.id
         :reserved(theirs) => if theirs.backup.id == pair.backup.id {
           every slot in [theirs.main, theirs.backup] {
-            if db.has_lost(slot) { slot.station_id == station_id }
+            if db.has_lost(slot, now) { slot.station_id == station_id }
           }
         }
       }
     }
   }
 
-  spec expected = if db.has_lost(pair.main) { pair.backup } else { pair.main }
+  spec expected = if db.has_lost(pair.main, now) { pair.backup } else { pair.main }
   claim if now < expected.ends and db.book(now) returns book {
     if standing.contact(book, command) returns slot { slot == expected }
   }

@@ -56,7 +56,7 @@ pub fn reserve_for(edit db: State, now: Moment, command: Command, choice: Choice
       if db.commands.row(id) is some(holder)
           and holder.stage is :reserved(held)
           and held.backup.id == result.backup.id {
-        now < held.main.ends and not db.has_lost(held.main)
+        now < held.main.ends and not db.has_lost(held.main, now)
       }
     }
   }

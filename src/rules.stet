@@ -83,7 +83,7 @@ pub fn new_backups_are_unused(before: State, after: State, tx: Tx) -> Bool {
       :reserved(pair) = stage else return true
       after.commands_in(pair.backup.id).all(holder => {
         :reserved(held) = holder.stage else return false
-        lost_at = after.stations.get(held.main.station_id)?.lost_at(held.main)
+        lost_at = after.stations.get(held.main.station_id)?.lost_at(held.main, tx.now)
         tx.now < held.main.ends and lost_at is none
       })
     },
