@@ -3,8 +3,9 @@
 import test_tabs { css }
 import server/scenarios { TestClient, move_clock }
 import ./account { joined }
-import ./helpers { enter, mark_down, network, standings }
+import ./helpers { enter, mark_down, network, seen_version, standings }
 import ./main { play }
+import ./sending
 
 with scenarios
 
@@ -33,5 +34,17 @@ test "a rehearsal starts now, even if another outage is dated later" with test_t
     tab = cora.open_tab("/")
     tab.type("Rehearse an outage", "What if Kiruna fails?")
     expect tab.texts(css("tbody .badge")) == ["On backup"]
+  })
+}
+
+test "a slot that has carried a command isn't reserved again" {
+  play(() => {
+    (_, ann) = (network(), joined("ann"))
+    id = enter(ann, "Kiruna 10:00", "Svalbard 12:00")
+    move_clock(1h)
+    ann.send(Server.sending.mark_sent(seen_version(ann, id), :main))
+    move_clock(-5m)
+    expect enter(ann, "Kiruna 10:00", "Troll 14:00") fails e
+      and e.message == "Nothing was reserved. Kiruna A1 at Mon 1 Mar 10:00 is in use by #1 TERN."
   })
 }
