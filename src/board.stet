@@ -25,5 +25,14 @@ export query current(_user: User, db: State, now: Now) -> Book {
     }
   }
 
+  // Nor is one told to use a slot in which another was sent.
+  claim if succeeds and db.is_safe() and db.slots_carry_one_command() {
+    every one in result.commands {
+      every other in result.commands {
+        if standing.contact(result, one) is some(mine) { not standing.was_sent_in(other, mine.id) }
+      }
+    }
+  }
+
   db.book(utc.round_down(now, 1m))
 }

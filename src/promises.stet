@@ -14,12 +14,14 @@ pub spec fn State.is_safe(self) -> Bool {
   }
 }
 
+// Once a command is sent in a slot, no other is sent in it, or has it as a main slot.
 pub spec fn State.slots_carry_one_command(self) -> Bool {
   every id: Int {
     if @commands.row(id) is some(one) and one.stage is :sent(slot) {
       every other_id: Int {
         if other_id != id and @commands.row(other_id) is some(other) {
           not standing.was_sent_in(other, slot.id)
+            and if other.stage is :reserved(pair) { pair.main.id != slot.id }
         }
       }
     }
