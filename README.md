@@ -13,14 +13,14 @@ For every change that this server can make, starting from an empty book:
 - A backup is later than its main slot and at another station. Both slots are ticked, and end by the deadline.
 - No two commands have one main slot, nobody's backup is anybody's main slot, and commands that share a backup have their main slots at different stations. So losing one station never sends two to the same slot.
 - Nobody reserves a slot that has begun.
-- A command is marked as sent only in a slot that it had reserved and that has begun. It then never changes, and no other is marked as sent in that slot.
+- A command is marked as sent only in a slot that it had reserved and that has begun. It then never changes, and no other is marked as sent in that slot or has it as a main slot.
 - Only a coordinator changes stations and slots. Only its operator or a coordinator changes a command.
 
 For the book that people are sent:
 - It has only saved rows, including every station, every unsent command and every slot that isn't over.
 - A slot is lost if its station is down for any part of it, and not otherwise. An outage that's marked during a slot counts however short it is.
 - While a station is shown as down, no command is told to use it, shown as covered by it or offered a slot there, even if the clock was wrong when it was marked.
-- No two commands are told to use the same slot, however many stations are down. None is told to use a slot that's lost, over or ends after its deadline.
+- No two commands are told to use the same slot, however many stations are down. None is told to use a slot that's lost, is over, ends after its deadline or has carried another.
 - A command has its main slot until that's lost or over.
 - If it's lost, the command gets its backup, even if others that share it have let their main slots go by unreported. That holds as long as those that share it have lost slots at just that one station, and the backup isn't over or already sent in.
 - After more failures, a backup goes to the command that's first by the order in NOTES.md.
@@ -37,7 +37,7 @@ For maneuver notes:
 
 ### Where the proofs stop
 - They end at the book, the badge and the sentence. Nothing is proved about how the page draws those, or how a slot's place and time are put in words. A command's screen fetches the command and the book separately.
-- They take the server's clock as right. If it's set back, a slot that had begun is on offer again, and an outage that has ended keeps the times that were recorded.
+- They take the server's clock as right. If it's set back, a slot that had begun is on offer again unless a command was sent in it, and an outage that has ended keeps the times that were recorded.
 - They trust Stet's store and accounts, and say nothing of a call that panics, or of how long a reply takes.
 - Rows from a backup or another release aren't proved. A start checks that their reservations fit together and are in the book, and that notes and stations are filed correctly.
 
@@ -49,8 +49,7 @@ For maneuver notes:
 ## What's only tested
 - Whole mornings, in which time passes, stations fail and recover, and commands are entered, moved, edited, released, withdrawn and sent. src/runs.tests generates them, and compares every step with a slow model. Only tests show that:
   - a valid edit, release, withdrawal or send is accepted, and a station that's marked as working gets its slots back;
-  - only the first in line is marked as sent in a shared backup, and nobody takes a backup that's under way;
-  - nobody is told to use a main slot in which another command was sent.
+  - only the first in line is marked as sent in a shared backup, and nobody takes a backup that's under way.
 - That only invited people get in, who may invite or give roles, and that no reply gives away an email address.
 - Old screens, lost replies, restarts and races. Each race is tried in only 4 to 13 orders, unless you add `--for`.
 - Everything that the page shows.

@@ -50,7 +50,13 @@ pub fn main_obstacle(book: Book, command: Command, slot: Slot) -> Obstacle? {
   claim (result is none) == may_be_main(book, command, slot)
 
   if obstacle(book, command, slot) is some(found) { return found }
-  :backup_of(try rival(book, command, pair => pair.backup.id == slot.id))
+  if rival(book, command, pair => pair.backup.id == slot.id) is some(title) {
+    return :backup_of(title)
+  }
+
+  // A slot that has carried a command has begun, unless the clock has been set back.
+  carried = try book.commands.first_where(it => it.stage is :sent(used) and used.id == slot.id)
+  :in_use_by(carried.title())
 }
 
 pub fn backup_obstacle(book: Book, command: Command, wanted: Pair) -> Obstacle? {
@@ -137,9 +143,10 @@ spec fn is_usable(book: Book, command: Command, slot: Slot) -> Bool {
 
 pub spec fn may_be_main(book: Book, command: Command, slot: Slot) -> Bool {
   is_usable(book, command, slot) and every other in book.commands {
-    if other.id != command.id and other.stage is :reserved(theirs) {
-      slot.id != theirs.main.id and slot.id != theirs.backup.id
-    }
+    not standing.was_sent_in(other, slot.id)
+      and if other.id != command.id and other.stage is :reserved(theirs) {
+        slot.id != theirs.main.id and slot.id != theirs.backup.id
+      }
   }
 }
 

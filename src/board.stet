@@ -29,7 +29,7 @@ export query current(_user: User, db: State, now: Now) -> Book {
   claim if succeeds and db.is_safe() and db.slots_carry_one_command() {
     every one in result.commands {
       every other in result.commands {
-        if standing.contact(result, one) is some(mine) { not standing.was_sent_in(other, mine.id) }
+        if standing.contact(result, one) is some(mine) { other.stage != :sent(mine) }
       }
     }
   }

@@ -21,7 +21,7 @@ pub spec fn State.slots_carry_one_command(self) -> Bool {
       every other_id: Int {
         if other_id != id and @commands.row(other_id) is some(other) {
           not standing.was_sent_in(other, slot.id)
-            and if other.stage is :reserved(pair) { pair.main.id != slot.id }
+            and if other.stage is :reserved(pair) { pair.main != slot }
         }
       }
     }

@@ -31,6 +31,7 @@ export mutation release(user: User, edit db: State, seen: Seen<Version>) {
 // Saves the command with the chosen slots, in place of any that it had.
 pub fn reserve_for(edit db: State, now: Moment, command: Command, choice: Choice) -> Pair {
   claim if (old db).is_safe() { db.is_safe() }
+  claim if (old db).slots_carry_one_command() { db.slots_carry_one_command() }
   claim if succeeds {
     (old db).slots.row(choice.main_id) == result.main
       and (old db).slots.row(choice.backup_id) == result.backup

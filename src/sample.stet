@@ -48,6 +48,7 @@ fn add_station(edit db: State, edit tx: Tx, name: Str, antenna: Str, first_start
 // `ticks` has the positions in the book of the slots that are in view.
 fn add_command(edit db: State, edit tx: Tx, satellite: Str, deadline: Moment, ticks: [Int]) {
   claim if (old db).is_safe() { db.is_safe() }
+  claim if (old db).slots_carry_one_command() { db.slots_carry_one_command() }
 
   book = db.book(tx.now)
   in_view = ticks.map(position => book.slots[position].id)
