@@ -42,6 +42,17 @@ test "an antenna's slots may touch but not overlap, and a series is added whole 
   })
 }
 
+test "an extra space in its name doesn't make a second antenna" {
+  play(() => {
+    admin = signed_in("admin")
+    troll = admin.send(Server.stations.add("Troll"))
+    series = Series { ..ten_minutes_from("11:00"), antenna: "Dish 1" }
+    admin.send(Server.slots.add(troll, series))
+    expect admin.send(Server.slots.add(troll, Series { ..series, antenna: "Dish  1" })) fails e
+      and e.message.contains("overlaps 11:00–11:10 on Dish 1")
+  })
+}
+
 test "a slot can't be in the past, years away, or at a station that has gone" {
   play(() => {
     admin = signed_in("admin")

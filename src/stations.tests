@@ -65,6 +65,16 @@ test "a station can't be renamed as another, though it can be respelled" with sc
   })
 }
 
+test "a station isn't entered twice under names that look the same" with scenarios {
+  play(() => {
+    admin = signed_in("admin")
+    _ = admin.send(Server.stations.add("Punta Arenas"))
+    respelled = each("Punta  Arenas", "Punta\u{a0}Arenas", "Punta Arenas\u{200b}")
+    expect admin.send(Server.stations.add(respelled)) fails e
+      and e.message == "Punta Arenas is already in the book."
+  })
+}
+
 test "a station stays while a command holds one of its slots, or was sent in one" with scenarios {
   play(() => {
     cora = network()
