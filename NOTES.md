@@ -35,6 +35,7 @@
 - A main slot that goes by counts as missed until the command is marked as sent. That can be done once the slot has begun, even after the deadline, and it frees the other slot.
 - An edit can't untick a reserved slot or put it past the deadline, and a deadline can't be in the past.
 - A command can have up to 100 ticks. A slot lasts up to a day. Up to 100 are added at once, and the first starts in the coming year.
-- Two stations can't have the same name. A station is removed only if it has no slots to come, and no command holds or was sent in one of its slots.
+- Two stations can't have the same name. In a station's or an antenna's name, case, extra spaces and invisible characters make no difference.
+- A station is removed only if it has no slots to come, and no command holds or was sent in one of its slots.
 - Slots and sent commands leave the first screen a day after the slot began. An unsent command stays until it's withdrawn or marked as sent.
 - The sample network only goes in a book with no stations, and its commands belong to whoever loads it.

@@ -43,7 +43,8 @@ For maneuver notes:
 
 ## What's checked on every change
 - Both slots are in the book, and stay there. When they're reserved, their stations are working and the backup isn't in use.
-- A slot never changes, or overlaps another on its antenna. The search for an overlap is proved, and matching the antennas' names is only tested.
+- A slot never changes, or overlaps another on its antenna. The search for an overlap is proved.
+- A station isn't given a name that reads the same as another's. Matching names, for stations and antennas alike, is only tested.
 - Only its operator or a coordinator changes a note, and only a coordinator sets someone else's name.
 
 ## What's only tested

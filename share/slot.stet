@@ -1,6 +1,6 @@
 // A stretch of time on one of a station's antennas.
 import json { Json }
-import unicode
+import ./names
 import ./utc
 
 pub type AntennaName = Text
@@ -17,7 +17,7 @@ pub Slot is Json
 pub fn Slot.hours(self) -> Text { "{utc.clock(@starts)}–{utc.clock(@ends)}" }
 
 pub fn Slot.is_on_antenna(self, station_id: Str, antenna: Str) -> Bool {
-  @station_id == station_id and unicode.name_key(@antenna) == unicode.name_key(antenna)
+  @station_id == station_id and names.read_the_same(@antenna, antenna)
 }
 
 pub fn Slot.overlaps(self, other: Slot) -> Bool {

@@ -16,6 +16,14 @@ pub fn may_change_network(before: State, after: State, tx: Tx) -> Bool {
       and after.slots.all_changes(before.slots, (_, _, _) => false))
 }
 
+pub fn new_station_names_differ(before: State, after: State) -> Bool {
+  after.stations.all_new_values(
+    before.stations,
+    station => station.name,
+    name => after.stations_named(name).size == 1,
+  )
+}
+
 pub fn slots_are_unedited(before: State, after: State) -> Bool {
   after.slots.all_changes(before.slots, (_, was, now) => was is none or now is none or was == now)
 }

@@ -9,6 +9,7 @@ import server/saved_state
 import server/store
 import ../share/book { Book }
 import ../share/command { Command, Request }
+import ../share/names
 import ../share/pair { Pair }
 import ../share/slot { Slot, longest_slot }
 import ../share/standing
@@ -116,6 +117,7 @@ pub State is saved_state.Stored {
     )
     proved require kept_network
 
+    tx.guard_rule("stations' names differ", rules.new_station_names_differ(before, after))
     tx.guard_rule("a slot never changes", rules.slots_are_unedited(before, after))
     tx.guard_rule("an antenna's slots never overlap", rules.new_slots_are_apart(before, after))
 
@@ -249,6 +251,12 @@ pub fn State.commands_in(self, slot_id: Str) -> List<Command> {
   }
 
   @commands.all_with_key(it => it.slot, slot_id).values()
+}
+
+// The index of names can't answer this. With a stricter key, a book that already had two such
+// stations wouldn't start.
+pub fn State.stations_named(self, name: Str) -> List<Station> {
+  @stations.all().values().filter(station => names.read_the_same(station.name, name))
 }
 
 pub fn State.slots_at(self, station_id: Str) -> List<Slot> {

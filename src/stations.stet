@@ -1,6 +1,5 @@
 // What coordinators do to the list of ground stations.
 import calls { Edit }
-import unicode
 import server/backend { Staff, Tx }
 import ../share/station { Station, StationName }
 import ./access
@@ -34,8 +33,7 @@ export mutation remove(_: Staff, edit db: State, edit tx: Tx, id: Text) {
 
 // One station that was entered twice would pass for two, and could be its own backup.
 fn check_name_is_free(db: State, id: Str, name: Str) {
-  (other_id, other) = db.stations.find(it => it.name, unicode.name_key(name)) else return
-  if other_id != id {
+  if db.stations_named(name).first_where(it => it.id != id) is some(other) {
     fail calls.invalid("{other.name} is already in the book.", field: "name")
   }
 }
