@@ -1,10 +1,10 @@
 // A ticked slot can leave the book, by being removed or by getting old. Its box goes with it.
 import test_tabs { css, role }
 import time
-import server/scenarios { TestClient }
+import server/scenarios { TestClient, wait }
 import ./account { signed_in }
 import ./commands { Details }
-import ./helpers { add_station, details, monday, ten_minutes_from }
+import ./helpers { add_station, choice, details, monday, ten_minutes_from }
 import ./main { play }
 import ./slots { Series }
 import ./stations
@@ -29,5 +29,44 @@ test "a command whose hundred ticked slots were removed can be given new ones" {
     tab.click(role(:checkbox, "Kiruna A1 at Mon 1 Mar 11:00"))
     tab.click("Save")
     expect tab.texts(css(".facts dd")).last() == "1 slot"
+  })
+}
+
+type Leaving = removed | removed_while_editing | aged
+
+// Ticks a hundred slots, and reserves the first two or none. Returns the command and its free
+// ticks.
+fn fully_ticked(admin: TestClient, is_reserved: Bool) -> (Int, List<Text>) {
+  add_station(admin, "Inuvik", ["09:30"])
+  series = Series { ..ten_minutes_from("10:00"), count: 99, minutes_apart: 10 }
+  admin.send(Server.slots.add(admin.send(Server.stations.add("Troll")), series))
+  wanted = due_on_friday(admin)
+  pair = if is_reserved { some(choice(admin, "Inuvik 09:30", "Troll 10:00")) } else { none }
+  (admin.send(Server.commands.add(pair, wanted)), wanted.in_view[if is_reserved { 2 } else { 0 }..])
+}
+
+test "however slots leave the book, the ticks that count are the boxes that are ticked" {
+  (leaving, is_reserved) = (each(Leaving.all), each(false, true))
+  play(() => {
+    admin = signed_in("admin")
+    (id, free_ticks) = fully_ticked(admin, is_reserved)
+    late = Series { ..ten_minutes_from("11:00"), date: friday }
+    admin.send(Server.slots.add(admin.send(Server.stations.add("Kiruna")), late))
+    if leaving is :removed { admin.send(Server.slots.remove(free_ticks)) }
+    if leaving is :aged { wait(48h) }
+
+    tab = admin.open_tab("/commands/{id}/edit")
+    if leaving is :removed_while_editing {
+      tab.type("Maneuver notes", "Burn early")
+      admin.send(Server.slots.remove(free_ticks))
+      wait(3s)
+    }
+
+    tab.click(role(:checkbox, "Kiruna A1 at Fri 5 Mar 11:00"))
+    boxes = tab.count(css(".tick input:checked"))
+    tab.click("Save")
+    expect tab.address() == "/commands/{id}"
+    expect admin.send(Server.commands.one(id)).details.in_view.size == boxes
+    expect boxes == if is_reserved { 3 } else { 1 }
   })
 }
