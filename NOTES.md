@@ -34,7 +34,8 @@
 - A slot is lost if its station is down for any part of it. If the station is working again before it begins, its command returns to it.
 - A main slot that goes by counts as missed until the command is marked as sent. That can be done once the slot has begun, even after the deadline, and it frees the other slot.
 - An edit can't untick a reserved slot or put it past the deadline, and a deadline can't be in the past.
-- A command can have up to 100 ticks. A slot lasts up to a day. Up to 100 are added at once, and the first starts in the coming year.
+- A command can have up to 100 ticks. A slot that has been removed, or has left the first screen, loses its tick when the ticks are next changed, unless it's reserved.
+- A slot lasts up to a day. Up to 100 are added at once, and the first starts in the coming year.
 - Two stations can't have the same name. In a station's or an antenna's name, case, extra spaces and invisible characters make no difference.
 - A station is removed only if it has no slots to come, and no command holds or was sent in one of its slots.
 - Slots and sent commands leave the first screen a day after the slot began. An unsent command stays until it's withdrawn or marked as sent.

@@ -4,7 +4,7 @@ import time
 import server/scenarios { TestClient, wait }
 import ./account { signed_in }
 import ./commands { Details }
-import ./helpers { add_station, choice, details, monday, ten_minutes_from }
+import ./helpers { add_station, choice, details, monday, network, ten_minutes_from }
 import ./main { play }
 import ./slots { Series }
 import ./stations
@@ -68,5 +68,24 @@ test "however slots leave the book, the ticks that count are the boxes that are 
     expect tab.address() == "/commands/{id}"
     expect admin.send(Server.commands.one(id)).details.in_view.size == boxes
     expect boxes == if is_reserved { 3 } else { 1 }
+  })
+}
+
+test "ticks come back after a reload, or a look at another screen" {
+  play(() => {
+    tab = network().open_tab("/new")
+    tab.type("Satellite", "PETREL")
+    tab.type("Deadline time (UTC)", "18:00")
+    tab.click(role(:checkbox, "Kiruna A1 at Mon 1 Mar 10:00"))
+    tab.click(role(:checkbox, "Troll A1 at Mon 1 Mar 10:30"))
+    if each(true, false) {
+      tab.reload()
+    } else {
+      tab.click("Stations")
+      tab.back()
+    }
+
+    expect tab.value("Satellite") == "PETREL"
+    expect tab.texts(css(".proposal .place")) == ["Kiruna A1", "Troll A1"]
   })
 }

@@ -4,6 +4,7 @@ import router
 import time
 import ../../share/book { Book }
 import ../../share/command { Command, Request }
+import ../../share/pair { Pair }
 import ../../share/planner
 import ../../share/utc
 import ../../src/board
@@ -68,7 +69,7 @@ view EditCommandScreen(id: Int) at "/commands/{id}/edit" in Shell {
         router.push("/commands/{id}")
       }
     >
-      <CommandFields book={@book} draft={edit @draft}/>
+      <CommandFields book={@book} draft={edit @draft} reserved={@file.command.pair()}/>
       <footer>
         <button type="button" on.click={router.push("/commands/{id}")}>"Cancel"</button>
         <button class="primary">"Save"</button>
@@ -77,7 +78,7 @@ view EditCommandScreen(id: Int) at "/commands/{id}/edit" in Shell {
   </main>
 }
 
-view CommandFields(book: Book, edit draft: Draft<Details>) {
+view CommandFields(book: Book, edit draft: Draft<Details>, reserved: Pair? = none) {
   <div class="stack">
     <div class="field-grid">
       <Field label="Satellite" value={edit @draft.satellite} required autofocus/>
@@ -90,7 +91,7 @@ view CommandFields(book: Book, edit draft: Draft<Details>) {
         "Tick every slot in which the satellite can be reached. It's now {utc.clock(book.now)} UTC."
       </p>
     </hgroup>
-    <SlotTicks book={book} deadline={deadline_of(@draft)} draft={edit @draft}/>
+    <SlotTicks book={book} deadline={deadline_of(@draft)} reserved={reserved} draft={edit @draft}/>
     <label>
       "Maneuver notes"
       <textarea aria-label="Maneuver notes" value={edit @draft.notes}></textarea>

@@ -1,19 +1,30 @@
 // The boxes where an operator ticks the slots in which their satellite is in view.
 import editing { Draft }
 import ../../share/book { Book }
+import ../../share/pair { Pair }
 import ../../share/slot { Slot }
 import ../../share/station { Station }
 import ../../share/utc
 import ../../src/commands { Details }
 import ./parts { numbers }
 
-pub view SlotTicks(book: Book, deadline: Moment?, edit draft: Draft<Details>) {
-  live ticked = @draft.in_view.value() else []
+pub view SlotTicks(book: Book, deadline: Moment?, reserved: Pair?, edit draft: Draft<Details>) {
+  live ticked = Set.of(@draft.in_view.filter_map(tick => tick.value()))
 
   // A slot that's ticked stays on the screen, so that it can be unticked.
-  live shown = book.slots.filter(slot => {
+  live shown = tickable(book, reserved).filter(slot => {
     @ticked.has(slot.id) or (book.now < slot.starts and slot.ends <= (deadline else book.now + 12h))
   })
+
+  // A slot that has left the book has no box to untick, so it mustn't count toward the limit.
+  fn drop_unseen_ticks() {
+    boxes = @shown.map(slot => slot.id).filter(id => @ticked.has(id))
+
+    // Once a handler has changed a list, a reload no longer fills the form in again.
+    if boxes.size < @ticked.size {
+      @draft.in_view.retain(tick => tick.value() is some(id) and boxes.has(id))
+    }
+  }
 
   if @shown.is_empty() {
     <p class="empty">"The book has no slots between now and the deadline."</p>
@@ -21,12 +32,30 @@ pub view SlotTicks(book: Book, deadline: Moment?, edit draft: Draft<Details>) {
   for station in book.stations {
     slots = @shown.filter(slot => slot.station_id == station.id)
     if not slots.is_empty() {
-      <StationTicks book={book} station={station} slots={slots} draft={edit @draft}/>
+      <StationTicks
+        book={book}
+        station={station}
+        slots={slots}
+        draft={edit @draft}
+        on.tick={drop_unseen_ticks()}
+      />
     }
   }
 }
 
-view StationTicks(book: Book, station: Station, slots: List<Slot>, edit draft: Draft<Details>) {
+// Reserved slots have to stay ticked, even once they're too old for the book.
+fn tickable(book: Book, reserved: Pair?) -> List<Slot> {
+  pair = reserved else return book.slots
+  [pair.main, pair.backup].filter(slot => not book.slots.has(slot)) + book.slots
+}
+
+view StationTicks(
+  book: Book,
+  station: Station,
+  slots: List<Slot>,
+  edit draft: Draft<Details>,
+  on.tick,
+) {
   <div class="station" role="group" aria-label={station.name}>
     <h3>
       {station.name}
@@ -40,6 +69,7 @@ view StationTicks(book: Book, station: Station, slots: List<Slot>, edit draft: D
             aria-label={book.describe(slot)}
             value={slot.id}
             checked={edit @draft.in_view}
+            on.change={on.tick()}
           />
           <span>
             <b>{slot.hours()}</b>
