@@ -1,3 +1,4 @@
+import test_tabs
 import server/scenarios { TestClient, wait }
 import ./account { joined }
 import ./commands
@@ -36,6 +37,19 @@ test "of two commands that missed their main slots, only the first goes in the s
     wait(25h)
     expect send(ann, second, :backup) fails e and e.message == "That backup went to #2 TERN."
     expect standings(ann) == [:overdue]
+  })
+}
+
+test "a backup that carried another command isn't shown as its own a day later" with test_tabs {
+  play(() => {
+    (_, ann) = (network(), joined("ann"))
+    second = enter(ann, "Troll 10:30", "Awarua 11:00")
+    first = enter(ann, "Kiruna 10:00", "Awarua 11:00")
+    wait(2h)
+    send(ann, first, :backup)
+    wait(25h)
+    tab = ann.open_tab("/commands/{second}")
+    expect tab.is_visible("Gone to #2 TERN") and not tab.is_visible("Sent in the backup")
   })
 }
 
