@@ -34,5 +34,16 @@ export query current(_user: User, db: State, now: Now) -> Book {
     }
   }
 
+  // Whoever it names as a backup's user has been sent there, if any saved command has.
+  claim if succeeds {
+    every command in result.commands {
+      if command.stage is :reserved(pair)
+          and standing.user_of(result, pair.backup.id) is some(user)
+          and db.has_carried(pair.backup.id) {
+        standing.was_sent_in(user, pair.backup.id)
+      }
+    }
+  }
+
   db.book(utc.round_down(now, 1m))
 }

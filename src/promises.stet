@@ -28,6 +28,12 @@ pub spec fn State.slots_carry_one_command(self) -> Bool {
   }
 }
 
+pub spec fn State.has_carried(self, slot_id: Str) -> Bool {
+  any id: Int {
+    @commands.row(id) is some(command) and standing.was_sent_in(command, slot_id)
+  }
+}
+
 // A slot names its station by id, and that's how a book finds its outages.
 pub spec fn State.stations_match_keys(self) -> Bool {
   every id: Text {
