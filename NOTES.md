@@ -38,5 +38,5 @@
 - A slot lasts up to a day. Up to 100 are added at once, and the first starts in the coming year.
 - Two stations can't have the same name. In a station's or an antenna's name, case, extra spaces and invisible characters make no difference.
 - A station is removed only if it has no slots to come, and no command holds or was sent in one of its slots.
-- Slots and sent commands leave the first screen a day after the slot began. An unsent command stays until it's withdrawn or marked as sent.
+- Slots and sent commands leave the first screen a day after the slot began. An unsent command stays until it's withdrawn or marked as sent, and so does a command that was sent in its backup.
 - The sample network only goes in a book with no stations, and its commands belong to whoever loads it.

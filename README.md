@@ -17,7 +17,7 @@ For every change that this server can make, starting from an empty book:
 - Only a coordinator changes stations and slots. Only its operator or a coordinator changes a command.
 
 For the book that people are sent:
-- It has only saved rows, including every station, every unsent command and every slot that isn't over.
+- It has only saved rows, including every station, every slot that isn't over, every unsent command and any command that was sent in one's backup.
 - A slot is lost if its station is down for any part of it, and not otherwise. An outage that's marked during a slot counts however short it is.
 - While a station is shown as down, no command is told to use it, shown as covered by it or offered a slot there, even if the clock was wrong when it was marked.
 - No two commands are told to use the same slot, however many stations are down. None is told to use a slot that's lost, is over, ends after its deadline or has carried another.

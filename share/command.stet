@@ -47,6 +47,10 @@ pub fn Command.pair(self) -> read Pair? {
   if @stage is :reserved(pair) { pair } else { none }
 }
 
+pub fn Command.was_sent_before(self, moment: Moment) -> Bool {
+  @stage is :sent(slot) and slot.starts < moment
+}
+
 pub spec fn Command.holds(self, slot_id: Str) -> Bool {
   match @stage {
     :waiting => false

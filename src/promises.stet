@@ -55,7 +55,8 @@ pub proof fn an_empty_book_is_safe() {
 
 // ## What a book has to show
 
-// It has only saved rows. It leaves out only slots that are over, and commands sent in those.
+// It has only saved rows. It leaves out only slots that are over, and commands that were sent in
+// those and are in nobody's backup.
 pub spec fn State.is_shown_by(self, book: Book) -> Bool {
   @is_shown_by_stations(book.stations)
     and @is_shown_by_slots(book.slots, book.now)
@@ -86,9 +87,16 @@ spec fn State.is_shown_by_commands(self, shown: [Command], now: Moment) -> Bool 
   })
     and every id: Int {
       if @commands.row(id) is some(command) {
-        shown.has(command) or (command.stage is :sent(slot) and slot.ends <= now)
+        shown.has(command)
+          or (command.stage is :sent(slot) and slot.ends <= now and not @is_a_backup(slot.id))
       }
     }
+}
+
+spec fn State.is_a_backup(self, slot_id: Str) -> Bool {
+  any id: Int {
+    @commands.row(id)?.stage is some(:reserved(pair)) and pair.backup.id == slot_id
+  }
 }
 
 // ## Losing a station

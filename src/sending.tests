@@ -36,7 +36,9 @@ test "of two commands that missed their main slots, only the first goes in the s
     send(ann, first, :backup)
     wait(25h)
     expect send(ann, second, :backup) fails e and e.message == "That backup went to #2 TERN."
-    expect standings(ann) == [:overdue]
+    expect standings(ann) == [:overdue, :sent]
+    ann.send(Server.commands.withdraw(seen_version(ann, second)))
+    expect standings(ann).is_empty()
   })
 }
 

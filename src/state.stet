@@ -227,9 +227,49 @@ fn State.shown_slots(self, now: Moment) -> List<Slot> {
 fn State.shown_commands(self, now: Moment) -> List<Command> {
   claim @is_shown_by_commands(result, now)
 
+  since = now - shown_history
+
+  // However long ago these were sent, the book needs them to tell that a backup has been used.
+  in_backups = @commands_sent_in(backup_ids(@reserved_commands()))
+  @commands_since(since) + in_backups.filter(it => it.was_sent_before(since))
+}
+
+fn State.commands_since(self, since: Moment) -> List<Command> {
+  claim every command in result {
+    any id: Int { @commands.row(id) == command }
+  }
+
+  claim every id: Int {
+    if @commands.row(id) is some(command) { result.has(command) or command.was_sent_before(since) }
+  }
+
   @reserved_commands()
     + @commands.all_with_key(it => it.stage, "waiting").values()
-    + @commands.all_by(it => it.sent_at).from(now - shown_history).values()
+    + @commands.all_by(it => it.sent_at).from(since).values()
+}
+
+fn backup_ids(commands: [Command]) -> List<Text> {
+  claim every command in commands {
+    if command.stage is :reserved(pair) { result.has(pair.backup.id) }
+  }
+
+  Set.of(commands.filter_map(command => command.pair().map(it => copy it.backup.id))).into_list()
+}
+
+fn State.commands_sent_in(self, slot_ids: [Text]) -> List<Command> {
+  claim every command in result {
+    any id: Int { @commands.row(id) == command }
+  }
+
+  claim every id: Int {
+    if @commands.row(id) is some(command)
+        and command.stage is :sent(slot)
+        and slot_ids.has(slot.id) {
+      result.has(command)
+    }
+  }
+
+  slot_ids.flat_map(slot_id => @commands.all_with_key(it => it.sent_in, slot_id).values())
 }
 
 pub fn State.add_command(edit self, operator_id: Str, take request: Request) -> Command {
