@@ -2,7 +2,7 @@
 import server/saved_state { Tx }
 import ../share/command { Command }
 import ./roles { Role }
-import ./state { State }
+import ./state { State, most_unsent_each }
 
 fn is_coordinator(tx: Tx) -> Bool { tx.role >= Role.coordinator.rank() }
 
@@ -42,6 +42,14 @@ pub fn may_change_commands(before: State, after: State, tx: Tx) -> Bool {
     keeps_operator = now is none or now?.operator_id == previous.operator_id
     keeps_operator and (previous.operator_id == tx.user_id or is_coordinator(tx))
   })
+}
+
+pub fn new_commands_are_within_limit(before: State, after: State) -> Bool {
+  after.commands.all_new_values(
+    before.commands,
+    command => command.operator_id,
+    operator_id => after.unsent_count(operator_id) <= most_unsent_each,
+  )
 }
 
 pub fn may_change_notes(before: State, after: State, tx: Tx) -> Bool {

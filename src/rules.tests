@@ -70,6 +70,21 @@ test "only its operator or a coordinator changes a command" {
   expect broken_by(each("bo", "cora"), db => db.commands.put(1, given_to_bo)) == rule
 }
 
+test "nobody fills the book" {
+  var before = sample_state()
+  before.commands.put(2, sent_in(2, "inuvik 10"))
+  for id in 3..=500 { before.commands.put(id, waiting(id, [])) }
+  expect broken_from("ann", before, db => db.commands.put(501, waiting(501, []))) is none
+
+  before.commands.put(501, waiting(501, []))
+  expect broken_from("ann", before, db => db.commands.put(502, waiting(502, [])))
+    == "nobody fills the book"
+
+  // An earlier release may have saved more, and those can still be looked after.
+  before.commands.put(502, waiting(502, []))
+  expect broken_from("ann", before, db => db.commands.put(1, waiting(1, []))) is none
+}
+
 test "nobody reserves a slot that has begun" {
   expect broken_by_reserving("inuvik 10", "troll 60") == "nobody reserves a slot that has begun"
 }

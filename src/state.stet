@@ -47,10 +47,12 @@ pub data CommandIndexes {
   sent_at: store.Index<Moment>,
   sent_in: store.Index<Text>,
   slot: store.Index<Text>,  // each slot that it has reserved, or was sent in
+  unsent_by: store.Index<Text>,
 }
 
 pub CommandIndexes is store.Indexes<Int, Command> {
   fn add_keys(edit self, _id: Int, command: Command) {
+    if command.stage is not :sent(_) { @unsent_by.add(command.operator_id) }
     match command.stage {
       :waiting => @stage.add("waiting")
       :reserved(pair) => {
@@ -131,6 +133,8 @@ pub State is saved_state.Stored {
       "only its operator or a coordinator changes a note",
       rules.may_change_notes(before, after, tx),
     )
+
+    tx.guard_rule("nobody fills the book", rules.new_commands_are_within_limit(before, after))
 
     kept_sent =
       tx.keeps_rule("a sent command never changes", rules.sent_commands_stay(before, after))
@@ -270,6 +274,13 @@ fn State.commands_sent_in(self, slot_ids: [Text]) -> List<Command> {
   }
 
   slot_ids.flat_map(slot_id => @commands.all_with_key(it => it.sent_in, slot_id).values())
+}
+
+// Everyone is sent every unsent command, so without a limit one account could stop every screen.
+pub const most_unsent_each = 500
+
+pub fn State.unsent_count(self, operator_id: Str) -> Int {
+  @commands.count_by(it => it.unsent_by, operator_id)
 }
 
 pub fn State.add_command(edit self, operator_id: Str, take request: Request) -> Command {
