@@ -34,6 +34,7 @@
 - A slot is lost if its station is down for any part of it. If the station is working again before it begins, its command returns to it.
 - A main slot that goes by counts as missed until the command is marked as sent. That can be done once the slot has begun, even after the deadline, and it frees the other slot.
 - An edit can't untick a reserved slot or put it past the deadline, and a deadline can't be in the past.
+- Each person can have up to 500 commands that aren't marked as sent.
 - A command can have up to 100 ticks. A slot that has been removed, or has left the first screen, loses its tick when the ticks are next changed, unless it's reserved.
 - A slot lasts up to a day. Up to 100 are added at once, and the first starts in the coming year.
 - Two stations can't have the same name. In a station's or an antenna's name, case, extra spaces and invisible characters make no difference.

@@ -45,6 +45,7 @@ For maneuver notes:
 - Both slots are in the book, and stay there. When they're reserved, their stations are working and the backup isn't in use.
 - A slot never changes, or overlaps another on its antenna. The search for an overlap is proved.
 - A station isn't given a name that reads the same as another's. Matching names, for stations and antennas alike, is only tested.
+- Nobody enters a command while they have 500 that are unsent.
 - Only its operator or a coordinator changes a note, and only a coordinator sets someone else's name.
 
 ## What's only tested

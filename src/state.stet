@@ -2,6 +2,7 @@
 // synced to a log on disk before the reply is sent.
 part promises
 
+import calls
 import unicode
 import server/members
 import server/private_rows { Private }
@@ -284,6 +285,12 @@ pub fn State.unsent_count(self, operator_id: Str) -> Int {
 }
 
 pub fn State.add_command(edit self, operator_id: Str, take request: Request) -> Command {
+  if @unsent_count(operator_id) >= most_unsent_each {
+    fail calls.invalid(
+      "You have {most_unsent_each} commands that aren't marked as sent. Mark or withdraw one first."
+    )
+  }
+
   @last_command_id += 1
   command = Command { id: @last_command_id, operator_id, request }
   @commands.insert(command.id, command)
