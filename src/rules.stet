@@ -111,12 +111,14 @@ pub fn new_backups_are_unused(before: State, after: State, tx: Tx) -> Bool {
 pub fn reservations_fit_together(before: State, after: State) -> Bool {
   after.commands.all_changes(before.commands, (id, _, now) => {
     command = now else return true
-    command.id == id and fits_among(command, after.reserved_commands())
+    command.id == id and fits_among_reserved(after, command)
   })
 }
 
-fn fits_among(command: Command, reserved: [Command]) -> Bool {
-  reserved.all(other => other.id == command.id or command.fits_beside(other))
+// A start may ask this of every command that was ever sent, so those skip the search.
+fn fits_among_reserved(db: State, command: Command) -> Bool {
+  command.stage is not :reserved(_)
+    or db.reserved_commands().all(other => other.id == command.id or command.fits_beside(other))
 }
 
 pub fn reserved_slots_are_real(before: State, after: State) -> Bool {
