@@ -23,7 +23,7 @@ For the book that people are sent:
 - No two commands are told to use the same slot, however many stations are down. None is told to use a slot that's lost, is over, ends after its deadline or has carried another.
 - A command has its main slot until that's lost or over.
 - If it's lost, the command gets its backup, even if others that share it have let their main slots go by unreported. That holds as long as those that share it have lost slots at just that one station, and the backup isn't over or already sent in.
-- After more failures, a backup goes to the command that's first by the order in NOTES.md.
+- After more failures, a backup goes to the command that's first by the order in NOTES.md. The call that marks a command as sent accepts no other in it.
 - A command that's shown as "Covered" still has a slot if any one station goes down at that moment.
 - The badge and the sentence "Send it from …" name that same slot. With no slot, they don't tell anyone to send.
 
@@ -51,7 +51,7 @@ For maneuver notes:
 ## What's only tested
 - Whole mornings, in which time passes, stations fail and recover, and commands are entered, moved, edited, released, withdrawn and sent. src/runs.tests generates them, and compares every step with a slow model. Only tests show that:
   - a valid edit, release, withdrawal or send is accepted, and a station that's marked as working gets its slots back;
-  - only the first in line is marked as sent in a shared backup, and nobody takes a backup that's under way.
+  - nobody takes a backup that's under way.
 - That only invited people get in, who may invite or give roles, and that no reply gives away an email address.
 - Old screens, lost replies, restarts and races. Each race is tried in only 4 to 13 orders, unless you add `--for`.
 - Everything that the page shows.

@@ -9,6 +9,15 @@ import ./state { State }
 pub type Via = main | backup
 
 export mutation mark_sent(user: User, edit db: State, edit tx: Tx, seen: Seen<Version>, via: Via) {
+  // Only the command that the book gives a backup to is marked as sent in it.
+  claim if succeeds
+      and via is :backup
+      and (old db).is_safe()
+      and (old db).commands.row(seen.value.id)?.stage is some(:reserved(pair))
+      and (old db).book(tx.now) returns book {
+    standing.user_of(book, pair.backup.id)?.id == seen.value.id
+  }
+
   command = access.command_to_decide(db, user, seen)
   pair = command.pair() else fail calls.invalid("That command has no slots reserved.")
   slot = if via is :main { pair.main } else { pair.backup }
