@@ -327,6 +327,15 @@ pub fn State.slot_overlapping(self, slot: Slot) -> Slot? {
     if @slots.row(id) is some(other) and other.id != slot.id { not other.overlaps(slot) }
   }
 
-  nearby = @slots.all_by(it => it.starts).from(slot.starts - longest_slot).before(slot.ends)
-  nearby.values().first_where(other => other.id != slot.id and other.overlaps(slot))
+  nearby =
+    @slots.all_by(it => it.starts).from(slot.starts - longest_slot).before(slot.ends).values()
+
+  // No slot is longer than `longest_slot`, so none that starts earlier can reach this one.
+  prove every id: Text {
+    if @slots.row(id) is some(other) and other.starts < slot.ends and slot.starts < other.ends {
+      nearby.has(other)
+    }
+  }
+
+  nearby.first_where(other => other.id != slot.id and other.overlaps(slot))
 }
