@@ -5,6 +5,9 @@
 - **What if two commands need one backup?** That takes two failures, which the brief leaves open. Only one gets it. A command that lost its main slot to an outage comes before one whose main slot merely went by, and otherwise the first to need it keeps it, or in a tie the lower number. The other is shown as stranded.
 - **May a command have a main slot alone, if no backup can be found?** We say no, since the brief gives every command both. It waits in the book with no slots, and everyone sees that it needs them.
 - **Should an urgent newcomer move other reservations?** We say no: the app never moves one by itself. It shows who holds each slot, and that operator or a coordinator can move.
+- **Should a coordinator be able to say when an outage began or ended?** Today it runs from one press to the other. If a station is marked as down only after a main slot there is over, that slot counts as missed, and a command that missed an earlier slot, or just isn't marked as sent, keeps their shared backup. So one late report can strand a command. And if the clock was fast when a station was marked as working, its slots stay lost until that recorded time. Editable times would mend both, but could take a backup from a command that's about to use it.
+- **May a command be marked as sent in a slot whose station was down throughout?** We say yes, since the outage may have been marked wrongly. But it can't be undone, so a press by mistake gives up the backup of a command that never went up. The alternative is to refuse it, or to leave it to a coordinator.
+- **Are 500 unsent commands each enough, and should coordinators be limited too?** Everyone is sent the whole book, and it stops loading at somewhere over 70 MB. One person's commands take about 2 MB at most. Slots and outages have no limit, so a coordinator who scripted several hundred thousand slots could still stop it.
 
 ## Rules that always hold
 ### Slots and reservations

@@ -17,7 +17,7 @@ For every change that this server can make, starting from an empty book:
 - Only a coordinator changes stations and slots. Only its operator or a coordinator changes a command.
 
 For the book that people are sent:
-- It has only saved rows, including every station, every slot that isn't over, every unsent command and any command that was sent in one's backup.
+- It has only saved rows, including every station, every slot that isn't over, every unsent command, and any command that was sent in an unsent one's backup.
 - A slot is lost if its station is down for any part of it, and not otherwise. An outage that's marked during a slot counts however short it is.
 - While a station is shown as down, no command is told to use it, shown as covered by it or offered a slot there, even if the clock was wrong when it was marked.
 - No two commands are told to use the same slot, however many stations are down. None is told to use a slot that's lost, is over, ends after its deadline or has carried another.
@@ -38,6 +38,7 @@ For maneuver notes:
 ### Where the proofs stop
 - They end at the book, the badge and the sentence. Nothing is proved about how the page draws those, or how a slot's place and time are put in words. A command's screen fetches the command and the book separately.
 - They take the server's clock as right. If it's set back, a slot that had begun is on offer again unless a command was sent in it, and an outage that has ended keeps the times that were recorded.
+- That a slot which has carried a command isn't used again also rests on a slot never changing, which is checked and not proved.
 - They trust Stet's store and accounts, and say nothing of a call that panics, or of how long a reply takes.
 - Rows from a backup or another release aren't proved. A start checks that their reservations fit together and are in the book, and that notes and stations are filed correctly.
 
@@ -53,7 +54,7 @@ For maneuver notes:
   - a valid edit, release, withdrawal or send is accepted, and a station that's marked as working gets its slots back;
   - nobody takes a backup that's under way.
 - That only invited people get in, who may invite or give roles, and that no reply gives away an email address.
-- Old screens, lost replies, restarts and races. Each race is tried in only 4 to 13 orders, unless you add `--for`.
+- Old screens, lost replies, restarts, a clock that's put right, and races. Each race is tried in only 4 to 13 orders, unless you add `--for`.
 - Everything that the page shows.
 
 To check it all, run `stet prove --thorough` and `stet test --thorough --scripts`. Run `stet accept` after changing a saved type.

@@ -29,7 +29,7 @@ export mutation mark_sent(user: User, edit db: State, edit tx: Tx, seen: Seen<Ve
   db.commands.put(command.id, Command { ..command, stage: :sent(slot) })
 }
 
-// The book leaves out commands that were sent long ago, so the table is asked first.
+// The book leaves out most commands that were sent long ago, so the table is asked first.
 fn user_of(db: State, now: Moment, slot_id: Str) -> Command? {
   if db.commands.find(it => it.sent_in, slot_id) is some((_, sent)) { return sent }
   standing.user_of(db.book(now), slot_id)

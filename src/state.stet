@@ -194,7 +194,7 @@ pub State is saved_state.Stored {
   }
 }
 
-// Older rows stay saved, but pages aren't sent them.
+// Older rows stay saved, but pages are only sent those that an unsent command depends on.
 const shown_history = 24h
 
 pub fn State.book(self, now: Moment) -> Book {
