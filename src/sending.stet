@@ -9,6 +9,12 @@ import ./state { State }
 pub type Via = main | backup
 
 export mutation mark_sent(user: User, edit db: State, edit tx: Tx, seen: Seen<Version>, via: Via) {
+  claim if succeeds and (old db).is_safe() {
+    (old db).commands.row(seen.value.id)?.stage is some(:reserved(pair))
+      and db.commands.row(seen.value.id)?.stage is some(:sent(used))
+      and used == if via is :main { pair.main } else { pair.backup }
+  }
+
   // Only the command that the book gives a backup to is marked as sent in it.
   claim if succeeds
       and via is :backup
