@@ -1,21 +1,16 @@
 # Notes
 
 ## Open questions
-- **May more than two commands share a backup?** The brief says "two". We read that as a test for any two, so three may share if their main slots are at three stations. Losing one station still sends only one of them there.
-- **What if two commands need one backup?** That takes two failures, which the brief leaves open. Only one gets it. A command that lost its main slot to an outage comes before one whose main slot merely went by, and otherwise the first to need it keeps it, or in a tie the lower number. The other is shown as stranded.
-- **May a command have a main slot alone, if no backup can be found?** We say no, since the brief gives every command both. It waits in the book with no slots, and everyone sees that it needs them.
-- **Should an urgent newcomer move other reservations?** We say no: the app never moves one by itself. It shows who holds each slot, and that operator or a coordinator can move.
 - **Should a coordinator be able to say when an outage began or ended?** Today it runs from one press to the other. If a station is marked as down only after a main slot there is over, that slot counts as missed, and a command that missed an earlier slot, or just isn't marked as sent, keeps their shared backup. So one late report can strand a command. And if the clock was fast when a station was marked as working, its slots stay lost until that recorded time. Editable times would mend both, but could take a backup from a command that's about to use it.
 - **May a command be marked as sent in a slot whose station was down throughout?** We say yes, since the outage may have been marked wrongly. But it can't be undone, so a press by mistake gives up the backup of a command that never went up. The alternative is to refuse it, or to leave it to a coordinator.
-- **Are 500 unsent commands each enough, and should coordinators be limited too?** Everyone is sent the whole book, and it stops loading at somewhere over 70 MB. One person's commands take about 2 MB at most. Slots and outages have no limit, so a coordinator who scripted several hundred thousand slots could still stop it.
 
 ## Rules that always hold
 ### Slots and reservations
-1. A reservation is a main slot and a later backup at a different station.
+1. A reservation is a main slot and a later backup at a different station. No command has a main slot alone.
 2. Both slots are ones that the operator ticked, and both are over by the deadline.
 3. No two commands have the same main slot.
 4. Nobody's backup is anybody's main slot, whichever was reserved first, and however old the screen.
-5. Commands share a backup only if their main slots are at different stations. So the loss of any one station never sends two commands to the same backup.
+5. Any number of commands may share a backup, but only if their main slots are all at different stations. So the loss of any one station never sends two commands to the same backup.
 6. However many stations are down, two commands are never told to use the same slot.
 7. Nobody reserves a slot that has begun, a slot at a station that's down, or a backup that's already in use. A command that's on its backup can keep that as it moves, unless another command is in line for it.
 8. A slot's station and times never change, and it isn't removed while a command holds it.
@@ -33,11 +28,15 @@
 - Every time is in UTC, in whole minutes.
 - The proposal keeps a command's present contact if it can. Then it prefers a shared backup, the earliest main slot and the earliest backup. The operator may pick any other safe pair.
 - A backup may start as its main slot ends, and may end exactly at the deadline.
+- A command for which no pair can be found waits in the book with no slots, and everyone sees that it needs them.
+- The app never moves a reservation by itself, however urgent a newcomer is. It shows who holds each slot, and that operator or a coordinator can move.
 - If a new command's slots are refused, the command isn't entered, and its form stays open.
 - A slot is lost if its station is down for any part of it. If the station is working again before it begins, its command returns to it.
 - A main slot that goes by counts as missed until the command is marked as sent. That can be done once the slot has begun, even after the deadline, and it frees the other slot.
+- After two failures, two commands may need one backup. One that lost its main slot to an outage comes before one whose main slot merely went by. Otherwise the first to need it keeps it, or in a tie the lower number. The other is shown as stranded.
+- There's no alarm or mail about an outage.
 - An edit can't untick a reserved slot or put it past the deadline, and a deadline can't be in the past.
-- Each person can have up to 500 commands that aren't marked as sent.
+- Each person can have up to 500 commands that aren't marked as sent. Coordinators' slots and outages have no limit.
 - A command can have up to 100 ticks. A slot that has been removed, or has left the first screen, loses its tick when the ticks are next changed, unless it's reserved.
 - A slot lasts up to a day. Up to 100 are added at once, and the first starts in the coming year.
 - Two stations can't have the same name. In a station's or an antenna's name, case, extra spaces and invisible characters make no difference.
