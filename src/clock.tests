@@ -3,7 +3,9 @@
 import test_tabs { css }
 import server/scenarios { TestClient, move_clock }
 import ./account { joined }
-import ./helpers { enter, mark_down, network, seen_version, standings }
+import ./helpers {
+  enter, mark_down, mark_up, network, seen_version, shared_backup, standings, wait_until,
+}
 import ./main { play }
 import ./sending
 
@@ -12,6 +14,12 @@ with scenarios
 fn mark_down_by_a_fast_clock(coordinator: TestClient, name: Str) {
   move_clock(3h)
   mark_down(coordinator, name)
+  move_clock(-3h)
+}
+
+fn mark_up_by_a_fast_clock(coordinator: TestClient, name: Str) {
+  move_clock(3h)
+  mark_up(coordinator, name)
   move_clock(-3h)
 }
 
@@ -34,6 +42,29 @@ test "a rehearsal starts now, even if another outage is dated later" with test_t
     tab = cora.open_tab("/")
     tab.type("Rehearse an outage", "What if Kiruna fails?")
     expect tab.texts(css("tbody .badge")) == ["On backup"]
+  })
+}
+
+test "a station is shown as down until its recorded end, or is marked as working again"
+    with test_tabs {
+  play(() => {
+    (cora, ann, bo) = shared_backup()
+    mark_down(cora, "Kiruna")
+    mark_up_by_a_fast_clock(cora, "Kiruna")
+    tab = cora.open_tab("/stations")
+    expect tab.texts(css(".status")) == ["Down until Mon 1 Mar 12:00", "Up", "Up"]
+    expect ann.open_tab("/").texts(css(".outage")) == [
+      "Kiruna has been down since Mon 1 Mar 09:00, and counts as down until Mon 1 Mar 12:00. High wind",
+    ]
+    expect standings(ann) == [:on_backup, :no_backup]
+
+    tab.click("Mark Kiruna as working")
+    expect tab.texts(css(".status")) == ["Up", "Up", "Up"]
+    expect standings(ann) == [:covered, :covered]
+    _ = enter(bo, "Kiruna 11:30", "Svalbard 13:00")
+    wait_until(ann, "10:05")
+    expect ann.open_tab("/commands/1").texts(css(".advice"))
+      == ["Send it from Kiruna A1 at Mon 1 Mar 10:00."]
   })
 }
 

@@ -1,12 +1,13 @@
 // What the scenes share. Each starts on Monday 2027-03-01, just after 09:00 UTC.
 import calls { ExportCall, Seen }
 import time
-import server/scenarios { TestClient }
+import server/scenarios { TestClient, wait }
 import ../share/book { Book }
 import ../share/command { Version }
 import ../share/slot { Slot }
 import ../share/standing { Standing }
 import ../share/utc { ClockTime }
+import ./account { joined }
 import ./board
 import ./commands { Details }
 import ./outages
@@ -35,6 +36,22 @@ pub fn network() -> TestClient {
   add_station(cora, "Svalbard", ["12:00", "13:00"])
   add_station(cora, "Troll", ["10:30", "14:00"])
   cora
+}
+
+// Ann's #1 has Kiruna 10:00, Bo's #2 has Troll 10:30, and they share Svalbard 12:00. Returns Cora,
+// Ann and Bo.
+pub fn shared_backup() -> (TestClient, TestClient, TestClient) {
+  (cora, ann, bo) = (invited("cora", :coordinator).0, joined("ann"), joined("bo"))
+  add_station(cora, "Kiruna", ["10:00", "11:30"])
+  add_station(cora, "Svalbard", ["12:00", "13:00"])
+  add_station(cora, "Troll", ["10:30"])
+  _ = enter(ann, "Kiruna 10:00", "Svalbard 12:00")
+  _ = enter(bo, "Troll 10:30", "Svalbard 12:00")
+  (cora, ann, bo)
+}
+
+pub fn wait_until(client: TestClient, later: Str) {
+  wait(monday.at(clock(later)) - client.send(Server.board.current()).now)
 }
 
 pub fn add_station(coordinator: TestClient, name: Str, starts: [Str]) {
@@ -91,6 +108,12 @@ pub fn station_id(client: TestClient, name: Str) -> Text {
 
 pub fn mark_down(client: TestClient, name: Str) {
   client.send(Server.outages.mark_down(station_id(client, name), "High wind"))
+}
+
+pub fn mark_up(client: TestClient, name: Str) {
+  id = station_id(client, name)
+  count = client.send(Server.board.current()).station(id)?.outages.size else 0
+  client.send(Server.outages.mark_up(id, Seen.of(count)))
 }
 
 // Each command's standing, in the order of their numbers.
