@@ -1,6 +1,7 @@
 // A ground station, and the times when it has been down.
 import json { Json }
 import ./slot { Slot }
+import ./utc
 
 // A form shows the message that follows each `where`.
 pub type StationName = Text
@@ -53,6 +54,9 @@ pub fn Station.lost_at(self, slot: Slot, now: Moment) -> Moment? {
         and every earlier in @outages[..at] { not earlier.covers_part_of(slot, now) }
     }
   }
+
+  // A station that's shown as up has all of its slots to come, whatever times were recorded.
+  claim if result is not none and now < utc.round_down(slot.starts, 1m) { @is_down() }
 
   first = try @outages.first_where(it => match it.until {
     some(until) => it.from < slot.ends and slot.starts < until

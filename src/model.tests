@@ -5,31 +5,58 @@ import ../share/pair { Pair }
 import ../share/slot { Slot }
 import ../share/standing { Standing }
 
-// It keeps no history of outages. Each slot is marked as lost, or unmarked, as they begin and end.
+// A time when a station was down. Its end is in the future if the clock was fast.
+pub data Spell { station_id: Text, since: Moment, until: Moment? = none }
+
 pub data Model {
   now: Moment,
   slots: List<Slot>,
   commands: List<Command> = [],
-  down: Set<Text> = Set(),
+  spells: List<Spell> = [],
   lost_since: Map<Text, Moment> = Map(),  // by slot
 }
 
+fn Spell.has(self, moment: Moment) -> Bool {
+  @since <= moment and (@until is not some(until) or moment < until)
+}
+
+// Everything in the model happens on a whole minute.
+fn minutes_of(slot: Slot) -> List<Moment> {
+  List.filled_by((slot.ends - slot.starts).ms() / 60_000, count => slot.starts + 1m * count)
+}
+
+fn Model.is_down_at(self, station_id: Str, moment: Moment) -> Bool {
+  @spells.any(spell => spell.station_id == station_id and spell.has(moment))
+}
+
+pub fn Model.is_down(self, station_id: Str) -> Bool { @is_down_at(station_id, @now) }
+
 pub fn Model.mark_down(edit self, station_id: Str) {
-  @down.add(station_id)
-  for slot in @slots {
-    if slot.station_id == station_id and @now < slot.ends and not @lost_since.has(slot.id) {
-      @lost_since[slot.id] = @now
-    }
-  }
+  @spells.push(Spell { station_id, since: @now })
+  @find_losses()
 }
 
 pub fn Model.mark_up(edit self, station_id: Str) {
-  _ = @down.swap_remove(station_id)
-  for slot in @slots {
-    if slot.station_id == station_id and @now <= slot.starts {
-      _ = @lost_since.swap_remove(slot.id)
+  @spells[@latest_spell(station_id)].until = @now
+  @find_losses()
+}
+
+fn Model.latest_spell(self, station_id: Str) -> Int {
+  @spells.find_last_where(it => it.station_id == station_id) else panic("the station is down")
+}
+
+fn Model.find_losses(edit self) {
+  var found = Map<Text, Moment>()
+  for spell in @spells {
+    for slot in @slots {
+      if slot.station_id != spell.station_id or found.has(slot.id) { continue }
+      if minutes_of(slot).any(it => spell.has(it)) or slot.starts < spell.since < slot.ends {
+        found[slot.id] = spell.since
+      }
     }
   }
+
+  @lost_since = found
 }
 
 fn Model.can_use(self, slot: Slot) -> Bool { @now < slot.ends and not @lost_since.has(slot.id) }
@@ -104,7 +131,7 @@ pub fn Model.may_reserve(self, command: Command, main: Slot, backup: Slot) -> Bo
   main.ends <= backup.starts
     and main.station_id != backup.station_id
     and [main, backup].all(slot => {
-      fits_request(command.request, slot) and @now < slot.starts and not @down.has(slot.station_id)
+      fits_request(command.request, slot) and @now < slot.starts and not @lost_since.has(slot.id)
     })
     and @line_for(backup).all(id => id == command.id)
     and survives_each_loss(@pairs_of_others(command) + [Pair { main, backup }])

@@ -78,7 +78,7 @@ fn Run.take_step(edit self, step: Step) {
     :enter => @enter()
     :wait => @model.now += @one_of([1m, 4m, 5m, 5m, 10m])
     :mark_down => @mark_down(@one_of(station_ids))
-    :mark_up => @mark_up(@one_of(station_ids))
+    :mark_up => @mark_up(@one_of(station_ids), fast_by: @one_of([0m, 0m, 0m, 7m, 25m]))
     :remove_slot => @remove_slot(@one_of(copy @model.slots))
     _ if @model.commands.is_empty() => {}
     :reserve => @reserve(@rng.below(@model.commands.size))
@@ -200,16 +200,20 @@ fn Run.send(edit self, at: Int, via: Via) {
 }
 
 fn Run.mark_down(edit self, id: Text) {
-  if @attempt(not @model.down.has(id), (db, tx) => outages.begin(edit db, tx.now, id, "")) {
+  if @attempt(not @model.is_down(id), (db, tx) => outages.begin(edit db, tx.now, id, "")) {
     @model.mark_down(id)
   }
 }
 
-fn Run.mark_up(edit self, id: Text) {
+// The clock may be fast for this one step.
+fn Run.mark_up(edit self, id: Text, fast_by: Duration = 0m) {
   count = Seen.of(@db.stations.get(id)?.outages.size else 0)
-  if @attempt(@model.down.has(id), (db, tx) => outages.end(edit db, tx.now, id, count)) {
+  @model.now += fast_by
+  if @attempt(@model.is_down(id), (db, tx) => outages.end(edit db, tx.now, id, count)) {
     @model.mark_up(id)
   }
+
+  @model.now -= fast_by
 }
 
 fn Run.remove_slot(edit self, slot: Slot) {
@@ -231,6 +235,7 @@ fn Run.expect_covered(self, id: Int) {
 
 fn Run.expect_agreement(self, book: Book) {
   expect book.commands.sorted_by(it => it.id) == @model.commands
+  for station in book.stations { expect station.is_down() == @model.is_down(station.id) }
   for command in @model.commands {
     contact = @model.contact(command)
     expect standing.contact(book, command) == contact
