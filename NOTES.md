@@ -1,7 +1,7 @@
 # Notes
 
 ## Open questions
-- **Should a coordinator be able to say when an outage began or ended?** Today it runs from one press to the other. If a station is marked as down only after a main slot there is over, that slot counts as missed, and a command that missed an earlier slot, or just isn't marked as sent, keeps their shared backup. So one late report can strand a command. And if the clock was fast when a station was marked as working, its slots stay lost until that recorded time. Editable times would mend both, but could take a backup from a command that's about to use it.
+- **Should a coordinator be able to say when an outage began or ended?** Today it runs from one press to the other. If a station is marked as down only after a main slot there is over, that slot counts as missed, and a command that missed an earlier slot, or just isn't marked as sent, keeps their shared backup. So one late report can strand a command. Editable times would mend that, but could take a backup from a command that's about to use it.
 - **May a command be marked as sent in a slot whose station was down throughout?** We say yes, since the outage may have been marked wrongly. But it can't be undone, so a press by mistake gives up the backup of a command that never went up. The alternative is to refuse it, or to leave it to a coordinator.
 
 ## Rules that always hold
@@ -12,7 +12,7 @@
 4. Nobody's backup is anybody's main slot, whichever was reserved first, and however old the screen.
 5. Any number of commands may share a backup, but only if their main slots are all at different stations. So the loss of any one station never sends two commands to the same backup.
 6. However many stations are down, two commands are never told to use the same slot.
-7. Nobody reserves a slot that has begun, a slot at a station that's down, or a backup that's already in use. A command that's on its backup can keep that as it moves, unless another command is in line for it.
+7. Nobody reserves a slot that has begun, a slot at a station that's down (unless it's shown as down only until an earlier time), or a backup that's already in use. A command that's on its backup can keep that as it moves, unless another command is in line for it.
 8. A slot's station and times never change, and it isn't removed while a command holds it.
 9. An antenna's slots never overlap.
 10. A command that has been sent is never changed, and a slot carries only one command.
@@ -32,6 +32,7 @@
 - The app never moves a reservation by itself, however urgent a newcomer is. It shows who holds each slot, and that operator or a coordinator can move.
 - If a new command's slots are refused, the command isn't entered, and its form stays open.
 - A slot is lost if its station is down for any part of it. If the station is working again before it begins, its command returns to it.
+- While an outage's recorded end is still to come, as after a fast clock, the station is shown as down until that time, and its slots from then on can be used. A coordinator can mark it as working again, which ends the outage now. To report a new failure meanwhile, they do that first.
 - A main slot that goes by counts as missed until the command is marked as sent. That can be done once the slot has begun, even after the deadline, and it frees the other slot.
 - After two failures, two commands may need one backup. One that lost its main slot to an outage comes before one whose main slot merely went by. Otherwise the first to need it keeps it, or in a tie the lower number. The other is shown as stranded.
 - There's no alarm or mail about an outage.

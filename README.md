@@ -8,6 +8,8 @@ That needs Node 22.15 or later. Sign in at http://127.0.0.1:8081, load the sampl
 
 The app sends no mail or alarm about an outage, and it doesn't predict passes or talk to a station. An operator marks each command as sent.
 
+If a station is marked as working while the server's clock is fast, the book can't know when it really came back. Once the clock is put right, it's shown as down until the recorded time, or until a coordinator marks it as working again. Any slot that begins before then counts as lost, even though the station was working.
+
 ## What's proved
 For every change that this server can make, starting from an empty book:
 - A backup is later than its main slot and at another station. Both slots are ticked, and end by the deadline.
@@ -19,7 +21,8 @@ For every change that this server can make, starting from an empty book:
 For the book that people are sent:
 - It has only saved rows, including every station, every slot that isn't over, every unsent command, and any command that was sent in an unsent one's backup.
 - A slot is lost if its station is down for any part of it, and not otherwise. An outage that's marked during a slot counts however short it is.
-- While a station is shown as down, no command is told to use it, shown as covered by it or offered a slot there, even if the clock was wrong when it was marked.
+- While a station is shown as down, no command is told to use it, shown as covered by it or offered a slot there, even if the clock was wrong when it was marked. If it's shown as down until some time, that holds for the slots that begin before then.
+- While a station is shown as up, none of its slots to come is lost. A coordinator whose screen is up to date can always mark one that's down as working, and it's then up.
 - No two commands are told to use the same slot, however many stations are down. None is told to use a slot that's lost, is over, ends after its deadline or has carried another.
 - A command has its main slot until that's lost or over.
 - If it's lost, the command gets its backup, even if others that share it have let their main slots go by unreported. That holds as long as those that share it have lost slots at just that one station, and the backup isn't over or already sent in.
@@ -37,7 +40,7 @@ For maneuver notes:
 
 ### Where the proofs stop
 - They end at the book, the badge and the sentence. Nothing is proved about how the page draws those, or how a slot's place and time are put in words. A command's screen fetches the command and the book separately.
-- They take the server's clock as right. If it's set back, a slot that had begun is on offer again unless a command was sent in it, and an outage that has ended keeps the times that were recorded.
+- They take the server's clock as right. If it's set back, a slot that had begun is on offer again unless a command was sent in it.
 - That a slot which has carried a command isn't used again also rests on a slot never changing, which is checked and not proved.
 - They trust Stet's store and accounts, and say nothing of a call that panics, or of how long a reply takes.
 - Rows from a backup or another release aren't proved. A start checks that their reservations fit together and are in the book, and that notes and stations are filed correctly.
@@ -51,7 +54,7 @@ For maneuver notes:
 
 ## What's only tested
 - Whole mornings, in which time passes, stations fail and recover, and commands are entered, moved, edited, released, withdrawn and sent. src/runs.tests generates them, and compares every step with a slow model. Only tests show that:
-  - a valid edit, release, withdrawal or send is accepted, and a station that's marked as working gets its slots back;
+  - a valid edit, release, withdrawal or send is accepted;
   - nobody takes a backup that's under way.
 - That only invited people get in, who may invite or give roles, and that no reply gives away an email address.
 - Old screens, lost replies, restarts, a clock that's put right, and races. Each race is tried in only 4 to 13 orders, unless you add `--for`.

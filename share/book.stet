@@ -55,9 +55,9 @@ pub fn Book.lost_at(self, slot: Slot) -> Moment? {
 
 pub fn Book.is_lost(self, slot: Slot) -> Bool { @lost_at(slot) is not none }
 
-// Whether people see the slot's station as down. This doesn't go by an outage's times.
+// Whether people see the slot's station as down, with no end before the slot.
 pub spec fn Book.shows_as_down(self, slot: Slot) -> Bool {
-  @station(slot.station_id) is some(station) and station.is_down()
+  @station(slot.station_id) is some(station) and station.is_still_down_at(slot.starts, @now)
 }
 
 // Whether this is the earlier book, apart from which slots are lost at one station.
@@ -70,14 +70,14 @@ pub spec fn Book.differs_only_at(self, earlier: Book, station_id: Str) -> Bool {
 // The book as it would be if this station went down now.
 pub fn Book.without(self, station_id: Str) -> Book {
   claim result.differs_only_at(self, station_id)
-  claim if @station(station_id) is not none { result.station(station_id)?.is_down() == true }
+  claim if @station(station_id) is not none { result.station(station_id)?.is_down(@now) == true }
 
   // A page's `now` is rounded down, but this outage has to come after every real one.
   latest = @stations.flat_map(station => station.outages.map(it => it.from + 1ms)).max() else @now
 
   var book = copy self
   for edit station in book.stations {
-    if station.id == station_id and not station.is_down() {
+    if station.id == station_id and not station.is_down(@now) {
       station.outages.push(Outage { from: max(@now, latest) })
     }
   }

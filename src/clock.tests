@@ -68,6 +68,39 @@ test "a station is shown as down until its recorded end, or is marked as working
   })
 }
 
+test "a station that's down until a later time keeps its slots after that, and is then up"
+    with test_tabs {
+  play(() => {
+    (cora, ann) = (network(), joined("ann"))
+    mark_down(cora, "Kiruna")
+    mark_up_by_a_fast_clock(cora, "Kiruna")
+    expect mark_down(cora, "Kiruna") fails e and e.message == "Kiruna is already marked as down."
+    expect enter(ann, "Kiruna 11:30", "Troll 14:00") fails e and e.message.contains("that's down")
+    _ = enter(ann, "Kiruna 12:30", "Troll 14:00")
+    expect standings(ann) == [:covered]
+    wait_until(ann, "11:59")
+    expect ann.open_tab("/").count(css(".outage")) == 1
+    wait_until(ann, "12:00")
+    expect ann.open_tab("/").count(css(".outage")) == 0
+  })
+}
+
+test "an outage whose start and end are both dated later counts from now" {
+  play(() => {
+    (cora, ann, _) = shared_backup()
+    move_clock(3h)
+    for _ in 0..2 {
+      mark_down(cora, "Kiruna")
+      mark_up(cora, "Kiruna")
+    }
+
+    move_clock(-3h)
+    expect standings(ann) == [:on_backup, :no_backup]
+    mark_up(cora, "Kiruna")
+    expect standings(ann) == [:covered, :covered]
+  })
+}
+
 test "a slot that has carried a command isn't reserved again" {
   play(() => {
     (_, ann) = (network(), joined("ann"))

@@ -8,7 +8,7 @@ import ./access
 import ./state { State }
 
 export mutation mark_down(_: Staff, edit db: State, edit tx: Tx, id: Text, reason: Reason) {
-  claim succeeds == ((old db).stations.row(id) is some(was) and not was.is_down())
+  claim succeeds == ((old db).stations.row(id) is some(was) and not was.is_down(tx.now))
   claim identical(db.commands, (old db).commands)
     and db.stations.differs_only_at((old db).stations, id)
 
@@ -25,7 +25,7 @@ export mutation mark_down(_: Staff, edit db: State, edit tx: Tx, id: Text, reaso
 // A test can't make a `Staff`, so the generated runs call this and `end`.
 pub fn begin(edit db: State, now: Moment, id: Str, reason: Reason) {
   var station = access.station(db, id)
-  if station.is_down() {
+  if station.is_down(now) {
     fail calls.invalid("{station.name} is already marked as down.")
   }
 
@@ -35,16 +35,28 @@ pub fn begin(edit db: State, now: Moment, id: Str, reason: Reason) {
 
 // `outage_count` keeps an old screen from ending a newer outage than the one that it shows.
 export mutation mark_up(_: Staff, edit db: State, edit tx: Tx, id: Text, outage_count: Seen<Int>) {
+  // A station that's down can always be put back in use, whatever times were recorded.
+  claim succeeds
+    == ((old db).stations.row(id) is some(was)
+      and was.is_down(tx.now)
+      and was.outages.size == outage_count.value)
+  claim if succeeds { db.stations.row(id) is some(up) and not up.is_down(tx.now) }
+
   end(edit db, tx.now, id, outage_count)
 }
 
 pub fn end(edit db: State, now: Moment, id: Str, outage_count: Seen<Int>) {
   var station = access.station(db, id)
-  if not station.is_down() {
+  if not station.is_down(now) {
     fail calls.invalid("{station.name} is already marked as working.")
   }
 
   outage_count.check_unchanged(station.outages.size)
-  station.outages[station.outages.size - 1].until = now
+
+  // A fast clock may have left more than one with an end that's still to come.
+  for edit outage in station.outages {
+    if not outage.is_over(now) { outage.until = now }
+  }
+
   db.stations.put(id, station)
 }

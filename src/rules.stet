@@ -79,13 +79,15 @@ pub fn new_reservations_are_ahead(before: State, after: State, tx: Tx) -> Bool {
   )
 }
 
-pub fn new_reservations_are_up(before: State, after: State) -> Bool {
+pub fn new_reservations_are_up(before: State, after: State, tx: Tx) -> Bool {
   after.commands.all_new_values(
     before.commands,
     command => command.stage,
     stage => {
       :reserved(pair) = stage else return true
-      [pair.main, pair.backup].all(slot => after.stations.get(slot.station_id)?.is_down() != true)
+      [pair.main, pair.backup].all(slot => {
+        after.stations.get(slot.station_id)?.is_still_down_at(slot.starts, tx.now) != true
+      })
     },
   )
 }

@@ -235,7 +235,10 @@ fn Run.expect_covered(self, id: Int) {
 
 fn Run.expect_agreement(self, book: Book) {
   expect book.commands.sorted_by(it => it.id) == @model.commands
-  for station in book.stations { expect station.is_down() == @model.is_down(station.id) }
+  for station in book.stations {
+    expect station.is_down(book.now) == @model.is_down(station.id)
+  }
+
   for command in @model.commands {
     contact = @model.contact(command)
     expect standing.contact(book, command) == contact

@@ -155,7 +155,7 @@ pub State is saved_state.Stored {
 
     tx.guard_rule(
       "nobody reserves at a station that's down",
-      rules.new_reservations_are_up(before, after),
+      rules.new_reservations_are_up(before, after, tx),
     )
 
     tx.guard_rule(

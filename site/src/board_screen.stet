@@ -25,7 +25,8 @@ view BoardScreen(edit what_if: Text = "") at "/" in Shell {
       if not @book.stations.is_empty() {
         <select class="what-if" aria-label="Rehearse an outage" value={edit @what_if}>
           <option value="">"Rehearse an outage…"</option>
-          for station in @book.stations if not station.is_down() or station.id == @what_if {
+          for station in @book.stations
+              if not station.is_down(@book.now) or station.id == @what_if {
             <option value={station.id}>"What if {station.name} fails?"</option>
           }
         </select>
@@ -35,8 +36,8 @@ view BoardScreen(edit what_if: Text = "") at "/" in Shell {
     if @book.stations.is_empty() and @book.commands.is_empty() {
       <EmptyBook is_coordinator={@me.is_coordinator}/>
     } else {
-      for station in @book.stations { <OutageAlert station={station}/> }
-      if @book.station(@what_if) is some(station) and not station.is_down() {
+      for station in @book.stations { <OutageAlert station={station} now={@book.now}/> }
+      if @book.station(@what_if) is some(station) and not station.is_down(@book.now) {
         <Rehearsal book={@book} station={station} on.close={@what_if = ""}/>
       }
       <Figures book={@shown}/>

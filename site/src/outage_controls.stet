@@ -15,7 +15,7 @@ pub view OutageButton(book: Book, station: Station) {
   live decision = calls.deciding_on(Int(station.outages.size))
   var is_asking = false
 
-  if station.is_down() {
+  if station.is_down(book.now) {
     <button
       aria-label="Mark {station.name} as working"
       on.click={await Server.outages.mark_up(station.id, @decision.seen)}
@@ -69,14 +69,18 @@ pub view Impact(book: Book, station_id: Text) {
 }
 
 // This draws nothing while the station is up.
-pub view OutageAlert(station: Station) {
-  outage = station.current_outage() else return
+pub view OutageAlert(station: Station, now: Moment) {
+  outage = station.current_outage(now) else return
 
   <p class="alert danger outage">
     <Icon name={icons.triangle_alert}/>
     <span>
       <a href="/stations/{station.id}">{station.name}</a>
-      " has been down since {utc.day_and_clock(outage.from)}. {outage.reason}"
+      " has been down since {utc.day_and_clock(outage.from)}"
+      if station.down_until(now) is some(until) {
+        ", and counts as down until {utc.day_and_clock(until)}"
+      }
+      ". {outage.reason}"
     </span>
   </p>
 }

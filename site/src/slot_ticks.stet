@@ -59,7 +59,9 @@ view StationTicks(
   <div class="station" role="group" aria-label={station.name}>
     <h3>
       {station.name}
-      if station.is_down() { <span class="badge danger">"Down"</span> }
+      if station.is_down(book.now) {
+        <span class="badge danger">{station.status(book.now)}</span>
+      }
     </h3>
     <div class="ticks">
       for slot in slots {

@@ -25,7 +25,7 @@ view StationScreen(id: Text) at "/stations/{id}" in Shell {
           <StationMenu station={station}/>
         }
       </header>
-      <OutageAlert station={station}/>
+      <OutageAlert station={station} now={@book.now}/>
       <div class.with-aside={@me.is_coordinator}>
         <div class="stack">
           <h2>"Antenna slots"</h2>

@@ -47,15 +47,14 @@ view NewStationForm() {
 view StationCard(book: Book, station: Station, is_coordinator: Bool) {
   live kinds = book.slots_left_at(station.id).map(slot => slot_usage.of(book, slot).kind)
   live in_use = @kinds.count(it => it is :in_use)
+  live is_down = station.is_down(book.now)
 
-  <li class="card stack" class.down={station.is_down()}>
+  <li class="card stack" class.down={@is_down}>
     <div class="row">
       <h2><a href="/stations/{station.id}">{station.name}</a></h2>
-      if station.is_down() {
-        <span class="status danger end">"Down"</span>
-      } else {
-        <span class="status success end">"Up"</span>
-      }
+      <span class="status end" class.danger={@is_down} class.success={not @is_down}>
+        {station.status(book.now)}
+      </span>
     </div>
     <dl class="counts">
       <div><dt>"Free"</dt><dd>"{@kinds.count(it => it is :free)}"</dd></div>

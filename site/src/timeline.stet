@@ -73,7 +73,7 @@ view Links(book: Book, period: Period, lanes: List<Lane>) {
 }
 
 view LaneRow(book: Book, period: Period, lane: Lane) {
-  live is_down = book.station(lane.station_id)?.is_down() == true
+  live is_down = book.station(lane.station_id)?.is_down(book.now) == true
 
   <div class="lane" class.down={@is_down}>
     <a class="name" href="/stations/{lane.station_id}">
