@@ -1,8 +1,10 @@
-import test_tabs
+import test_tabs { css }
 import server/scenarios { TestClient, wait }
 import ./account { joined }
 import ./commands
-import ./helpers { enter, network, seen_version, slot_hours, standings }
+import ./helpers {
+  enter, mark_down, network, seen_version, shared_backup, slot_hours, standings, wait_until,
+}
 import ./main { play }
 
 with scenarios
@@ -68,5 +70,48 @@ test "a slot and its sent command are shown for a day, and an unsent command sta
     expect standings(cora) == [:overdue] and slot_hours(cora)[0] == "10:30–10:40"
     wait(24h)
     expect standings(cora) == [:overdue] and slot_hours(cora).is_empty()
+  })
+}
+
+test "only a coordinator marks a command as sent where the station was down throughout"
+    with test_tabs {
+  play(() => {
+    (cora, ann, _) = shared_backup()
+    mark_down(cora, "Kiruna")
+    for now in ["10:05", "10:15"] {
+      wait_until(ann, now)
+      expect send(ann, 1, :main) fails e and e.kind is :forbidden
+      expect standings(ann) == [:on_backup, :no_backup]
+      tab = ann.open_tab("/commands/1")
+      expect not tab.is_visible("Sent in the main slot")
+      expect tab.texts(css(".ask")) == [
+        "Kiruna was down throughout the main slot. If the command did go up in it, ask a coordinator to mark it as sent.",
+      ]
+    }
+
+    tab = cora.open_tab("/commands/1")
+    tab.click("Sent in the main slot")
+    expect tab.is_visible(
+      "Kiruna was down throughout that slot. This frees its other slot, and can't be undone."
+    )
+    tab.click("Mark as sent")
+    expect standings(ann) == [:sent, :covered]
+  })
+}
+
+test "an operator is told that the station was down for part of the slot, and may go ahead"
+    with test_tabs {
+  play(() => {
+    (cora, ann, _) = shared_backup()
+    wait_until(ann, "10:04")
+    mark_down(cora, "Kiruna")
+    wait_until(ann, "10:15")
+    tab = ann.open_tab("/commands/1")
+    tab.click("Sent in the main slot")
+    expect tab.is_visible(
+      "Kiruna was down for part of that slot. This frees its other slot, and can't be undone."
+    )
+    tab.click("Mark as sent")
+    expect standings(ann) == [:sent, :covered]
   })
 }
