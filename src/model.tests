@@ -31,6 +31,10 @@ fn Model.is_down_at(self, station_id: Str, moment: Moment) -> Bool {
 
 pub fn Model.is_down(self, station_id: Str) -> Bool { @is_down_at(station_id, @now) }
 
+pub fn Model.was_down_throughout(self, slot: Slot) -> Bool {
+  minutes_of(slot).all(minute => @now < minute or @is_down_at(slot.station_id, minute))
+}
+
 pub fn Model.mark_down(edit self, station_id: Str) {
   @spells.push(Spell { station_id, since: @now })
   @find_losses()

@@ -1,6 +1,7 @@
 // The tests behind `State.rules`. Each compares the State before a change with the State after it.
 import server/saved_state { Tx }
 import ../share/command { Command }
+import ../share/downtime
 import ./roles { Role }
 import ./state { State, most_unsent_each }
 
@@ -66,6 +67,19 @@ pub fn sent_slots_were_reserved(before: State, after: State, tx: Tx) -> Bool {
     some(:reserved(pair)) = was?.stage else return false
     (slot == pair.main or slot == pair.backup) and slot.starts <= tx.now
   })
+}
+
+pub fn may_send_in_outages(before: State, after: State, tx: Tx) -> Bool {
+  is_coordinator(tx)
+    or after.commands.all_new_values(
+      before.commands,
+      command => command.stage,
+      stage => {
+        :sent(slot) = stage else return true
+        station = before.stations.get(slot.station_id) else return true
+        downtime.of(station, slot, tx.now) is not :throughout
+      },
+    )
 }
 
 pub fn new_reservations_are_ahead(before: State, after: State, tx: Tx) -> Bool {

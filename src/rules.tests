@@ -150,6 +150,19 @@ test "a command is sent in a slot of its own that has begun" {
     == rule
 }
 
+test "only a coordinator marks a command as sent where the station was down throughout" {
+  var throughout = sample_state()
+  throughout.commands.put(2, reserved(2, "inuvik 5", "troll 60"))
+  var partly = copy throughout
+  _ = throughout.stations.update("inuvik", it => it.outages.push(Outage { from: minute(5) }))
+  _ = partly.stations.update("inuvik", it => it.outages.push(Outage { from: minute(6) }))
+  sent = sent_in(2, "inuvik 5")
+  expect broken_from("ann", throughout, db => db.commands.put(2, sent))
+    == "only a coordinator marks a command as sent where the station was down throughout"
+  expect broken_from("cora", throughout, db => db.commands.put(2, sent)) is none
+  expect broken_from("ann", partly, db => db.commands.put(2, sent)) is none
+}
+
 test "a sent command never changes" {
   var before = sample_state()
   before.commands.put(1, sent_in(1, "inuvik 10"))

@@ -59,8 +59,13 @@ fn Run.new(seed: u32) -> Run {
 fn Run.one_of<T: Copy>(edit self, items: [T]) -> T { items[@rng.below(items.size)] }
 
 // Makes a change as the store would, and expects it to be accepted just when the model allows it.
-fn Run.attempt<E>(edit self, is_allowed: Bool, change: fn(edit State, edit Tx) fails E) -> Bool {
-  var after = copy @db, tx = saved_state.fake_tx("ann", @model.now, Role.coordinator.rank())
+fn Run.attempt<E>(
+  edit self,
+  is_allowed: Bool,
+  change: fn(edit State, edit Tx) fails E,
+  role: Role = :coordinator,
+) -> Bool {
+  var after = copy @db, tx = saved_state.fake_tx("ann", @model.now, role.rank())
   change(edit after, edit tx) catch _ {
     expect not is_allowed
     return false
@@ -188,12 +193,15 @@ fn Run.send(edit self, at: Int, via: Via) {
     none
   }
 
+  role = @one_of([Role.operator, :coordinator])
   is_allowed = slot is some(used)
     and used.starts <= @model.now
     and (via is :main or @model.line_for(used)[0] == command.id)
+    and (role is :coordinator or not @model.was_down_throughout(used))
   if @attempt(
     is_allowed,
     (db, tx) => sending.mark_sent(fake_user("ann"), edit db, edit tx, seen(command), via),
+    role: role,
   ) {
     @model.commands[at].stage = :sent(slot else panic("it was allowed"))
   }

@@ -147,6 +147,12 @@ pub State is saved_state.Stored {
     )
     proved require kept_sending
 
+    kept_outages = tx.keeps_rule(
+      "only a coordinator marks a command as sent where the station was down throughout",
+      rules.may_send_in_outages(before, after, tx),
+    )
+    proved require kept_outages
+
     kept_time = tx.keeps_rule(
       "nobody reserves a slot that has begun",
       rules.new_reservations_are_ahead(before, after, tx),
