@@ -2,7 +2,6 @@
 
 ## Open questions
 - **Should a coordinator be able to say when an outage began or ended?** Today it runs from one press to the other. If a station is marked as down only after a main slot there is over, that slot counts as missed, and a command that missed an earlier slot, or just isn't marked as sent, keeps their shared backup. So one late report can strand a command. Editable times would mend that, but could take a backup from a command that's about to use it.
-- **May a command be marked as sent in a slot whose station was down throughout?** We say yes, since the outage may have been marked wrongly. But it can't be undone, so a press by mistake gives up the backup of a command that never went up. The alternative is to refuse it, or to leave it to a coordinator.
 
 ## Rules that always hold
 ### Slots and reservations
@@ -22,7 +21,8 @@
 12. An **operator** enters commands in their own name. They edit, reserve for, withdraw and mark as sent only their own.
 13. A **coordinator** can do that for anyone's command. Only coordinators enter stations and slots, and mark a station as down or working. They also invite and disable operators.
 14. An **admin** is a coordinator who also gives out roles.
-15. A command's maneuver notes are seen only by its operator and the coordinators. Only coordinators see email addresses.
+15. Only a coordinator can mark a command as sent in a slot whose station has been down throughout, whether that's its main slot or its backup.
+16. A command's maneuver notes are seen only by its operator and the coordinators. Only coordinators see email addresses.
 
 ## Other rules
 - Every time is in UTC, in whole minutes.
@@ -34,6 +34,7 @@
 - A slot is lost if its station is down for any part of it. If the station is working again before it begins, its command returns to it.
 - While an outage's recorded end is still to come, as after a fast clock, the station is shown as down until that time, and its slots from then on can be used. A coordinator can mark it as working again, which ends the outage now. To report a new failure meanwhile, they do that first.
 - A main slot that goes by counts as missed until the command is marked as sent. That can be done once the slot has begun, even after the deadline, and it frees the other slot.
+- If a slot's station has been down for all of it so far, in one outage or several, the operator is told to ask a coordinator. If it was down for only part, the operator may mark the command as sent. Either way, the question before saving names the station and says that it was down, and an answer is refused if that has changed since it was asked.
 - After two failures, two commands may need one backup. One that lost its main slot to an outage comes before one whose main slot merely went by. Otherwise the first to need it keeps it, or in a tie the lower number. The other is shown as stranded.
 - There's no alarm or mail about an outage.
 - An edit can't untick a reserved slot or put it past the deadline, and a deadline can't be in the past.

@@ -16,6 +16,7 @@ For every change that this server can make, starting from an empty book:
 - No two commands have one main slot, nobody's backup is anybody's main slot, and commands that share a backup have their main slots at different stations. So losing one station never sends two to the same slot.
 - Nobody reserves a slot that has begun.
 - A command is marked as sent only in a slot that it had reserved and that has begun. It then never changes, and no other is marked as sent in that slot or has it as a main slot.
+- Only a coordinator marks a command as sent in a slot whose station has been down throughout, by the recorded times.
 - Only a coordinator changes stations and slots. Only its operator or a coordinator changes a command.
 
 For the book that people are sent:

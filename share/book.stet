@@ -1,6 +1,7 @@
 // The antenna book as it stands at one moment. Everyone who is signed in is sent all of it, so
 // nothing that's private belongs in these types.
 import ./command { Command }
+import ./downtime { Downtime }
 import ./slot { Slot }
 import ./station { Outage, Station }
 import ./utc
@@ -24,9 +25,11 @@ pub spec fn Book.is_safe(self) -> Bool {
 
 pub fn Book.station(self, id: Str) -> read Station? { @stations.first_where(it => it.id == id) }
 
-pub fn Book.place(self, slot: Slot) -> Text {
-  "{@station(slot.station_id)?.name else "A removed station"} {slot.antenna}"
+pub fn Book.station_name(self, slot: Slot) -> Text {
+  @station(slot.station_id)?.name else "A removed station"
 }
+
+pub fn Book.place(self, slot: Slot) -> Text { "{@station_name(slot)} {slot.antenna}" }
 
 pub fn Book.describe(self, slot: Slot) -> Text {
   "{@place(slot)} at {utc.day_and_clock(slot.starts)}"
@@ -54,6 +57,14 @@ pub fn Book.lost_at(self, slot: Slot) -> Moment? {
 }
 
 pub fn Book.is_lost(self, slot: Slot) -> Bool { @lost_at(slot) is not none }
+
+pub fn Book.downtime(self, slot: Slot) -> Downtime {
+  if @station(slot.station_id) is some(station) {
+    downtime.of(station, slot, @now)
+  } else {
+    :nothing
+  }
+}
 
 // Whether people see the slot's station as down, with no end before the slot.
 pub spec fn Book.shows_as_down(self, slot: Slot) -> Bool {

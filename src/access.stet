@@ -1,9 +1,10 @@
 // Who may do what. Everyone with an account was invited, and may read the whole book. An export
 // that takes `Staff` is only for coordinators.
 import calls { Seen }
-import server/backend { User }
+import server/backend { Tx, User }
 import server/private_rows { Private }
 import ../share/command { Command, Version }
+import ../share/downtime { Downtime }
 import ../share/slot { Slot }
 import ../share/station { Station }
 import ./roles { Role }
@@ -47,6 +48,15 @@ pub fn command_to_decide(db: State, user: User, seen: Seen<Version>) -> Command 
   saved = command_to_change(db, user, seen.value.id)
   seen.check_unchanged(saved.version())
   saved
+}
+
+// Such a command most likely never went up, and marking it as sent gives up its backup for good.
+pub fn check_may_send(tx: Tx, station: Station, was_down: Downtime) {
+  if was_down is :throughout and tx.role < Role.coordinator.rank() {
+    fail calls.forbidden(
+      "{station.name} was down throughout that slot, so only a coordinator can mark a command as sent in it."
+    )
+  }
 }
 
 // Returns none unless the user is the command's operator or a coordinator.

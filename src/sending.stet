@@ -2,13 +2,23 @@
 import calls { Seen }
 import server/backend { Tx, User }
 import ../share/command { Command, Version }
+import ../share/downtime { Downtime }
 import ../share/standing
 import ./access
 import ./state { State }
 
 pub type Via = main | backup
 
-export mutation mark_sent(user: User, edit db: State, edit tx: Tx, seen: Seen<Version>, via: Via) {
+// `was_told` is what the page's question said about the station. An earlier release's page sends
+// none.
+export mutation mark_sent(
+  user: User,
+  edit db: State,
+  edit tx: Tx,
+  seen: Seen<Version>,
+  via: Via,
+  was_told: Downtime? = none,
+) {
   claim if succeeds and (old db).is_safe() {
     (old db).commands.row(seen.value.id)?.stage is some(:reserved(pair))
       and db.commands.row(seen.value.id)?.stage is some(:sent(used))
@@ -30,6 +40,15 @@ export mutation mark_sent(user: User, edit db: State, edit tx: Tx, seen: Seen<Ve
   if tx.now < slot.starts { fail calls.invalid("That slot hasn't begun yet.") }
   if user_of(db, tx.now, slot.id) is some(other) and other.id != command.id {
     fail calls.invalid("That backup went to {other.title()}.")
+  }
+
+  station = access.station(db, slot.station_id)
+  was_down = downtime.of(station, slot, tx.now)
+  access.check_may_send(tx, station, was_down)
+  if was_told is some(told) and told != was_down {
+    fail calls.invalid(
+      "{station.name}'s outages have changed, so nothing was saved. Look again before you mark it as sent."
+    )
   }
 
   db.commands.put(command.id, Command { ..command, stage: :sent(slot) })

@@ -115,3 +115,39 @@ test "an operator is told that the station was down for part of the slot, and ma
     expect standings(ann) == [:sent, :covered]
   })
 }
+
+test "an operator can't mark a command as sent in a backup that was down throughout"
+    with test_tabs {
+  play(() => {
+    (cora, ann, _) = shared_backup()
+    mark_down(cora, "Svalbard")
+    wait_until(ann, "12:00")
+    expect send(ann, 1, :backup) fails e
+      and e.message
+        == "Svalbard was down throughout that slot, so only a coordinator can mark a command as sent in it."
+    tab = ann.open_tab("/commands/1")
+    expect tab.is_visible("Sent in the main slot") and not tab.is_visible("Sent in the backup")
+    expect tab.texts(css(".ask"))[0].starts_with("Svalbard was down throughout the backup.")
+    send(cora, 1, :backup)
+    expect standings(ann) == [:sent, :stranded]
+  })
+}
+
+test "an answer is refused if the question didn't tell of an outage" with test_tabs {
+  play(() => {
+    (cora, ann, _) = shared_backup()
+    wait_until(ann, "10:04")
+    tab = ann.open_tab("/commands/1")
+    tab.click("Sent in the main slot")
+    expect tab.is_visible("This frees its other slot, and can't be undone.")
+    mark_down(cora, "Kiruna")
+    tab.click("Mark as sent")
+    expect tab.screen().contains("Kiruna's outages have changed, so nothing was saved.")
+    expect standings(ann) == [:on_backup, :no_backup]
+
+    tab.click("Sent in the main slot")
+    expect tab.screen().contains("Kiruna was down for part of that slot.")
+    tab.click("Mark as sent")
+    expect standings(ann) == [:sent, :covered]
+  })
+}

@@ -6,6 +6,7 @@ import ../../share/book { Book }
 import ../../share/command { Command }
 import ../../share/standing
 import ../../share/utc
+import ../../src/account
 import ../../src/board
 import ../../src/commands { CommandFile }
 import ./command_slots { CommandSlots }
@@ -13,6 +14,7 @@ import ./layout { Shell }
 import ./parts { StandingBadge, time_left }
 
 view CommandScreen(id: Int) at "/commands/{id}" in Shell {
+  live me = await Server.account.me()
   live book = await Server.board.current()
   live file = await Server.commands.one(id)
   live command = @file.command
@@ -30,7 +32,12 @@ view CommandScreen(id: Int) at "/commands/{id}" in Shell {
       }
     </header>
     <div class="with-aside">
-      <CommandSlots book={@book} command={@command} may_change={@file.may_change}/>
+      <CommandSlots
+        book={@book}
+        command={@command}
+        may_change={@file.may_change}
+        is_coordinator={@me.is_coordinator}
+      />
       <Facts book={@book} file={@file}/>
     </div>
   </main>

@@ -6,13 +6,14 @@ import ../../share/book { Book }
 import ../../share/command { Command }
 import ../../share/pair { Pair }
 import ../../share/planner
+import ../../share/slot { Slot }
 import ../../share/standing
 import ../../src/reservations { Choice }
 import ../../src/sending { Via }
 import ./parts { PairCards }
 import ./proposal { Proposal }
 
-pub view CommandSlots(book: Book, command: Command, may_change: Bool) {
+pub view CommandSlots(book: Book, command: Command, may_change: Bool, is_coordinator: Bool) {
   live status = standing.of(book, command)
   var is_changing = false
 
@@ -22,7 +23,7 @@ pub view CommandSlots(book: Book, command: Command, may_change: Bool) {
       <div class="reserved"><PairCards book={book} command={command} pair={pair}/></div>
       if may_change {
         <div class="row">
-          <Decisions book={book} command={command} pair={pair}/>
+          <Decisions book={book} command={command} pair={pair} is_coordinator={is_coordinator}/>
           if @status is :covered {
             <button aria-pressed={@is_changing} on.click={@is_changing = not @is_changing}>
               "Change slots"
@@ -37,20 +38,27 @@ pub view CommandSlots(book: Book, command: Command, may_change: Bool) {
   </div>
 }
 
-view Decisions(book: Book, command: Command, pair: Pair) {
+view Decisions(book: Book, command: Command, pair: Pair, is_coordinator: Bool) {
   live decision = calls.deciding_on(command.version())
   live has_backup = standing.user_of(book, pair.backup.id)?.id == command.id
 
-  action mark_sent(via: Via) {
+  action mark_sent(via: Via, slot: Slot) {
     skip if running
 
     question = "Was {command.title()} sent in its {via.name} slot?"
+    was_down = book.downtime(slot)
+    warning = match was_down {
+      :nothing => ""
+      :part => "{book.station_name(slot)} was down for part of that slot. "
+      :throughout => "{book.station_name(slot)} was down throughout that slot. "
+    }
+
     if await dialog.confirm(
       question,
-      "This frees its other slot, and can't be undone.",
+      "{warning}This frees its other slot, and can't be undone.",
       accept: "Mark as sent",
     ) {
-      await Server.sending.mark_sent(@decision.seen, via)
+      await Server.sending.mark_sent(@decision.seen, via, was_told: was_down)
     }
   }
 
@@ -69,14 +77,37 @@ view Decisions(book: Book, command: Command, pair: Pair) {
   }
 
   if pair.main.starts <= book.now {
-    <button class.primary={not book.is_lost(pair.main)} on.click={mark_sent(:main)}>
-      "Sent in the main slot"
-    </button>
+    <SentButton
+      book={book}
+      slot={pair.main}
+      name="main slot"
+      is_coordinator={is_coordinator}
+      on.click={mark_sent(:main, pair.main)}
+    />
   }
   if pair.backup.starts <= book.now and @has_backup {
-    <button class="primary" on.click={mark_sent(:backup)}>"Sent in the backup"</button>
+    <SentButton
+      book={book}
+      slot={pair.backup}
+      name="backup"
+      is_coordinator={is_coordinator}
+      on.click={mark_sent(:backup, pair.backup)}
+    />
   }
   <button on.click={release()}>"Release slots"</button>
+}
+
+view SentButton(book: Book, slot: Slot, name: Str, is_coordinator: Bool, on.click) {
+  if is_coordinator or book.downtime(slot) is not :throughout {
+    <button class.primary={not book.is_lost(slot)} on.click={on.click()}>
+      "Sent in the {name}"
+    </button>
+  } else {
+    <p class="ask muted">
+      "{book.station_name(slot)} was down throughout the {name}. "
+      "If the command did go up in it, ask a coordinator to mark it as sent."
+    </p>
+  }
 }
 
 view NewSlots(book: Book, command: Command, on.reserve) {

@@ -1,0 +1,1 @@
+.ask { flex-basis: 100%; order: -1; margin: 0 }
