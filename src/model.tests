@@ -35,9 +35,19 @@ pub fn Model.was_down_throughout(self, slot: Slot) -> Bool {
   minutes_of(slot).all(minute => @now < minute or @is_down_at(slot.station_id, minute))
 }
 
-pub fn Model.mark_down(edit self, station_id: Str) {
-  @spells.push(Spell { station_id, since: @now })
+pub fn Model.mark_down(edit self, station_id: Str, since: Moment) {
+  @spells.push(Spell { station_id, since })
   @find_losses()
+}
+
+// Whether a coordinator could give the station's latest outage the time that it has here. No
+// morning is long enough to reach the limit of 24 hours.
+pub fn Model.may_follow(self, earlier: Model, station_id: Str) -> Bool {
+  at = @latest_spell(station_id)
+  since = @spells[at].since
+  since <= @now
+    and @spells[..at].all(it => it.station_id != station_id or (it.until is some(end) and end <= since))
+    and @slots.all(slot => @now < slot.starts or @line_for(slot).first() == earlier.line_for(slot).first())
 }
 
 pub fn Model.mark_up(edit self, station_id: Str) {

@@ -1,7 +1,9 @@
 // The tests behind `State.rules`. Each compares the State before a change with the State after it.
 import server/saved_state { Tx }
+import ../share/book { Book }
 import ../share/command { Command }
 import ../share/downtime
+import ../share/standing
 import ./roles { Role }
 import ./state { State, most_unsent_each }
 
@@ -120,6 +122,24 @@ pub fn new_backups_are_unused(before: State, after: State, tx: Tx) -> Bool {
       })
     },
   )
+}
+
+pub fn begun_backups_stay(before: State, after: State, tx: Tx) -> Bool {
+  after.stations.all_changes(
+    before.stations,
+    (id, was, now) => before.reserved_commands().all(command => {
+      :reserved(pair) = command.stage else return true
+      pair.main.station_id != id
+        or tx.now < pair.backup.starts
+        or was?.lost_at(pair.main, tx.now) == now?.lost_at(pair.main, tx.now)
+        or backup_user(before, pair.backup.id, tx.now) == backup_user(after, pair.backup.id, tx.now)
+    }),
+  )
+}
+
+fn backup_user(db: State, slot_id: Str, now: Moment) -> Int? {
+  book = Book { now, stations: db.stations.all().values(), commands: db.commands_in(slot_id) }
+  standing.user_of(book, slot_id)?.id
 }
 
 // ## How rows agree with one another

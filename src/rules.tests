@@ -135,6 +135,25 @@ test "nobody reserves a backup that's in use" {
   expect broken_from("ann", lost, db => db.commands.put(1, Command { ..sharing, id: 1 })) is none
 }
 
+test "no outage passes a backup that has begun to another command" {
+  var begun = sample_state(), to_come = sample_state()
+  for slot in ["kiruna -20", "inuvik -10", "troll 10"] { put_slot(edit begun, slot_at(slot)) }
+  begun.commands.put(2, reserved(2, "kiruna -20", "troll 10"))
+  begun.commands.put(3, reserved(3, "inuvik -10", "troll 10"))
+  to_come.commands.put(2, reserved(2, "inuvik -10", "troll 60"))
+  expect broken_by_outage(begun, "inuvik", since: -1)
+    == "no outage passes a backup that has begun to another command"
+  expect broken_by_outage(begun, "inuvik", since: 0) is none
+  expect broken_by_outage(begun, "kiruna", since: -15) is none
+  expect broken_by_outage(to_come, "kiruna", since: -1) is none
+}
+
+fn broken_by_outage(before: State, station_id: Str, since: Int = 0) -> Text? {
+  broken_from("cora", before, db => {
+    _ = db.stations.update(station_id, it => it.outages.push(Outage { from: minute(since) }))
+  })
+}
+
 fn sent_in(id: Int, slot_id: Str) -> Command {
   Command { ..waiting(id, []), stage: :sent(slot_at(slot_id)) }
 }

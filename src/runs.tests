@@ -41,7 +41,7 @@ table Step    | weight: F64 {
   withdraw    | 0.3
   send        | 3.0
   wait        | 4.0
-  mark_down   | 1.2
+  mark_down   | 1.6
   mark_up     | 3.0
   remove_slot | 0.3
 }
@@ -207,10 +207,15 @@ fn Run.send(edit self, at: Int, via: Via) {
   }
 }
 
+// Usually in the past, and sometimes a minute too late.
+fn Run.some_start(edit self) -> Moment { @model.now - @one_of([-1m, 0m, 1m, 5m, 10m, 20m, 45m]) }
+
 fn Run.mark_down(edit self, id: Text) {
-  if @attempt(not @model.is_down(id), (db, tx) => outages.begin(edit db, tx.now, id, "")) {
-    @model.mark_down(id)
-  }
+  since = if @rng.chance(0.5) { some(@some_start()) } else { none }
+  var next = copy @model
+  next.mark_down(id, since else @model.now)
+  is_allowed = not @model.is_down(id) and (since is none or next.may_follow(@model, id))
+  if @attempt(is_allowed, (db, tx) => outages.begin(edit db, tx.now, id, "")) { @model = next }
 }
 
 // The clock may be fast for this one step.
@@ -275,6 +280,13 @@ fn expect_no_harm(before: Book, after: Book) {
       expect standing.contact(after, command) == slot
         or after.is_lost(slot)
         or slot.ends <= after.now
+    }
+
+    // No outage takes a backup that has begun from the command that has it.
+    if before.stations != after.stations
+        and command.stage is :reserved(pair)
+        and pair.backup.starts <= before.now {
+      expect standing.user_of(after, pair.backup.id) == standing.user_of(before, pair.backup.id)
     }
 
     // And no one step, such as an outage, leaves a covered command with nowhere to go.

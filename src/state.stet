@@ -169,6 +169,11 @@ pub State is saved_state.Stored {
       rules.new_backups_are_unused(before, after, tx),
     )
 
+    tx.guard_rule(
+      "no outage passes a backup that has begun to another command",
+      rules.begun_backups_stay(before, after, tx),
+    )
+
     // Only the tests that break a rule on purpose skip this proof.
     if not tx.skips_proof {
       proved require if before.is_safe() { after.is_safe() }
