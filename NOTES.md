@@ -1,7 +1,7 @@
 # Notes
 
 ## Open questions
-- **Should a coordinator be able to say when an outage began or ended?** Today it runs from one press to the other. If a station is marked as down only after a main slot there is over, that slot counts as missed, and a command that missed an earlier slot, or just isn't marked as sent, keeps their shared backup. So one late report can strand a command. Editable times would mend that, but could take a backup from a command that's about to use it.
+None.
 
 ## Rules that always hold
 ### Slots and reservations
@@ -10,19 +10,20 @@
 3. No two commands have the same main slot.
 4. Nobody's backup is anybody's main slot, whichever was reserved first, and however old the screen.
 5. Any number of commands may share a backup, but only if their main slots are all at different stations. So the loss of any one station never sends two commands to the same backup.
-6. However many stations are down, two commands are never told to use the same slot.
+6. However many stations are down, and whatever times their outages are given, two commands are never told to use the same slot.
 7. Nobody reserves a slot that has begun, a slot at a station that's down (unless it's shown as down only until an earlier time), or a backup that's already in use. A command that's on its backup can keep that as it moves, unless another command is in line for it.
 8. A slot's station and times never change, and it isn't removed while a command holds it.
 9. An antenna's slots never overlap.
 10. A command that has been sent is never changed, and a slot carries only one command.
+11. Giving or changing an outage's time never passes a backup that has begun to another command.
 
 ### People
-11. Only people who were invited see anything. Each of them sees every station, slot and command.
-12. An **operator** enters commands in their own name. They edit, reserve for, withdraw and mark as sent only their own.
-13. A **coordinator** can do that for anyone's command. Only coordinators enter stations and slots, and mark a station as down or working. They also invite and disable operators.
-14. An **admin** is a coordinator who also gives out roles.
-15. Only a coordinator can mark a command as sent in a slot whose station has been down throughout, whether that's its main slot or its backup.
-16. A command's maneuver notes are seen only by its operator and the coordinators. Only coordinators see email addresses.
+12. Only people who were invited see anything. Each of them sees every station, slot and command.
+13. An **operator** enters commands in their own name. They edit, reserve for, withdraw and mark as sent only their own.
+14. A **coordinator** can do that for anyone's command. Only coordinators enter stations and slots, and mark a station as down or working. They also invite and disable operators.
+15. An **admin** is a coordinator who also gives out roles.
+16. Only a coordinator can mark a command as sent in a slot whose station has been down throughout, whether that's its main slot or its backup.
+17. A command's maneuver notes are seen only by its operator and the coordinators. Only coordinators see email addresses.
 
 ## Other rules
 - Every time is in UTC, in whole minutes.
@@ -32,6 +33,10 @@
 - The app never moves a reservation by itself, however urgent a newcomer is. It shows who holds each slot, and that operator or a coordinator can move.
 - If a new command's slots are refused, the command isn't entered, and its form stays open.
 - A slot is lost if its station is down for any part of it. If the station is working again before it begins, its command returns to it.
+- A coordinator who marks a station as down may give a time as "Down since". With no date it's today's, and left blank it's now. Before saving, they see which commands' standings will change.
+- The outage counts from that time in every rule, including who is first in line. A typed time is the start of its minute, so it's earlier than an outage that was marked during that minute.
+- The time can't be later than now, more than 24 hours before the present minute, or before the minute in which the station's previous outage ended.
+- A time that would pass on a backup that has begun is refused, naming the command that has it, even if that backup is over or lost. A refusal changes nothing, and leaves the form open. Marking a station as down from now is never refused for this.
 - While an outage's recorded end is still to come, as after a fast clock, the station is shown as down until that time, and its slots from then on can be used. A coordinator can mark it as working again, which ends the outage now. To report a new failure meanwhile, they do that first.
 - A main slot that goes by counts as missed until the command is marked as sent. That can be done once the slot has begun, even after the deadline, and it frees the other slot.
 - If a slot's station has been down for all of it so far, in one outage or several, the operator is told to ask a coordinator. If it was down for only part, the operator may mark the command as sent. Either way, the question before saving names the station and says that it was down, and an answer is refused if that has changed since it was asked.

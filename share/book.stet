@@ -95,3 +95,13 @@ pub fn Book.without(self, station_id: Str) -> Book {
 
   book
 }
+
+// The book as it would be if this station had been down since then.
+pub fn Book.without_since(self, station_id: Str, since: Moment) -> Book {
+  var book = @without(station_id)
+  for edit station in book.stations {
+    if station.id == station_id { station.set_down_since(since, @now) }
+  }
+
+  book
+}

@@ -56,6 +56,22 @@ pub fn Station.is_still_down_at(self, later: Moment, now: Moment) -> Bool {
   @is_down(now) and (@down_until(now) is not some(until) or later < until)
 }
 
+fn Station.current_position(self, now: Moment) -> Int? {
+  @outages.find_last_where(it => not it.is_over(now))
+}
+
+// When the station last came back, leaving aside its current outage.
+pub fn Station.previous_end(self, now: Moment) -> Moment? {
+  @outages[..(@current_position(now) else @outages.size)].filter_map(it => it.until).max()
+}
+
+// Sets when the current outage began.
+pub fn Station.set_down_since(edit self, since: Moment, now: Moment) {
+  require @is_down(now)
+
+  @outages[@current_position(now) else panic("the station is down")].from = since
+}
+
 pub fn Station.status(self, now: Moment) -> Text {
   if @down_until(now) is some(until) { return "Down until {utc.day_and_clock(until)}" }
   if @is_down(now) { "Down" } else { "Up" }

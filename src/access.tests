@@ -6,7 +6,7 @@ import ../share/utc
 import ./account { joined, signed_in }
 import ./board
 import ./commands { Details }
-import ./helpers { add_station, choice, details, seen_version, ten_minutes_from }
+import ./helpers { add_station, choice, details, mark_down_since, seen_version, ten_minutes_from }
 import ./slots
 import ./main { play }
 import ./people { invited }
@@ -85,6 +85,7 @@ fn set_up_users(name: Str) -> Customer {
   ((clerk, _), (leaver, leaver_id)) =
     (invited("clerk-{name}", :coordinator), invited("left-{name}", :coordinator))
   use_each_command_route(admin, user, name)
+  mark_down_since(admin, "South {name}", "09:00")
   Customer {
     people: [user],
     staff: [copy admin, copy clerk],  // They may see every user's data.

@@ -1,10 +1,20 @@
 // An outage that's reported late, and the time that a coordinator gives it.
 import test_tabs { BrowserTab, css }
+import time
 import server/scenarios { kill, start }
-import ./helpers { shared_backup, standings, wait_until }
+import ../share/standing { Standing }
+import ./helpers {
+  monday, mark_down, mark_down_since, mark_up, seen_version, shared_backup, standings, wait_until,
+}
 import ./main { play }
+import ./sending
 
 with scenarios
+
+const sunday = time.Date { year: 2027, month: 2, day: 28 }
+
+const taken_from_first =
+  "That would take Svalbard A1 at Mon 1 Mar 12:00 from #1 TERN, and that backup has begun."
 
 fn preview(tab: BrowserTab) -> List<Text> { tab.texts(css(".impact b, .impact .badge")) }
 
@@ -27,5 +37,101 @@ test "a late report gives the backup to the command that lost its station" with 
     expect board.texts(css(".outage")) == ["Troll has been down since Mon 1 Mar 10:25."]
     expect board.texts(css("tbody a, tbody .badge"))
       == ["#1 TERN", "Stranded", "#2 TERN", "On backup"]
+  })
+}
+
+test "a time can pass a backup on until the minute that it begins" {
+  play(() => {
+    (cora, _, _) = shared_backup()
+    wait_until(cora, "11:59")
+    mark_down_since(cora, "Troll", "10:25")
+    expect standings(cora) == [:stranded, :on_backup]
+  })
+}
+
+test "a time that would pass on a backup that has begun is refused, and the form stays"
+    with test_tabs {
+  now = each("12:00", "12:30")
+  play(() => {
+    (cora, _, _) = shared_backup()
+    wait_until(cora, now)
+    was = standings(cora)
+    tab = cora.open_tab("/stations")
+    tab.click("Mark Troll as down")
+    tab.type("Down since (UTC)", "10:25")
+    expect tab.texts(css(".refusal")) == [taken_from_first]
+    tab.click("Mark as down")
+    expect tab.texts(css(".field-error")) == [taken_from_first]
+    expect tab.value("Down since (UTC)") == "10:25"
+    expect cora.open_tab("/stations").texts(css(".status")) == ["Up", "Up", "Up"]
+
+    tab.type("Down since (UTC)", "")
+    tab.click("Mark as down")
+    expect tab.texts(css(".status")) == ["Up", "Up", "Down"] and standings(cora) == was
+  })
+}
+
+test "a command that was sent in the backup stays sent, whatever time an outage is given" {
+  play(() => {
+    (cora, ann, _) = shared_backup()
+    wait_until(cora, "12:05")
+    ann.send(Server.sending.mark_sent(seen_version(ann, 1), :backup))
+    mark_down_since(cora, "Troll", "10:25")
+    expect standings(cora) == [:sent, :stranded]
+  })
+}
+
+test "a time is from 24 hours before the present minute until now" {
+  play(() => {
+    (cora, _, _) = shared_backup()
+    wait_until(cora, "10:45")
+    expect mark_down_since(cora, "Troll", "10:46") fails e
+      and e.message == "That's later than now. It's Mon 1 Mar 10:45 UTC."
+    expect mark_down_since(cora, "Troll", "10:44", date: sunday) fails e
+      and e.message == "That's more than 24 hours ago."
+    mark_down_since(cora, "Troll", "10:45", date: each(sunday, monday))
+  })
+}
+
+test "a time isn't before the minute when the previous outage ended" {
+  play(() => {
+    (cora, _, _) = shared_backup()
+    wait_until(cora, "09:10")
+    mark_down(cora, "Troll")
+    wait_until(cora, "09:20")
+    mark_up(cora, "Troll")
+    wait_until(cora, "10:45")
+    expect mark_down_since(cora, "Troll", "09:19") fails e
+      and e.message == "Troll's previous outage lasted until Mon 1 Mar 09:20."
+    mark_down_since(cora, "Troll", each("09:20", "09:21"))
+  })
+}
+
+test "of two outages, the one that began first gets the backup" {
+  (since, expected) =
+    each(("09:20", [Standing.stranded, :on_backup]), ("09:35", [Standing.on_backup, :stranded]))
+  play(() => {
+    (cora, _, _) = shared_backup()
+    wait_until(cora, "09:30")
+    mark_down(cora, "Kiruna")
+    wait_until(cora, "09:40")
+    mark_down_since(cora, "Troll", since)
+    expect standings(cora) == expected
+  })
+}
+
+test "the form takes yesterday's date, but not without a time" with test_tabs {
+  play(() => {
+    (cora, _, _) = shared_backup()
+    tab = cora.open_tab("/stations")
+    tab.click("Mark Troll as down")
+    tab.type("Date (UTC), if not today", "2027-02-28")
+    tab.click("Mark as down")
+    expect tab.texts(css(".field-error")) == ["Enter a time as well."]
+    tab.type("Down since (UTC)", "23:50")
+    expect preview(tab) == ["#2 TERN", "On backup", "#1 TERN", "No backup"]
+    tab.click("Mark as down")
+    tab.click("Book")
+    expect tab.texts(css(".outage")) == ["Troll has been down since Sun 28 Feb 23:50."]
   })
 }

@@ -4,6 +4,7 @@ import time
 import server/scenarios { TestClient, wait }
 import ../share/book { Book }
 import ../share/command { Version }
+import ../share/down_since { Since }
 import ../share/slot { Slot }
 import ../share/standing { Standing }
 import ../share/utc { ClockTime }
@@ -108,6 +109,13 @@ pub fn station_id(client: TestClient, name: Str) -> Text {
 
 pub fn mark_down(client: TestClient, name: Str) {
   client.send(Server.outages.mark_down(station_id(client, name), "High wind"))
+}
+
+pub fn mark_down_since(client: TestClient, name: Str, since: Str, date: time.Date = monday) {
+  client.send(Server.outages.mark_down(station_id(client, name), "", since: Since {
+    date,
+    clock: clock(since),
+  }))
 }
 
 pub fn mark_up(client: TestClient, name: Str) {

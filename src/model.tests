@@ -46,8 +46,12 @@ pub fn Model.may_follow(self, earlier: Model, station_id: Str) -> Bool {
   at = @latest_spell(station_id)
   since = @spells[at].since
   since <= @now
-    and @spells[..at].all(it => it.station_id != station_id or (it.until is some(end) and end <= since))
-    and @slots.all(slot => @now < slot.starts or @line_for(slot).first() == earlier.line_for(slot).first())
+    and @spells[..at].all(
+      it => it.station_id != station_id or (it.until is some(end) and end <= since)
+    )
+    and @slots.all(
+      slot => @now < slot.starts or @line_for(slot).first() == earlier.line_for(slot).first()
+    )
 }
 
 pub fn Model.mark_up(edit self, station_id: Str) {

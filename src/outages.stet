@@ -2,13 +2,23 @@
 // share/standing.stet works out from the outages which backups are in use.
 import calls { Seen }
 import server/backend { Staff, Tx }
+import ../share/down_since { Since }
 import ../share/slot { Slot }
-import ../share/station { Outage, Reason }
+import ../share/station { Outage, Reason, Station }
 import ./access
 import ./state { State }
 
-export mutation mark_down(_: Staff, edit db: State, edit tx: Tx, id: Text, reason: Reason) {
-  claim succeeds == ((old db).stations.row(id) is some(was) and not was.is_down(tx.now))
+export mutation mark_down(
+  _: Staff,
+  edit db: State,
+  edit tx: Tx,
+  id: Text,
+  reason: Reason,
+  since: Since = Since {},
+) {
+  // With no time, nothing else can have it refused.
+  spec was_up = (old db).stations.row(id) is some(was) and not was.is_down((old tx).now)
+  claim if since.is_blank() { succeeds == was_up } else { fails or was_up }
   claim identical(db.commands, (old db).commands)
     and db.stations.differs_only_at((old db).stations, id)
 
@@ -19,18 +29,33 @@ export mutation mark_down(_: Staff, edit db: State, edit tx: Tx, id: Text, reaso
     }
   }
 
-  begin(edit db, tx.now, id, reason)
+  begin(edit db, tx.now, id, reason, since)
 }
 
 // A test can't make a `Staff`, so the generated runs call this and `end`.
-pub fn begin(edit db: State, now: Moment, id: Str, reason: Reason) {
+pub fn begin(edit db: State, now: Moment, id: Str, reason: Reason, since: Since) {
   var station = access.station(db, id)
   if station.is_down(now) {
     fail calls.invalid("{station.name} is already marked as down.")
   }
 
   station.outages.push(Outage { from: now, reason })
+  if since.is_blank() {
+    db.stations.put(id, station)
+  } else {
+    save_since(edit db, now, id, station, since)
+  }
+}
+
+// A refusal undoes the edit, as any failure in a mutation does.
+fn save_since(edit db: State, now: Moment, id: Str, take station: Station, since: Since) {
+  from = since.moment(now) else fail calls.invalid("Enter a time as well.", field: "clock")
+  station.set_down_since(from, now)
+  before = db.book(now)
   db.stations.put(id, station)
+  if down_since.refusal(before, db.book(now), station, from) is some(reason) {
+    fail calls.invalid(reason, field: "clock")
+  }
 }
 
 // `outage_count` keeps an old screen from ending a newer outage than the one that it shows.

@@ -9,6 +9,7 @@ import server/saved_state
 import ../share/advice
 import ../share/book { Book }
 import ../share/command { Command, Request, Version }
+import ../share/down_since { Since }
 import ../share/examples { book_of, minute, waiting }
 import ../share/pair { Pair }
 import ../share/planner
@@ -210,12 +211,18 @@ fn Run.send(edit self, at: Int, via: Via) {
 // Usually in the past, and sometimes a minute too late.
 fn Run.some_start(edit self) -> Moment { @model.now - @one_of([-1m, 0m, 1m, 5m, 10m, 20m, 45m]) }
 
+fn typed(since: Moment?) -> Since {
+  Since { date: since.map(it => time.date(it)), clock: since.map(it => time.time_of_day(it)) }
+}
+
 fn Run.mark_down(edit self, id: Text) {
   since = if @rng.chance(0.5) { some(@some_start()) } else { none }
   var next = copy @model
   next.mark_down(id, since else @model.now)
   is_allowed = not @model.is_down(id) and (since is none or next.may_follow(@model, id))
-  if @attempt(is_allowed, (db, tx) => outages.begin(edit db, tx.now, id, "")) { @model = next }
+  if @attempt(is_allowed, (db, tx) => outages.begin(edit db, tx.now, id, "", typed(since))) {
+    @model = next
+  }
 }
 
 // The clock may be fast for this one step.

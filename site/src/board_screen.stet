@@ -56,7 +56,7 @@ view Rehearsal(book: Book, station: Station, on.close) {
       </hgroup>
       <button class="end" on.click={on.close()}>"End rehearsal"</button>
     </div>
-    <Impact book={book} station_id={station.id}/>
+    <Impact book={book} after={book.without(station.id)}/>
   </div>
 }
 

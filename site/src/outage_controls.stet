@@ -1,9 +1,11 @@
 // Marking a station as down or working, and showing what an outage does to the commands.
 import calls
+import editing { Draft }
 import icons { Icon }
 import widgets/dialog
 import ../../share/advice
 import ../../share/book { Book }
+import ../../share/down_since { Since }
 import ../../share/standing
 import ../../share/station { Station }
 import ../../share/utc
@@ -33,16 +35,28 @@ pub view OutageButton(book: Book, station: Station) {
 }
 
 view MarkDownDialog(book: Book, station: Station, on.close) {
+  var draft = Draft<Since>.blank()
+
   <dialog.Dialog aria-label="Report an outage" class="roomy" on.close={on.close()}>
     // allow(unchecked-edit): the reason starts blank, and belongs to a new outage.
     <form
+      edits={edit @draft}
+      key={station.id}
       on.submit={
         await Server.outages.mark_down(station.id, form)
         on.close()
       }
     >
-      <hgroup><h2>"Mark {station.name} as down?"</h2><p>"This is what will change."</p></hgroup>
-      <Impact book={book} station_id={station.id}/>
+      <hgroup>
+        <h2>"Mark {station.name} as down?"</h2>
+        <p>"If it failed earlier, say when. Left blank, it's down from now."</p>
+      </hgroup>
+      <SinceFields draft={edit @draft}/>
+      if @draft.date.text().is_blank() and @draft.clock.text().is_blank() {
+        <Preview><Impact book={book} after={book.without(station.id)}/></Preview>
+      } else {
+        <Preview><ImpactSince book={book} station={station} draft={@draft}/></Preview>
+      }
       <Field label="Reason (optional)" name="reason" autofocus/>
       <footer>
         <button type="button" on.click={on.close()}>"Cancel"</button>
@@ -52,17 +66,40 @@ view MarkDownDialog(book: Book, station: Station, on.close) {
   </dialog.Dialog>
 }
 
-// What would happen to each command if the station went down now.
-pub view Impact(book: Book, station_id: Text) {
-  live after = book.without(station_id)
-  live affected = standing.changed(book, @after)
+view SinceFields(edit draft: Draft<Since>) {
+  <div class="field-grid">
+    <Field label="Down since (UTC)" placeholder="HH:MM" value={edit @draft.clock}/>
+    <Field label="Date (UTC), if not today" type="date" value={edit @draft.date}/>
+  </div>
+}
+
+view Preview(children: view()) {
+  <div class="stack" aria-live="polite"><h3>"What will change"</h3>children()</div>
+}
+
+view ImpactSince(book: Book, station: Station, draft: Draft<Since>) {
+  if draft.value()?.moment(book.now) is some(since) {
+    after = book.without_since(station.id, since)
+    if down_since.refusal(book, after, station, since) is some(reason) {
+      <p class="alert warning refusal">{reason}</p>
+    } else {
+      <Impact book={book} after={after}/>
+    }
+  } else {
+    <p class="muted">"Enter a time as HH:MM to see."</p>
+  }
+}
+
+// What would happen to each command if the book changed in this way.
+pub view Impact(book: Book, after: Book) {
+  live affected = standing.changed(book, after)
 
   if @affected.is_empty() { <p class="muted">"No command would be affected."</p> }
   <ul class="list impact">
     for command in @affected {
       <li>
-        <div><b>{command.title()}</b><small>{advice.about(@after, command)}</small></div>
-        <StandingBadge standing={standing.of(@after, command)}/>
+        <div><b>{command.title()}</b><small>{advice.about(after, command)}</small></div>
+        <StandingBadge standing={standing.of(after, command)}/>
       </li>
     }
   </ul>
