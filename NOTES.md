@@ -34,6 +34,7 @@ None.
 - If a new command's slots are refused, the command isn't entered, and its form stays open.
 - A slot is lost if its station is down for any part of it. If the station is working again before it begins, its command returns to it.
 - A coordinator who marks a station as down may give a time as "Down since". With no date it's today's, and left blank it's now. Before saving, they see which commands' standings will change.
+- While the station is down, a coordinator can change that time. A screen that shows another time or another outage is refused.
 - The outage counts from that time in every rule, including who is first in line. A typed time is the start of its minute, so it's earlier than an outage that was marked during that minute.
 - The time can't be later than now, more than 24 hours before the present minute, or before the minute in which the station's previous outage ended.
 - A time that would pass on a backup that has begun is refused, naming the command that has it, even if that backup is over or lost. A refusal changes nothing, and leaves the form open. Marking a station as down from now is never refused for this.

@@ -65,6 +65,13 @@ pub fn Station.previous_end(self, now: Moment) -> Moment? {
   @outages[..(@current_position(now) else @outages.size)].filter_map(it => it.until).max()
 }
 
+// What a screen shows of the current outage: which it is, and when it began.
+pub data OutageVersion { count: Int, since: Moment? }
+
+pub fn Station.outage_version(self, now: Moment) -> OutageVersion {
+  OutageVersion { count: @outages.size, since: @current_outage(now)?.from }
+}
+
 // Sets when the current outage began.
 pub fn Station.set_down_since(edit self, since: Moment, now: Moment) {
   require @is_down(now)

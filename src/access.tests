@@ -6,7 +6,9 @@ import ../share/utc
 import ./account { joined, signed_in }
 import ./board
 import ./commands { Details }
-import ./helpers { add_station, choice, details, mark_down_since, seen_version, ten_minutes_from }
+import ./helpers {
+  add_station, changing_since, choice, details, mark_down_since, seen_version, ten_minutes_from,
+}
 import ./slots
 import ./main { play }
 import ./people { invited }
@@ -68,6 +70,7 @@ fn send_forms(coordinator: TestClient, outsider: TestClient) {
   typed = details(outsider)
   _ = outsider.post_call(Server.commands.update(1, Edit.of(typed, typed)))
   _ = outsider.post_call(Server.sample.load())
+  _ = outsider.post_call(changing_since(coordinator, "North Pole", "09:00"))
   _ = outsider.post_call(Server.slots.add("troll", ten_minutes_from("10:00")))
 }
 
@@ -86,6 +89,7 @@ fn set_up_users(name: Str) -> Customer {
     (invited("clerk-{name}", :coordinator), invited("left-{name}", :coordinator))
   use_each_command_route(admin, user, name)
   mark_down_since(admin, "South {name}", "09:00")
+  admin.send(changing_since(admin, "South {name}", "08:59"))
   Customer {
     people: [user],
     staff: [copy admin, copy clerk],  // They may see every user's data.

@@ -1,10 +1,11 @@
 // An outage that's reported late, and the time that a coordinator gives it.
 import test_tabs { BrowserTab, css }
 import time
-import server/scenarios { kill, start }
+import server/scenarios { becomes_true, kill, start }
 import ../share/standing { Standing }
 import ./helpers {
-  monday, mark_down, mark_down_since, mark_up, seen_version, shared_backup, standings, wait_until,
+  monday, changing_since, mark_down, mark_down_since, mark_up, seen_version, shared_backup,
+  standings, wait_until,
 }
 import ./main { play }
 import ./sending
@@ -68,6 +69,8 @@ test "a time that would pass on a backup that has begun is refused, and the form
     tab.type("Down since (UTC)", "")
     tab.click("Mark as down")
     expect tab.texts(css(".status")) == ["Up", "Up", "Down"] and standings(cora) == was
+    expect cora.send(changing_since(cora, "Troll", "10:25")) fails e
+      and e.message == taken_from_first
   })
 }
 
@@ -125,13 +128,71 @@ test "the form takes yesterday's date, but not without a time" with test_tabs {
     (cora, _, _) = shared_backup()
     tab = cora.open_tab("/stations")
     tab.click("Mark Troll as down")
-    tab.type("Date (UTC), if not today", "2027-02-28")
+    tab.type("Date, if not today", "2027-02-28")
     tab.click("Mark as down")
-    expect tab.texts(css(".field-error")) == ["Enter a time as well."]
+    expect tab.texts(css(".field-error")) == ["Enter a time."]
     tab.type("Down since (UTC)", "23:50")
     expect preview(tab) == ["#2 TERN", "On backup", "#1 TERN", "No backup"]
     tab.click("Mark as down")
     tab.click("Book")
     expect tab.texts(css(".outage")) == ["Troll has been down since Sun 28 Feb 23:50."]
+  })
+}
+
+test "a coordinator changes the time, which counts if it's before the slot's end" with test_tabs {
+  play(() => {
+    (cora, _, bo) = shared_backup()
+    wait_until(cora, "10:45")
+    mark_down(cora, "Troll")
+    expect standings(cora) == [:on_backup, :stranded]
+    cora.send(changing_since(cora, "Troll", "10:40"))
+    expect standings(cora) == [:on_backup, :stranded]
+    from_old_screen = changing_since(cora, "Troll", "10:42")
+
+    tab = cora.open_tab("/stations")
+    tab.click("Change time of the outage at Troll")
+    expect tab.is_visible("The book has it as down since Mon 1 Mar 10:40.")
+    tab.type("Down since (UTC)", "10:39")
+    expect preview(tab) == ["#1 TERN", "Stranded", "#2 TERN", "On backup"]
+    tab.click("Change time")
+    expect cora.send(from_old_screen) fails e and e.code == "changed_elsewhere"
+    expect bo.send(changing_since(bo, "Troll", "10:42")) fails e and e.kind is :forbidden
+    expect standings(cora) == [:stranded, :on_backup]
+    expect bo.open_tab("/").texts(css(".outage"))
+      == ["Troll has been down since Mon 1 Mar 10:39. High wind"]
+
+    // A later time can't take the backup away either, once that has begun.
+    wait_until(cora, "12:00")
+    expect cora.send(changing_since(cora, "Troll", "10:40")) fails e
+      and e.message.contains("from #2 TERN")
+  })
+}
+
+test "a form that was open through another's change is stopped once" with test_tabs {
+  play(() => {
+    (cora, _, _) = shared_backup()
+    wait_until(cora, "10:45")
+    mark_down(cora, "Troll")
+    tab = cora.open_tab("/stations")
+    tab.click("Change time of the outage at Troll")
+    tab.type("Down since (UTC)", "10:39")
+    cora.send(changing_since(cora, "Troll", "10:42"))
+    expect becomes_true(5s, () => tab.is_visible("The book has it as down since Mon 1 Mar 10:42."))
+    tab.click("Change time")
+    expect standings(cora) == [:on_backup, :stranded]
+    tab.click("Change time")
+    expect standings(cora) == [:stranded, :on_backup]
+  })
+}
+
+test "an old screen can't change an outage that has ended, or a newer one" {
+  play(() => {
+    (cora, _, _) = shared_backup()
+    mark_down_since(cora, "Troll", "09:00")
+    from_old_screen = changing_since(cora, "Troll", "09:00")
+    mark_up(cora, "Troll")
+    expect cora.send(from_old_screen) fails e and e.message == "Troll has been marked as working."
+    mark_down_since(cora, "Troll", "09:00")
+    expect cora.send(from_old_screen) fails e and e.code == "changed_elsewhere"
   })
 }

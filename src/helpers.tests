@@ -118,6 +118,16 @@ pub fn mark_down_since(client: TestClient, name: Str, since: Str, date: time.Dat
   }))
 }
 
+// The call that a screen which is opened now would make.
+pub fn changing_since(client: TestClient, name: Str, since: Str) -> ExportCall<()> {
+  book = client.send(Server.board.current())
+  station = book.stations.first_where(it => it.name == name) else panic("no such station")
+  Server.outages.change_since(station.id, Seen.of(station.outage_version(book.now)), Since {
+    date: monday,
+    clock: clock(since),
+  })
+}
+
 pub fn mark_up(client: TestClient, name: Str) {
   id = station_id(client, name)
   count = client.send(Server.board.current()).station(id)?.outages.size else 0

@@ -40,6 +40,11 @@ pub fn Model.mark_down(edit self, station_id: Str, since: Moment) {
   @find_losses()
 }
 
+pub fn Model.change_since(edit self, station_id: Str, since: Moment) {
+  @spells[@latest_spell(station_id)].since = since
+  @find_losses()
+}
+
 // Whether a coordinator could give the station's latest outage the time that it has here. No
 // morning is long enough to reach the limit of 24 hours.
 pub fn Model.may_follow(self, earlier: Model, station_id: Str) -> Bool {

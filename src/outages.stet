@@ -1,10 +1,11 @@
-// A coordinator marks a station as down, and later as working. No reservation changes, since
-// share/standing.stet works out from the outages which backups are in use.
+// A coordinator marks a station as down, may say since when, and later marks it as working. No
+// reservation changes, since share/standing.stet works out from the outages which backups are in
+// use.
 import calls { Seen }
 import server/backend { Staff, Tx }
 import ../share/down_since { Since }
 import ../share/slot { Slot }
-import ../share/station { Outage, Reason, Station }
+import ../share/station { Outage, OutageVersion, Reason, Station }
 import ./access
 import ./state { State }
 
@@ -32,7 +33,7 @@ export mutation mark_down(
   begin(edit db, tx.now, id, reason, since)
 }
 
-// A test can't make a `Staff`, so the generated runs call this and `end`.
+// A test can't make a `Staff`, so the generated runs call this, `correct` and `end`.
 pub fn begin(edit db: State, now: Moment, id: Str, reason: Reason, since: Since) {
   var station = access.station(db, id)
   if station.is_down(now) {
@@ -47,9 +48,30 @@ pub fn begin(edit db: State, now: Moment, id: Str, reason: Reason, since: Since)
   }
 }
 
+export mutation change_since(
+  _: Staff,
+  edit db: State,
+  edit tx: Tx,
+  id: Text,
+  seen: Seen<OutageVersion>,
+  since: Since,
+) {
+  correct(edit db, tx.now, id, seen, since)
+}
+
+pub fn correct(edit db: State, now: Moment, id: Str, seen: Seen<OutageVersion>, since: Since) {
+  station = access.station(db, id)
+  if not station.is_down(now) {
+    fail calls.invalid("{station.name} has been marked as working.")
+  }
+
+  seen.check_unchanged(station.outage_version(now))
+  save_since(edit db, now, id, station, since)
+}
+
 // A refusal undoes the edit, as any failure in a mutation does.
 fn save_since(edit db: State, now: Moment, id: Str, take station: Station, since: Since) {
-  from = since.moment(now) else fail calls.invalid("Enter a time as well.", field: "clock")
+  from = since.moment(now) else fail calls.invalid("Enter a time.", field: "clock")
   station.set_down_since(from, now)
   before = db.book(now)
   db.stations.put(id, station)

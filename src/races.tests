@@ -2,10 +2,12 @@
 import calls { ExportCall }
 import tasks
 import server/scenarios { TestClient, wait }
+import ../share/utc
 import ./account { signed_in }
+import ./board
 import ./helpers {
-  add_station, booking, enter, reserved_slots, seen_version, slot_hours, slot_id, standings,
-  station_id,
+  add_station, booking, changing_since, enter, mark_down, reserved_slots, seen_version, slot_hours,
+  slot_id, standings, station_id,
 }
 import ./main { play }
 import ./outages
@@ -89,6 +91,20 @@ test "of two commands that are marked as sent in one backup, only the first in l
     simulate(only: [], () => {
       expect race(admin, sends[0], sends[1]) == (false, true)
       expect standings(admin) == [:stranded, :sent]
+    })
+  })
+}
+
+test "of two changes to one outage's time, only the first is saved" {
+  play(() => {
+    admin = small_network()
+    mark_down(admin, "Kiruna")
+    changes = ["08:10", "08:20"].map(since => changing_since(admin, "Kiruna", since))
+    simulate(only: [], () => {
+      (is_first, is_second) = race(admin, changes[0], changes[1])
+      expect is_first != is_second
+      saved = admin.send(Server.board.current()).stations.flat_map(it => copy it.outages)
+      expect saved.map(it => utc.clock(it.from)) == [if is_first { "08:10" } else { "08:20" }]
     })
   })
 }

@@ -34,17 +34,18 @@ const slot_ids: List<Text> = [
   "d 50", "b 55", "c 60", "d 70", "a 75", "b 80",
 ]
 
-table Step    | weight: F64 {
-  enter       | 4.0
-  reserve     | 5.0
-  edit_ticks  | 1.0
-  release     | 0.7
-  withdraw    | 0.3
-  send        | 3.0
-  wait        | 4.0
-  mark_down   | 1.6
-  mark_up     | 3.0
-  remove_slot | 0.3
+table Step     | weight: F64 {
+  enter        | 4.0
+  reserve      | 5.0
+  edit_ticks   | 1.0
+  release      | 0.7
+  withdraw     | 0.3
+  send         | 3.0
+  wait         | 4.0
+  mark_down    | 1.6
+  change_since | 3.0
+  mark_up      | 3.0
+  remove_slot  | 0.3
 }
 
 type Run { db: State, model: Model, rng: Rng }
@@ -84,6 +85,7 @@ fn Run.take_step(edit self, step: Step) {
     :enter => @enter()
     :wait => @model.now += @one_of([1m, 4m, 5m, 5m, 10m])
     :mark_down => @mark_down(@one_of(station_ids))
+    :change_since => @change_since(@one_of(station_ids), @some_start())
     :mark_up => @mark_up(@one_of(station_ids), fast_by: @one_of([0m, 0m, 0m, 7m, 25m]))
     :remove_slot => @remove_slot(@one_of(copy @model.slots))
     _ if @model.commands.is_empty() => {}
@@ -221,6 +223,19 @@ fn Run.mark_down(edit self, id: Text) {
   next.mark_down(id, since else @model.now)
   is_allowed = not @model.is_down(id) and (since is none or next.may_follow(@model, id))
   if @attempt(is_allowed, (db, tx) => outages.begin(edit db, tx.now, id, "", typed(since))) {
+    @model = next
+  }
+}
+
+fn Run.change_since(edit self, id: Text, since: Moment) {
+  version = @db.stations.get(id)?.outage_version(@model.now) else panic("no station is removed")
+  var next = copy @model
+  if next.is_down(id) { next.change_since(id, since) }
+  is_allowed = @model.is_down(id) and next.may_follow(@model, id)
+  if @attempt(
+    is_allowed,
+    (db, tx) => outages.correct(edit db, tx.now, id, Seen.of(version), typed(since)),
+  ) {
     @model = next
   }
 }

@@ -3,7 +3,8 @@ import server/scenarios { TestClient, wait }
 import ./account { joined }
 import ./commands
 import ./helpers {
-  enter, mark_down, network, seen_version, shared_backup, slot_hours, standings, wait_until,
+  changing_since, enter, mark_down, network, seen_version, shared_backup, slot_hours, standings,
+  wait_until,
 }
 import ./main { play }
 
@@ -149,5 +150,21 @@ test "an answer is refused if the question didn't tell of an outage" with test_t
     expect tab.screen().contains("Kiruna was down for part of that slot.")
     tab.click("Mark as sent")
     expect standings(ann) == [:sent, :covered]
+  })
+}
+
+test "once an outage is dated from the slot's start, an operator's old screen is refused"
+    with test_tabs {
+  play(() => {
+    (cora, ann, _) = shared_backup()
+    wait_until(ann, "10:04")
+    mark_down(cora, "Kiruna")
+    wait_until(ann, "10:15")
+    tab = ann.open_tab("/commands/1")
+    tab.click("Sent in the main slot")
+    cora.send(changing_since(cora, "Kiruna", "10:00"))
+    tab.click("Mark as sent")
+    expect tab.screen().contains("so only a coordinator can mark a command as sent in it.")
+    expect standings(ann) == [:on_backup, :no_backup]
   })
 }

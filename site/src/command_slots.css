@@ -1,1 +1,1 @@
-.ask { flex-basis: 100%; order: -1; margin: 0 }
+.ask { flex-basis: 100%; order: -1; max-width: none; margin: 0 }

@@ -7,7 +7,7 @@ import ../../share/advice
 import ../../share/book { Book }
 import ../../share/down_since { Since }
 import ../../share/standing
-import ../../share/station { Station }
+import ../../share/station { Outage, Station }
 import ../../share/utc
 import ../../src/outages
 import ./layout { Field }
@@ -17,13 +17,14 @@ pub view OutageButton(book: Book, station: Station) {
   live decision = calls.deciding_on(Int(station.outages.size))
   var is_asking = false
 
-  if station.is_down(book.now) {
+  if station.current_outage(book.now) is some(outage) {
     <button
       aria-label="Mark {station.name} as working"
       on.click={await Server.outages.mark_up(station.id, @decision.seen)}
     >
       "Mark as working"
     </button>
+    <ChangeSinceButton book={book} station={station} outage={outage}/>
   } else {
     <button aria-label="Mark {station.name} as down" on.click={@is_asking = true}>
       "Mark as down…"
@@ -66,10 +67,49 @@ view MarkDownDialog(book: Book, station: Station, on.close) {
   </dialog.Dialog>
 }
 
+view ChangeSinceButton(book: Book, station: Station, outage: Outage) {
+  var is_asking = false
+
+  <button aria-label="Change time of the outage at {station.name}" on.click={@is_asking = true}>
+    "Change time…"
+  </button>
+  if @is_asking {
+    <ChangeSinceDialog book={book} station={station} outage={outage} on.close={@is_asking = false}/>
+  }
+}
+
+view ChangeSinceDialog(book: Book, station: Station, outage: Outage, on.close) {
+  // The dialog shows the saved time, so only a change since it opened could go unnoticed.
+  live decision = calls.deciding_on(station.outage_version(book.now))
+  var draft = Draft<Since>.blank()
+
+  <dialog.Dialog aria-label="Change an outage's time" class="roomy" on.close={on.close()}>
+    <form
+      edits={edit @draft}
+      key={station.id}
+      on.submit={
+        await Server.outages.change_since(station.id, @decision.seen, form)
+        on.close()
+      }
+    >
+      <hgroup>
+        <h2>"When did {station.name} go down?"</h2>
+        <p>"The book has it as down since {utc.day_and_clock(outage.from)}."</p>
+      </hgroup>
+      <SinceFields draft={edit @draft}/>
+      <Preview><ImpactSince book={book} station={station} draft={@draft}/></Preview>
+      <footer>
+        <button type="button" on.click={on.close()}>"Cancel"</button>
+        <button class="primary">"Change time"</button>
+      </footer>
+    </form>
+  </dialog.Dialog>
+}
+
 view SinceFields(edit draft: Draft<Since>) {
   <div class="field-grid">
     <Field label="Down since (UTC)" placeholder="HH:MM" value={edit @draft.clock}/>
-    <Field label="Date (UTC), if not today" type="date" value={edit @draft.date}/>
+    <Field label="Date, if not today" type="date" value={edit @draft.date}/>
   </div>
 }
 
@@ -86,7 +126,7 @@ view ImpactSince(book: Book, station: Station, draft: Draft<Since>) {
       <Impact book={book} after={after}/>
     }
   } else {
-    <p class="muted">"Enter a time as HH:MM to see."</p>
+    <p class="muted">"Enter a time as HH:MM, and it will be shown here."</p>
   }
 }
 

@@ -1,0 +1,1 @@
+.impact small { white-space: normal }
