@@ -93,6 +93,10 @@ pub fn user_of(book: Book, backup_id: Str) -> Command? {
         }))
   }
 
+  claim if book.commands.first_where(it => was_sent_in(it, backup_id)) is some(sent) {
+    result == sent
+  }
+
   for command in book.commands {
     if command.stage is :sent(slot) and slot.id == backup_id { return command }
   }
@@ -144,6 +148,21 @@ spec fn has_better_claim(book: Book, one: Command, other: Command) -> Bool {
     (none, some(_)) => false
     (some(my_loss), some(their_loss)) => (my_loss, one.id) < (their_loss, other.id)
     (none, none) => (mine.main.ends, one.id) < (theirs.main.ends, other.id)
+  }
+}
+
+// Who has a backup depends on no outage but those at its commands' main slots.
+pub proof fn same_losses_give_the_same_user(before: Book, after: Book, backup_id: Text) {
+  claim if after.commands == before.commands
+      and after.now == before.now
+      and (every command in before.commands {
+        if command.stage is :reserved(pair) and pair.backup.id == backup_id {
+          after.lost_at(pair.main) == before.lost_at(pair.main)
+        }
+      })
+      and user_of(before, backup_id) returns was
+      and user_of(after, backup_id) returns now {
+    now?.id == was?.id
   }
 }
 

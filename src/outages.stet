@@ -30,6 +30,9 @@ export mutation mark_down(
     }
   }
 
+  claim if succeeds and not since.is_blank() { took_the_time(old db, db, id, since, tx.now) }
+  claim if succeeds and since.is_blank() { leaves_the_past(old db, db, id, tx.now) }
+
   begin(edit db, tx.now, id, reason, since)
 }
 
@@ -56,6 +59,14 @@ export mutation change_since(
   seen: Seen<OutageVersion>,
   since: Since,
 ) {
+  claim identical(db.commands, (old db).commands)
+    and db.stations.differs_only_at((old db).stations, id)
+  claim if succeeds {
+    (old db).stations.row(id)?.current_outage(tx.now)?.from == seen.value.since
+      and (old db).stations.row(id)?.outages.size == seen.value.count
+      and took_the_time(old db, db, id, since, tx.now)
+  }
+
   correct(edit db, tx.now, id, seen, since)
 }
 
@@ -88,6 +99,7 @@ export mutation mark_up(_: Staff, edit db: State, edit tx: Tx, id: Text, outage_
       and was.is_down(tx.now)
       and was.outages.size == outage_count.value)
   claim if succeeds { db.stations.row(id) is some(up) and not up.is_down(tx.now) }
+  claim if succeeds { leaves_the_past(old db, db, id, tx.now) }
 
   end(edit db, tx.now, id, outage_count)
 }
@@ -106,4 +118,26 @@ pub fn end(edit db: State, now: Moment, id: Str, outage_count: Seen<Int>) {
   }
 
   db.stations.put(id, station)
+}
+
+// The station is down since the time that was typed, which is within the limits, and no backup that
+// has begun has changed hands.
+spec fn took_the_time(before: State, after: State, id: Str, since: Since, now: Moment) -> Bool {
+  after.stations.row(id) is some(station)
+    and since.moment(now) is some(from)
+    and station.current_outage(now)?.from == from
+    and down_since.is_possible(station, from, now)
+    and if before.book(now) returns earlier and after.book(now) returns later {
+      later.commands == earlier.commands and down_since.keeps_begun_backups(earlier, later)
+    }
+}
+
+// No slot that's over is lost or regained. A backup begins only once its main slots are over, so
+// such a change can't pass one on.
+spec fn leaves_the_past(before: State, after: State, id: Str, now: Moment) -> Bool {
+  every slot: Slot {
+    if slot.ends <= now {
+      after.stations.row(id)?.lost_at(slot, now) == before.stations.row(id)?.lost_at(slot, now)
+    }
+  }
 }
