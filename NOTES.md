@@ -1,7 +1,7 @@
 # Notes
 
 ## Open questions
-None.
+- **Should an outage that a fast clock dated later hold back an operator's send?** We say no, and go by the recorded times, as the book can't know when it began. So until a coordinator changes that time, the operator can still mark a command as sent in a slot that the station really missed. The alternative is to leave every send at that station to a coordinator meanwhile.
 
 ## Rules that always hold
 ### Slots and reservations
@@ -40,7 +40,7 @@ None.
 - A time that would pass on a backup that has begun is refused, naming the command that has it, even if that backup is over or lost. A refusal changes nothing, and leaves the form open. Marking a station as down from now is never refused for this.
 - While an outage's recorded end is still to come, as after a fast clock, the station is shown as down until that time, and its slots from then on can be used. A coordinator can mark it as working again, which ends the outage now. To report a new failure meanwhile, they do that first.
 - A main slot that goes by counts as missed until the command is marked as sent. That can be done once the slot has begun, even after the deadline, and it frees the other slot.
-- If a slot's station has been down for all of it so far, in one outage or several, the operator is told to ask a coordinator. If it was down for only part, the operator may mark the command as sent. Either way, the question before saving names the station and says that it was down, and an answer is refused if that has changed since it was asked.
+- If a slot's station has been down for all of it so far, in one outage or several, the operator is told to ask a coordinator. If it was down for only part, the operator may mark the command as sent. An outage that was marked some seconds into the slot's first minute, with no time given, is only part. Either way, the question before saving names the station and says that it was down, and an answer is refused if that has changed since it was asked.
 - After two failures, two commands may need one backup. One that lost its main slot to an outage comes before one whose main slot merely went by. Otherwise the first to need it keeps it, or in a tie the lower number. The other is shown as stranded.
 - There's no alarm or mail about an outage.
 - An edit can't untick a reserved slot or put it past the deadline, and a deadline can't be in the past.

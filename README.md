@@ -1,6 +1,6 @@
 # A Pass and a Spare
 
-An antenna book for satellite collision avoidance teams. Coordinators enter ground stations' antenna slots. An operator ticks the slots when a satellite is in view and gives a deadline, and the app proposes a main slot and a later backup at another station, sharing a backup where it can. When a station is marked as down, every open screen shows which backups come into use. Anyone can rehearse that first.
+An antenna book for satellite collision avoidance teams. Coordinators enter ground stations' antenna slots. An operator ticks the slots when a satellite is in view and gives a deadline, and the app proposes a main slot and a later backup at another station, sharing a backup where it can. When a station is marked as down, every open screen shows which backups come into use. Anyone can rehearse that first. A coordinator who hears of an outage late can say when it began, up to 24 hours back.
 
     ADMIN_EMAIL=you@example.com ADMIN_PASSWORD=choose-a-password stet run --watch
 
@@ -8,7 +8,7 @@ That needs Node 22.15 or later. Sign in at http://127.0.0.1:8081, load the sampl
 
 The app sends no mail or alarm about an outage, and it doesn't predict passes or talk to a station. An operator marks each command as sent.
 
-If a station is marked as working while the server's clock is fast, the book can't know when it really came back. Once the clock is put right, it's shown as down until the recorded time, or until a coordinator marks it as working again. Any slot that begins before then counts as lost, even though the station was working.
+If a station is marked as working while the server's clock is fast, the book can't know when it really came back. Once the clock is put right, it's shown as down until the recorded time, or until a coordinator marks it as working again. Any slot that begins before then counts as lost, even though the station was working. If it's marked as down by a fast clock, its slots to come are lost at once, but one that's over before the recorded time then counts as missed, and its operator can mark a command as sent in it. To mend that, change the outage's time.
 
 ## What's proved
 For every change that this server can make, starting from an empty book:
@@ -24,12 +24,18 @@ For the book that people are sent:
 - A slot is lost if its station is down for any part of it, and not otherwise. An outage that's marked during a slot counts however short it is.
 - While a station is shown as down, no command is told to use it, shown as covered by it or offered a slot there, even if the clock was wrong when it was marked. If it's shown as down until some time, that holds for the slots that begin before then.
 - While a station is shown as up, none of its slots to come is lost. A coordinator whose screen is up to date can always mark one that's down as working, and it's then up.
-- No two commands are told to use the same slot, however many stations are down. None is told to use a slot that's lost, is over, ends after its deadline or has carried another.
+- No two commands are told to use the same slot, however many stations are down, and whatever times their outages have. None is told to use a slot that's lost, is over, ends after its deadline or has carried another.
 - A command has its main slot until that's lost or over.
 - If it's lost, the command gets its backup, even if others that share it have let their main slots go by unreported. That holds as long as those that share it have lost slots at just that one station, and the backup isn't over or already sent in.
 - After more failures, a backup goes to the command that's first by the order in NOTES.md. The call that marks a command as sent accepts no other in it.
 - A command that's shown as "Covered" still has a slot if any one station goes down at that moment.
 - The badge and the sentence "Send it from …" name that same slot. With no slot, they don't tell anyone to send.
+
+For the calls that mark an outage and change its time:
+- A time that's accepted is saved as the outage's start. It's within the limits in NOTES.md, and every backup that has begun stays with the command that had it. The server makes sure of that on each call, by comparing the book before and after, and that comparison is proved to refuse just the times that it should.
+- A change is accepted only from a screen that shows the same outage and time.
+- With no time, a station that's up is always marked as down. Neither that nor marking it as working changes which past slots were lost.
+- They change no command, and no other station.
 
 For reserving:
 - The pairs on offer are exactly those that the rules allow, in the order that NOTES.md gives. The server's one function for reserving accepts just the pairs that those rules allow, and saves the pair that was asked for.
@@ -48,18 +54,19 @@ For maneuver notes:
 
 ## What's checked on every change
 - Both slots are in the book, and stay there. When they're reserved, their stations are working and the backup isn't in use.
+- No change to a station, by any route, passes a backup that has begun to another command.
 - A slot never changes, or overlaps another on its antenna. The search for an overlap is proved.
 - A station isn't given a name that reads the same as another's. Matching names, for stations and antennas alike, is only tested.
 - Nobody enters a command while they have 500 that are unsent.
 - Only its operator or a coordinator changes a note, and only a coordinator sets someone else's name.
 
 ## What's only tested
-- Whole mornings, in which time passes, stations fail and recover, and commands are entered, moved, edited, released, withdrawn and sent. src/runs.tests generates them, and compares every step with a slow model. Only tests show that:
-  - a valid edit, release, withdrawal or send is accepted;
-  - nobody takes a backup that's under way.
+- Whole mornings, in which time passes, stations fail and recover, outages are reported late or given other times, and commands are entered, moved, edited, released, withdrawn and sent. src/runs.tests generates them, and compares every step with a slow model. Only tests show that:
+  - a valid edit, release, withdrawal, send or time for an outage is accepted;
+  - no other command's move takes a backup that's under way.
 - That only invited people get in, who may invite or give roles, and that no reply gives away an email address.
 - Old screens, lost replies, restarts, a clock that's put right, and races. Each race is tried in only 4 to 13 orders, unless you add `--for`.
-- Everything that the page shows.
+- Everything that the page shows, including what it says will change, and the warning that a station was down.
 
 To check it all, run `stet prove --thorough` and `stet test --thorough --scripts`. Run `stet accept` after changing a saved type.
 

@@ -4,7 +4,8 @@ import test_tabs { css }
 import server/scenarios { TestClient, move_clock }
 import ./account { joined }
 import ./helpers {
-  enter, mark_down, mark_up, network, seen_version, shared_backup, standings, wait_until,
+  changing_since, enter, mark_down, mark_up, network, seen_version, shared_backup, standings,
+  wait_until,
 }
 import ./main { play }
 import ./sending
@@ -31,6 +32,17 @@ test "a station that's marked as down has lost its slots, whatever the clock sai
     mark_down_by_a_fast_clock(cora, "Kiruna")
     expect standings(ann) == [:on_backup, :no_backup]
     expect enter(ann, "Awarua 11:00", "Kiruna 11:30") fails e and e.message.contains("that's down")
+  })
+}
+
+test "a start that a fast clock recorded can be put right, and then counts for a past slot" {
+  play(() => {
+    (cora, ann, _) = shared_backup()
+    mark_down_by_a_fast_clock(cora, "Kiruna")
+    wait_until(cora, "10:15")
+    cora.send(changing_since(cora, "Kiruna", "09:00"))
+    expect ann.send(Server.sending.mark_sent(seen_version(ann, 1), :main)) fails e
+      and e.kind is :forbidden
   })
 }
 

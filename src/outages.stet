@@ -98,6 +98,8 @@ export mutation mark_up(_: Staff, edit db: State, edit tx: Tx, id: Text, outage_
     == ((old db).stations.row(id) is some(was)
       and was.is_down(tx.now)
       and was.outages.size == outage_count.value)
+  claim identical(db.commands, (old db).commands)
+    and db.stations.differs_only_at((old db).stations, id)
   claim if succeeds { db.stations.row(id) is some(up) and not up.is_down(tx.now) }
   claim if succeeds { leaves_the_past(old db, db, id, tx.now) }
 
