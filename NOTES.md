@@ -1,7 +1,8 @@
 # Notes
 
 ## Open questions
-- **Should an outage that a fast clock dated later hold back an operator's send?** We say no, and go by the recorded times, as the book can't know when it began. So until a coordinator changes that time, the operator can still mark a command as sent in a slot that the station really missed. The alternative is to leave every send at that station to a coordinator meanwhile.
+- **Should an operator be told when a coordinator withdraws their command, or marks it as sent?** Both free its slots, but we leave no notice, since the ticket says that either one ends a notice. So a withdrawn command just leaves the book.
+- **Should a plan be refused once its command no longer needs room,** as when its station is working again? We say no, since other changes to the book don't matter. So a plan that's still on a screen can move commands that could have stayed.
 
 ## Rules that always hold
 ### Slots and reservations
@@ -17,20 +18,25 @@
 10. A command that has been sent is never changed, and a slot carries only one command.
 11. Giving or changing an outage's time never passes a backup that has begun to another command.
 
+### Making room
+12. Making room leaves nobody worse off. Every command in the plan ends up Covered, and every other keeps its slots and any contact that it had.
+13. A plan is saved whole, as it was shown, or not at all.
+14. Nobody else reserves, moves or releases a command's slots without leaving its operator a notice.
+
 ### People
-12. Only people who were invited see anything. Each of them sees every station, slot and command.
-13. An **operator** enters commands in their own name. They edit, reserve for, withdraw and mark as sent only their own.
-14. A **coordinator** can do that for anyone's command. Only coordinators enter stations and slots, and mark a station as down or working. They also invite and disable operators.
-15. An **admin** is a coordinator who also gives out roles.
-16. Only a coordinator can mark a command as sent in a slot whose station has been down throughout, whether that's its main slot or its backup.
-17. A command's maneuver notes are seen only by its operator and the coordinators. Only coordinators see email addresses.
+15. Only people who were invited see anything. Each of them sees every station, slot and command.
+16. An **operator** enters commands in their own name. They edit, reserve for, withdraw and mark as sent only their own.
+17. A **coordinator** can do that for anyone's command. Only coordinators enter stations and slots, and mark a station as down or working. They also invite and disable operators.
+18. An **admin** is a coordinator who also gives out roles.
+19. Only a coordinator can mark a command as sent in a slot whose station has been down throughout, whether that's its main slot or its backup.
+20. A command's maneuver notes are seen only by its operator and the coordinators. Only coordinators see email addresses.
 
 ## Other rules
 - Every time is in UTC, in whole minutes.
 - The proposal keeps a command's present contact if it can. Then it prefers a shared backup, the earliest main slot and the earliest backup. The operator may pick any other safe pair.
 - A backup may start as its main slot ends, and may end exactly at the deadline.
 - A command for which no pair can be found waits in the book with no slots, and everyone sees that it needs them.
-- The app never moves a reservation by itself, however urgent a newcomer is. It shows who holds each slot, and that operator or a coordinator can move.
+- The app never moves a reservation by itself, however urgent a newcomer is. Someone has to move it by hand, or apply a plan.
 - If a new command's slots are refused, the command isn't entered, and its form stays open.
 - A slot is lost if its station is down for any part of it. If the station is working again before it begins, its command returns to it.
 - A coordinator who marks a station as down may give a time as "Down since". With no date it's today's, and left blank it's now. Before saving, they see which commands' standings will change.
@@ -39,6 +45,8 @@
 - The time can't be later than now, more than 24 hours before the present minute, or before the minute in which the station's previous outage ended.
 - A time that would pass on a backup that has begun is refused, naming the command that has it, even if that backup is over or lost. A refusal changes nothing, and leaves the form open. Marking a station as down from now is never refused for this.
 - While an outage's recorded end is still to come, as after a fast clock, the station is shown as down until that time, and its slots from then on can be used. A coordinator can mark it as working again, which ends the outage now. To report a new failure meanwhile, they do that first.
+- An outage that a fast clock dated later goes by its recorded times. Until a coordinator changes them, an operator can mark a command as sent in a slot that was over before then.
+- On the timeline, a station that's down is hatched from when its outage began, or from now if a fast clock dated that later.
 - A main slot that goes by counts as missed until the command is marked as sent. That can be done once the slot has begun, even after the deadline, and it frees the other slot.
 - If a slot's station has been down for all of it so far, in one outage or several, the operator is told to ask a coordinator. If it was down for only part, the operator may mark the command as sent. An outage that was marked some seconds into the slot's first minute, with no time given, is only part. Either way, the question before saving names the station and says that it was down, and an answer is refused if that has changed since it was asked.
 - After two failures, two commands may need one backup. One that lost its main slot to an outage comes before one whose main slot merely went by. Otherwise the first to need it keeps it, or in a tie the lower number. The other is shown as stranded.
@@ -51,3 +59,19 @@
 - A station is removed only if it has no slots to come, and no command holds or was sent in one of its slots.
 - Slots and sent commands leave the first screen a day after the slot began. An unsent command stays until it's withdrawn or marked as sent, and so does a command that was sent in its backup.
 - The sample network only goes in a book with no stations, and its commands belong to whoever loads it.
+
+### Plans
+- "Make room" is offered for a command that Needs slots, is Stranded, is On backup or has No backup, when no pair is on offer for it. Only its operator and the coordinators can ask. Asking saves nothing.
+- A plan gives that command a pair, and moves one to three others. It lists each command's operator, old slots and new slots, and never its notes.
+- Only a command that's Covered or has No backup may be moved, and only if its old and new main slots both begin more than 15 minutes after the present minute. The command that needs room may take any slot that hasn't begun.
+- Each command keeps its ticks and deadline. The rules for reserving are judged on the book after all the moves, so two commands may swap slots.
+- The plan that's shown moves the fewest commands. Among those, in order: the command that needs room keeps its present contact as its main slot; the fewest others change their main slot; it gets the earliest main slot; the others' main slots are delayed least in total, where earlier counts as negative. The same book always gives the same plan.
+- If there's no plan, the page says that moving up to three commands won't help. With 200 unsent commands of 20 ticks each, the answer comes within two seconds. A harder search may give up, and then says so, and shows no plan even if it had found one that may not be the best.
+- A coordinator may apply any plan, and an operator one that touches only their own commands. Otherwise the operator is told to ask a coordinator.
+- A plan stays on the screen as it was found. It's refused, with the reason, if one of its commands has been sent or withdrawn, or has different ticks, deadline or slots, or if the plan now breaks a rule. Nothing else matters, such as a satellite's name, the order of the ticks, or a better plan.
+
+### Notices
+- When anyone but its operator changes a command's slots, by a plan or by hand, it gets a notice of who did that and when, the old slots, and for a plan, which command needed the room. Reserving the slots that it already has is no change.
+- Everyone sees the notice on the command's page, and a mark in the book's list. Its operator also sees it at the top of the book.
+- It stays until that operator presses "Got it" or changes the slots, or the command is sent or withdrawn. Nobody else can press "Got it".
+- A further change replaces who, when and which command needed the room, but the old slots stay. "Got it" from a screen that doesn't show the latest change is refused, even if both were in the same minute.
