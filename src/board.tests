@@ -1,9 +1,11 @@
 // These read back what the first screen shows, and compare it with answers worked out by hand.
 import test_tabs { BrowserTab, css }
-import server/scenarios { TestClient, becomes_true }
+import server/scenarios { TestClient, becomes_true, move_clock }
 import ./account { joined, signed_in }
 import ./commands { Details }
-import ./helpers { clock, details, enter, mark_down, network, station_id, ten_minutes_from }
+import ./helpers {
+  clock, details, enter, mark_down, mark_down_since, network, station_id, ten_minutes_from,
+}
 import ./main { play }
 import ./slots { Series }
 
@@ -76,6 +78,33 @@ test "the timeline draws each slot in its place, and ties each main slot to its 
     tab.click("3 h")
     tab.click("Later")
     expect tab.texts(css(".axis span"))[..2] == ["10:00", "10:30"] and tab.count(css(".bar")) == 6
+  })
+}
+
+fn hatches(tab: BrowserTab) -> List<Text> {
+  List.filled_by(4, row => {
+    hatch = css(".lane:nth-of-type({row + 1}) .hatch")
+    if tab.count(hatch) == 0 { "" } else { tab.attribute(hatch, "style") else "" }
+  })
+}
+
+test "a lane is hatched from when its outage began" {
+  play(() => {
+    cora = network()
+    mark_down_since(cora, "Awarua", "07:00")
+    mark_down_since(cora, "Kiruna", "08:48")
+    move_clock(3h)
+    mark_down(cora, "Troll")
+    move_clock(-3h)
+
+    // These are the 180 minutes from 08:30, and then those from 07:00 and from 05:30.
+    tab = cora.open_tab("/")
+    tab.click("3 h")
+    expect hatches(tab) == ["left: 0%;", "left: 10%;", "", "left: 16.6667%;"]
+    tab.click("Earlier")
+    expect hatches(tab) == ["left: 0%;", "left: 60%;", "", "left: 66.6667%;"]
+    tab.click("Earlier")
+    expect hatches(tab) == ["left: 50%;", "", "", ""]
   })
 }
 

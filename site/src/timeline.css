@@ -20,7 +20,12 @@
 .name > * { overflow: hidden; text-overflow: ellipsis; white-space: nowrap }
 .name small { color: var(--muted-foreground) }
 .down .name, .down .name small { color: var(--lost) }
-.down { background: repeating-linear-gradient(135deg, color-mix(in srgb, var(--lost) 10%, transparent) 0 6px, transparent 6px 12px) }
+
+.hatch {
+  position: absolute;
+  inset: 0;
+  background: repeating-linear-gradient(135deg, color-mix(in srgb, var(--lost) 10%, transparent) 0 6px, transparent 6px 12px);
+}
 
 .track { position: relative; overflow: hidden; background: linear-gradient(to left, var(--border) 1px, transparent 1px) 0 0 / calc(100% / 6) }
 .axis { font-size: 0.75rem; color: var(--muted-foreground) }

@@ -84,6 +84,9 @@ view LaneRow(book: Book, period: Period, lane: Lane) {
       </small>
     </a>
     <div class="track">
+      if timeline_layout.hatch_start(book, period, lane) is some(percent) {
+        <div class="hatch" style.left="{percent}%"></div>
+      }
       for slot in book.slots if period.shows(slot) and lane.has(slot) {
         <Bar book={book} period={period} slot={slot}/>
       }

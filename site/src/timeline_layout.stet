@@ -34,6 +34,16 @@ pub fn lanes(book: Book) -> List<Lane> {
   })
 }
 
+// Returns none unless the lane's station is down, and its outage began before the period ends.
+pub fn hatch_start(book: Book, period: Period, lane: Lane) -> F64? {
+  station = try book.station(lane.station_id)
+  recorded = try station.outages.filter(it => not it.is_over(book.now)).map(it => it.from).min()
+
+  // Its slots are lost from now on, even if a fast clock dated the outage later.
+  since = min(recorded, book.now)
+  if period.end() <= since { none } else { period.percent(max(since, period.start)) }
+}
+
 // An SVG path from the end of a main slot to the start of its backup.
 pub fn link(period: Period, all_lanes: [Lane], pair: Pair) -> Text? {
   from_y = F64(try all_lanes.find_where(lane => lane.has(pair.main))) + 0.5
