@@ -11,7 +11,7 @@ pub data Book {
   stations: List<Station> = [],  // by name
   slots: List<Slot> = [],        // by when they start
   commands: List<Command> = [],
-  operator_names: Map<Text, Text> = Map(),
+  operator_names: Map<Text, Text> = Map(),  // by id, with anyone whom a notice names
 }
 
 // A number names one command, and any two commands fit together.

@@ -1,5 +1,6 @@
 // An avoidance command that has to reach a satellite before a deadline.
 import json { Json }
+import ./notice { Change, Notice }
 import ./pair { Pair }
 import ./slot { Slot }
 
@@ -27,8 +28,13 @@ pub type Stage = waiting | reserved(Pair) | sent(Slot)
 pub Stage is Json
 
 // Commands are numbered from 1, so that people can name them on a call.
-pub data Command { key id: Int, operator_id: Text, request: Request, stage: Stage = :waiting }
-  where if stage is :reserved(pair) { request.allows(pair) } else { true }
+pub data Command {
+  key id: Int,
+  operator_id: Text,
+  request: Request,
+  stage: Stage = :waiting,
+  notice: Notice? = none,
+} where if stage is :reserved(pair) { request.allows(pair) } else { true }
 
 pub Command is Json
 
@@ -45,6 +51,15 @@ pub proof fn every_reservation_is_well_formed(command: Command) {
 
 pub fn Command.pair(self) -> read Pair? {
   if @stage is :reserved(pair) { pair } else { none }
+}
+
+// The command with these slots reserved, or with none, and the notice that this leaves it.
+pub fn Command.with_slots(self, slots: Pair?, change: Change) -> Command {
+  stage: Stage = if slots is some(pair) { :reserved(pair) } else { :waiting }
+  if stage == @stage { return self }
+  if change.by_id == @operator_id { return Command { ..self, stage, notice: none } }
+  old_slots: Pair? = if @notice is some(earlier) { earlier.old_slots } else { @pair() }
+  Command { ..self, stage, notice: Notice { latest: change, old_slots } }
 }
 
 pub fn Command.was_sent_before(self, moment: Moment) -> Bool {

@@ -50,6 +50,16 @@ pub fn command_to_decide(db: State, user: User, seen: Seen<Version>) -> Command 
   saved
 }
 
+// A coordinator can't do this for them, or they might never learn of the change.
+pub fn command_to_acknowledge(db: State, user: User, id: Int) -> Command {
+  saved = command(db, id)
+  if saved.operator_id != user.id {
+    fail calls.forbidden("Only its operator can clear a command's notice.")
+  }
+
+  saved
+}
+
 // Such a command most likely never went up, and marking it as sent gives up its backup for good.
 pub fn check_may_send(tx: Tx, station: Station, was_down: Downtime) {
   if was_down is :throughout and tx.role < Role.coordinator.rank() {

@@ -7,7 +7,8 @@ import ./account { joined, signed_in }
 import ./board
 import ./commands { Details }
 import ./helpers {
-  add_station, changing_since, choice, details, mark_down_since, seen_version, ten_minutes_from,
+  acknowledging, add_station, changing_since, choice, details, mark_down_since, seen_version,
+  ten_minutes_from,
 }
 import ./slots
 import ./main { play }
@@ -117,6 +118,9 @@ fn use_each_command_route(coordinator: TestClient, user: TestClient, name: Str) 
   id = user.send(Server.commands.add(none, wanted))
   user.send(Server.reservations.reserve(seen_version(user, id), chosen))
   user.send(Server.reservations.release(seen_version(user, id)))
+  coordinator.send(Server.reservations.reserve(seen_version(user, id), chosen))
+  user.send(acknowledging(user, id))
+  coordinator.send(Server.reservations.release(seen_version(user, id)))
   unwanted = user.send(Server.commands.add(chosen, wanted))
   user.send(Server.commands.withdraw(seen_version(user, unwanted)))
 

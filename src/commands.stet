@@ -6,6 +6,7 @@ import server/private_rows { Private }
 import ../share/command { Command, Request, SatelliteName, TickedSlots, Version }
 import ../share/utc { ClockTime }
 import ./access
+import ./notices
 import ./reservations { Choice }
 import ./state { Note, NoteText, State }
 
@@ -41,7 +42,7 @@ export mutation add(
   command = db.add_command(user.id, request_from(db, tx.now, details))
   save_notes(edit db, command, details.notes)
   if choice is some(chosen) {
-    _ = reservations.reserve_for(edit db, tx.now, command, chosen)
+    _ = reservations.reserve_for(edit db, notices.new_change(edit tx), command, chosen)
   }
 
   command.id

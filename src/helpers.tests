@@ -5,12 +5,14 @@ import server/scenarios { TestClient, wait }
 import ../share/book { Book }
 import ../share/command { Version }
 import ../share/down_since { Since }
+import ../share/pair { Pair }
 import ../share/slot { Slot }
 import ../share/standing { Standing }
 import ../share/utc { ClockTime }
 import ./account { joined }
 import ./board
 import ./commands { Details }
+import ./notices
 import ./outages
 import ./people { invited }
 import ./reservations { Choice }
@@ -94,12 +96,38 @@ pub fn seen_version(client: TestClient, id: Int) -> Seen<Version> {
   Seen.of(client.send(Server.commands.one(id)).command.version())
 }
 
+pub fn move_by_hand(client: TestClient, id: Int, main: Str, backup: Str) {
+  client.send(Server.reservations.reserve(seen_version(client, id), choice(client, main, backup)))
+}
+
+pub fn release(client: TestClient, id: Int) {
+  client.send(Server.reservations.release(seen_version(client, id)))
+}
+
+pub fn pair_name(book: Book, pair: Pair) -> Text {
+  "{slot_name(book, pair.main)}, {slot_name(book, pair.backup)}"
+}
+
 pub fn reserved_slots(client: TestClient) -> List<Text> {
   book = client.send(Server.board.current())
-  book.commands.filter_map(command => {
-    pair = try command.pair()
-    some("#{command.id} {slot_name(book, pair.main)}, {slot_name(book, pair.backup)}")
+  book.commands.filter_map(command => some("#{command.id} {pair_name(book, try command.pair())}"))
+}
+
+pub fn notices_shown(client: TestClient) -> List<Text> {
+  book = client.send(Server.board.current())
+  book.commands.sorted_by(it => it.id).filter_map(command => {
+    notice = try command.notice
+    who = book.operator_names.get(notice.latest.by_id) else "nobody"
+    why = notice.latest.room_for.map(id => " for #{id}") else ""
+    had = notice.old_slots.map(pair => pair_name(book, pair)) else "no slots"
+    some("#{command.id} {who} {utc.clock(notice.latest.at)}{why}, had {had}")
   })
+}
+
+// The "Got it" of a screen that's opened now.
+pub fn acknowledging(client: TestClient, id: Int) -> ExportCall<()> {
+  notice = client.send(Server.commands.one(id)).command.notice else panic("it has no notice")
+  Server.notices.acknowledge(id, Seen.of(notice.latest.id))
 }
 
 pub fn station_id(client: TestClient, name: Str) -> Text {

@@ -3,10 +3,12 @@ import calls { CallError, Seen }
 import server/backend { Tx, User }
 import ../share/book { Book }
 import ../share/command { Command, Version }
+import ../share/notice { Change }
 import ../share/pair { Pair }
 import ../share/planner { Obstacle }
 import ../share/slot { Slot }
 import ./access
+import ./notices
 import ./state { State }
 
 // The slots that were on the operator's screen. They get those or a refusal, and never some others.
@@ -20,16 +22,16 @@ export mutation reserve(
   choice: Choice,
 ) {
   command = access.command_to_decide(db, user, seen)
-  _ = reserve_for(edit db, tx.now, command, choice)
+  _ = reserve_for(edit db, notices.new_change(edit tx), command, choice)
 }
 
-export mutation release(user: User, edit db: State, seen: Seen<Version>) {
+export mutation release(user: User, edit db: State, edit tx: Tx, seen: Seen<Version>) {
   command = access.command_to_decide(db, user, seen)
-  db.commands.put(command.id, Command { ..command, stage: :waiting })
+  db.commands.put(command.id, command.with_slots(none, notices.new_change(edit tx)))
 }
 
 // Saves the command with the chosen slots, in place of any that it had.
-pub fn reserve_for(edit db: State, now: Moment, command: Command, choice: Choice) -> Pair {
+pub fn reserve_for(edit db: State, change: Change, command: Command, choice: Choice) -> Pair {
   claim if (old db).is_safe() { db.is_safe() }
   claim if (old db).slots_carry_one_command() { db.slots_carry_one_command() }
   claim if succeeds {
@@ -40,7 +42,7 @@ pub fn reserve_for(edit db: State, now: Moment, command: Command, choice: Choice
   }
 
   // The server accepts just the pairs that the page would offer.
-  claim if (old db).book(now) returns book and planner.is_unsent(book, command) {
+  claim if (old db).book(change.at) returns book and planner.is_unsent(book, command) {
     succeeds == any pair: Pair {
       (old db).slots.row(choice.main_id) == pair.main
         and (old db).slots.row(choice.backup_id) == pair.backup
@@ -57,7 +59,7 @@ pub fn reserve_for(edit db: State, now: Moment, command: Command, choice: Choice
       if db.commands.row(id) is some(holder)
           and holder.stage is :reserved(held)
           and held.backup.id == result.backup.id {
-        now < held.main.ends and not db.has_lost(held.main, now)
+        change.at < held.main.ends and not db.has_lost(held.main, change.at)
       }
     }
   }
@@ -65,7 +67,7 @@ pub fn reserve_for(edit db: State, now: Moment, command: Command, choice: Choice
   pair = Pair.of(access.slot(db, choice.main_id), access.slot(db, choice.backup_id))
     else fail calls.invalid("A backup has to be later than its main slot, and at another station.")
 
-  book = db.book(now)
+  book = db.book(change.at)
   if planner.main_obstacle(book, command, pair.main) is some(obstacle) {
     fail refusal(book, pair.main, obstacle)
   }
@@ -74,7 +76,7 @@ pub fn reserve_for(edit db: State, now: Moment, command: Command, choice: Choice
     fail refusal(book, pair.backup, obstacle)
   }
 
-  db.commands.put(command.id, Command { ..command, stage: :reserved(pair) })
+  db.commands.put(command.id, command.with_slots(pair, change))
   pair
 }
 

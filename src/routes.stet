@@ -5,6 +5,7 @@ import ./account
 import ./account_mail
 import ./board
 import ./commands
+import ./notices
 import ./outages
 import ./people
 import ./reservations
@@ -27,6 +28,7 @@ pub fn add(edit router: backend.Router) {
   account.add_routes(edit router)
   board.add_routes(edit router)
   commands.add_routes(edit router)
+  notices.add_routes(edit router)
   outages.add_routes(edit router)
   people.add_routes(edit router)
   reservations.add_routes(edit router)

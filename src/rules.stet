@@ -47,6 +47,28 @@ pub fn may_change_commands(before: State, after: State, tx: Tx) -> Bool {
   })
 }
 
+pub fn changes_leave_notices(before: State, after: State, tx: Tx) -> Bool {
+  after.commands.all_changes(before.commands, (_, was, now) => {
+    (some(earlier), some(later)) = (was, now) else return true
+    if earlier.operator_id == tx.user_id or later.stage is :sent(_) { return true }
+    if later.pair() == earlier.pair() { return true }
+    notice = later.notice else return false
+    notice.latest.by_id == tx.user_id and notice.latest.at == tx.now and match earlier.notice {
+      some(first) => notice.old_slots == first.old_slots
+      none => notice.old_slots == earlier.pair()
+    }
+  })
+}
+
+pub fn notices_stay(before: State, after: State, tx: Tx) -> Bool {
+  after.commands.all_changes(before.commands, (_, was, now) => {
+    (some(earlier), some(later)) = (was, now) else return true
+    earlier.operator_id == tx.user_id
+      or later.stage != earlier.stage
+      or later.notice == earlier.notice
+  })
+}
+
 pub fn new_commands_are_within_limit(before: State, after: State) -> Bool {
   after.commands.all_new_values(
     before.commands,

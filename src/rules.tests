@@ -2,6 +2,7 @@
 // rule were weakened or removed.
 import server/private_rows { Private }
 import ../share/examples { book_of, minute, reserved, slot_at, waiting }
+import ../share/notice { Change, Notice }
 import ../share/slot { Slot }
 import ../share/station { Outage, Station }
 
@@ -68,6 +69,44 @@ test "only its operator or a coordinator changes a command" {
   expect broken_by("bo", db => db.commands.put(2, waiting(2, []))) == rule
   given_to_bo = Command { ..waiting(1, []), operator_id: "bo" }
   expect broken_by(each("bo", "cora"), db => db.commands.put(1, given_to_bo)) == rule
+}
+
+// Cora's notice on command 1, which says that it had the sample's slots.
+fn cora_notice(at: Int = 10) -> Notice {
+  Notice {
+    latest: Change { id: "a change", by_id: "cora", at: minute(at) },
+    old_slots: reserved(1, "kiruna 30", "troll 60").pair(),
+  }
+}
+
+test "nobody else changes a command's slots without leaving its operator a notice" {
+  rule = "nobody else changes a command's slots without leaving its operator a notice"
+  (changed, right) = (each(waiting(1, []), reserved(1, "kiruna 40", "troll 60")), cora_notice())
+  expect broken_by("ann", db => db.commands.put(1, changed)) is none
+  expect broken_by("cora", db => db.commands.put(1, changed)) == rule
+  expect broken_by("cora", db => db.commands.put(1, Command { ..changed, notice: right })) is none
+  for wrong in [
+    cora_notice(at: 9),
+    Notice { ..right, old_slots: none },
+    Notice { ..right, latest: Change { ..right.latest, by_id: "bo" } },
+  ] {
+    expect broken_by("cora", db => db.commands.put(1, Command { ..changed, notice: wrong })) == rule
+  }
+
+  // The old slots are those of a notice that's already there.
+  var before = sample_state()
+  _ = before.commands.update(1, it => { it.notice = Notice { ..right, old_slots: none } })
+  expect broken_from("cora", before, db => db.commands.put(1, Command { ..changed, notice: right }))
+    == rule
+}
+
+test "only its operator clears an unsent command's notice" {
+  var before = sample_state()
+  _ = before.commands.update(1, it => { it.notice = cora_notice() })
+  cleared = reserved(1, "kiruna 30", "troll 60")
+  expect broken_from("ann", before, db => db.commands.put(1, cleared)) is none
+  expect broken_from("cora", before, db => db.commands.put(1, cleared))
+    == "only its operator clears an unsent command's notice"
 }
 
 test "nobody fills the book" {

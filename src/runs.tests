@@ -172,7 +172,7 @@ fn Run.release(edit self, at: Int) {
   command = copy @model.commands[at]
   if @attempt(
     is_unsent(command),
-    (db, _) => reservations.release(fake_user("ann"), edit db, seen(command)),
+    (db, tx) => reservations.release(fake_user("ann"), edit db, edit tx, seen(command)),
   ) {
     @model.commands[at].stage = :waiting
   }

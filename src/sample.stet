@@ -7,6 +7,7 @@ import ../share/planner
 import ../share/slot { Slot }
 import ../share/station { Station }
 import ../share/utc
+import ./notices
 import ./reservations { Choice }
 import ./state { State }
 
@@ -53,7 +54,12 @@ fn add_command(edit db: State, edit tx: Tx, satellite: Str, deadline: Moment, ti
   book = db.book(tx.now)
   in_view = ticks.map(position => book.slots[position].id)
   command = db.add_command(tx.user_id, Request { satellite, deadline, in_view })
-  _ = reservations.reserve_for(edit db, tx.now, command, proposed(book, command))
+  _ = reservations.reserve_for(
+    edit db,
+    notices.new_change(edit tx),
+    command,
+    proposed(book, command),
+  )
 }
 
 fn proposed(book: Book, command: Command) -> Choice {

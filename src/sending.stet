@@ -51,7 +51,7 @@ export mutation mark_sent(
     )
   }
 
-  db.commands.put(command.id, Command { ..command, stage: :sent(slot) })
+  db.commands.put(command.id, Command { ..command, stage: :sent(slot), notice: none })
 }
 
 // The book leaves out most commands that were sent long ago, so the table is asked first.

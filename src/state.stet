@@ -135,6 +135,18 @@ pub State is saved_state.Stored {
       rules.may_change_notes(before, after, tx),
     )
 
+    kept_notices = tx.keeps_rule(
+      "nobody else changes a command's slots without leaving its operator a notice",
+      rules.changes_leave_notices(before, after, tx),
+    )
+    proved require kept_notices
+
+    kept_unread = tx.keeps_rule(
+      "only its operator clears an unsent command's notice",
+      rules.notices_stay(before, after, tx),
+    )
+    proved require kept_unread
+
     tx.guard_rule("nobody fills the book", rules.new_commands_are_within_limit(before, after))
 
     kept_sent =
@@ -216,14 +228,13 @@ pub fn State.book(self, now: Moment) -> Book {
   }
 
   commands = @shown_commands(now)
+  people = commands.map(it => copy it.operator_id)
+    + commands.filter_map(it => it.notice.map(notice => copy notice.latest.by_id))
   Book {
     now,
     stations: @shown_stations(),
     slots: @shown_slots(now),
-    operator_names: Map.of(
-      commands,
-      it => (copy it.operator_id, Text(@names.get(it.operator_id) else "")),
-    ),
+    operator_names: Map.of(people, id => (copy id, Text(@names.get(id) else ""))),
     commands,
   }
 }

@@ -1,0 +1,97 @@
+import calls { Edit, ExportCall, Seen }
+import server/scenarios { TestClient, kill, start }
+import ./commands { Details }
+import ./helpers {
+  acknowledging, choice, details, move_by_hand, notices_shown, release, seen_version, shared_backup,
+  wait_until,
+}
+import ./main { play }
+import ./sending
+import ./reservations
+
+with scenarios
+
+test "a coordinator's change leaves a notice, and a further one keeps its old slots" {
+  play(() => {
+    (cora, _, bo) = shared_backup()
+    move_by_hand(cora, 1, "Kiruna 11:30", "Svalbard 13:00")
+    expect notices_shown(bo) == ["#1 cora 09:00, had Kiruna 10:00, Svalbard 12:00"]
+    wait_until(cora, "09:05")
+    release(cora, 1)
+    kill()
+    start([])
+    expect notices_shown(bo) == ["#1 cora 09:05, had Kiruna 10:00, Svalbard 12:00"]
+
+    // Its operator may have acted on what they saw meanwhile.
+    move_by_hand(cora, 1, "Kiruna 10:00", "Svalbard 12:00")
+    expect notices_shown(bo) == ["#1 cora 09:05, had Kiruna 10:00, Svalbard 12:00"]
+  })
+}
+
+test "a command that had no slots is still said to have had none after a further change" {
+  play(() => {
+    (cora, ann, _) = shared_backup()
+    release(ann, 1)
+    release(cora, 1)
+    expect notices_shown(ann).is_empty()
+    move_by_hand(cora, 1, "Kiruna 11:30", "Svalbard 13:00")
+    release(cora, 1)
+    expect notices_shown(ann) == ["#1 cora 09:00, had no slots"]
+  })
+}
+
+test "only its operator clears a notice, and only from a screen that shows the latest change" {
+  play(() => {
+    (cora, ann, bo) = shared_backup()
+    move_by_hand(cora, 1, "Kiruna 11:30", "Svalbard 13:00")
+    from_old_screen = acknowledging(ann, 1)
+    for other in [bo, copy cora] {
+      expect other.send(from_old_screen) fails e and e.kind is :forbidden
+    }
+
+    release(cora, 1)
+    expect ann.send(from_old_screen) fails e and e.code == "changed_elsewhere"
+    ann.send(acknowledging(ann, 1))
+    expect notices_shown(ann).is_empty()
+    expect ann.send(from_old_screen) fails e
+      and e.message == "That notice has already been cleared."
+
+    // This is the first change over again, in the same minute.
+    move_by_hand(ann, 1, "Kiruna 10:00", "Svalbard 12:00")
+    move_by_hand(cora, 1, "Kiruna 11:30", "Svalbard 13:00")
+    expect ann.send(from_old_screen) fails e and e.code == "changed_elsewhere"
+  })
+}
+
+test "a notice outlasts an edit, and a reservation that changes nothing" {
+  play(() => {
+    (cora, ann, _) = shared_backup()
+    move_by_hand(cora, 2, "Troll 10:30", "Svalbard 12:00")
+    move_by_hand(cora, 1, "Kiruna 11:30", "Svalbard 13:00")
+    wait_until(cora, "09:05")
+    for client in [cora, copy ann] { move_by_hand(client, 1, "Kiruna 11:30", "Svalbard 13:00") }
+    was = details(ann)
+    _ = ann.send(Server.commands.update(1, Edit.of(was, Details { ..was, satellite: "PETREL" })))
+    expect notices_shown(ann) == ["#1 cora 09:00, had Kiruna 10:00, Svalbard 12:00"]
+  })
+}
+
+test "a notice goes when its operator changes the slots, or the command is sent or withdrawn" {
+  play(() => {
+    (cora, ann, _) = shared_backup()
+    move_by_hand(cora, 1, "Kiruna 10:00", "Svalbard 13:00")
+    wait_until(cora, "10:00")
+    seen = seen_version(ann, 1)
+    moving = Server.reservations.reserve(seen, choice(ann, "Kiruna 11:30", "Svalbard 13:00"))
+    (client, call) = each(
+      (ann, moving),
+      (ann, Server.reservations.release(seen)),
+      (ann, Server.sending.mark_sent(seen, :main)),
+      (cora, Server.sending.mark_sent(seen, :main)),
+      (cora, Server.commands.withdraw(seen)),
+    )
+
+    client.send(call)
+    expect notices_shown(ann).is_empty()
+  })
+}
