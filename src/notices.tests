@@ -1,5 +1,6 @@
-import calls { Edit, ExportCall, Seen }
-import server/scenarios { TestClient, kill, start }
+import calls { Edit }
+import test_tabs { css }
+import server/scenarios { becomes_true, kill, start, wait }
 import ./commands { Details }
 import ./helpers {
   acknowledging, choice, details, move_by_hand, notices_shown, release, seen_version, shared_backup,
@@ -92,6 +93,49 @@ test "a notice goes when its operator changes the slots, or the command is sent 
     )
 
     client.send(call)
+    expect notices_shown(ann).is_empty()
+  })
+}
+
+test "everyone sees a notice and its mark, and its operator sees it at the top of the book"
+    with test_tabs {
+  play(() => {
+    (cora, ann, bo) = shared_backup()
+    (anns_book, bos_book) = (ann.open_tab("/"), bo.open_tab("/"))
+    expect anns_book.count(css(".notice, .changed")) == 0
+    release(cora, 1)
+    told = "cora changed the slots of #1 TERN on Mon 1 Mar at 09:00. "
+      + "It had Kiruna A1 at Mon 1 Mar 10:00, with Svalbard A1 at Mon 1 Mar 12:00 as its backup."
+    expect becomes_true(5s, () => anns_book.texts(css(".notice p")) == [told])
+    expect becomes_true(5s, () => bos_book.texts(css("tr:has(.changed) a")) == ["#1 TERN"])
+    expect bos_book.count(css(".notice")) == 0
+    for other in [bo, cora] {
+      tab = other.open_tab("/commands/1")
+      expect tab.texts(css(".notice p")) == [told] and tab.count(css(".notice button")) == 0
+    }
+
+    anns_book.click("Got it, for #1 TERN")
+    expect anns_book.count(css(".notice, .changed")) == 0
+  })
+}
+
+test "a press of Got it that crosses a further change is refused, and the next one works"
+    with test_tabs {
+  play(() => {
+    (cora, ann, _) = shared_backup()
+    release(ann, 1)
+    move_by_hand(cora, 1, "Kiruna 11:30", "Svalbard 13:00")
+    wait_until(cora, "09:05")
+    tab = ann.open_tab("/commands/1")
+    tab.set_network(:late_request(2s))
+    tab.click("Got it, for #1 TERN")
+    release(cora, 1)
+    wait(10s)
+    tab.set_network(:ok)
+    expect tab.texts(css(".notice p"))
+      == ["cora changed the slots of #1 TERN on Mon 1 Mar at 09:05. It had no slots before."]
+
+    tab.click("Got it, for #1 TERN")
     expect notices_shown(ann).is_empty()
   })
 }

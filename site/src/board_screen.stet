@@ -9,6 +9,7 @@ import ../../src/board
 import ../../src/sample
 import ./command_table { CommandTable }
 import ./layout { Shell }
+import ./notice_alert { NoticeAlert }
 import ./outage_controls { Impact, OutageAlert }
 import ./timeline { Timeline }
 
@@ -36,6 +37,11 @@ view BoardScreen(edit what_if: Text = "") at "/" in Shell {
     if @book.stations.is_empty() and @book.commands.is_empty() {
       <EmptyBook is_coordinator={@me.is_coordinator}/>
     } else {
+      for command in @book.commands if command.operator_id == @me.id {
+        if command.notice is some(notice) {
+          <NoticeAlert book={@book} command={command} notice={notice} my_id={@me.id}/>
+        }
+      }
       for station in @book.stations { <OutageAlert station={station} now={@book.now}/> }
       if @book.station(@what_if) is some(station) and not station.is_down(@book.now) {
         <Rehearsal book={@book} station={station} on.close={@what_if = ""}/>

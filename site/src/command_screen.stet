@@ -11,6 +11,7 @@ import ../../src/board
 import ../../src/commands { CommandFile }
 import ./command_slots { CommandSlots }
 import ./layout { Shell }
+import ./notice_alert { NoticeAlert }
 import ./parts { StandingBadge, time_left }
 
 view CommandScreen(id: Int) at "/commands/{id}" in Shell {
@@ -31,6 +32,9 @@ view CommandScreen(id: Int) at "/commands/{id}" in Shell {
         <WithdrawButton command={@command}/>
       }
     </header>
+    if @command.notice is some(notice) {
+      <NoticeAlert book={@book} command={@command} notice={notice} my_id={@me.id}/>
+    }
     <div class="with-aside">
       <CommandSlots
         book={@book}

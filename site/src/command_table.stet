@@ -61,6 +61,7 @@ view Cell(book: Book, command: Command, row: CommandRow, field: Str) {
       ("title", _) => {
         <a class="row-link" href="/commands/{row.id}">{row.title}</a>
         <small>{row.operator}</small>
+        if command.notice is not none { <span class="badge warning changed">"Slots changed"</span> }
       }
       ("standing", _) => <StandingBadge standing={row.standing}/>
       ("deadline", _) => {
