@@ -14,6 +14,8 @@ pub data Move { command: Command, to: Pair }
 
 pub data Plan { for_room: Move, others: List<Move> } where 1 <= others.size <= most_moved
 
+pub fn Plan.moves(self) -> List<Move> { [@for_room] + @others }
+
 pub fn needs_room(book: Book, command: Command) -> Bool {
   standing.of(book, command) is :needs_slots | :stranded | :on_backup | :no_backup
     and planner.pairs(book, command).is_empty()

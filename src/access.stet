@@ -50,6 +50,9 @@ pub fn command_to_decide(db: State, user: User, seen: Seen<Version>) -> Command 
   saved
 }
 
+// Someone may apply a plan if this is true of each of its commands.
+pub fn may_move(user: User, saved: Command) -> Bool { is_responsible(user, saved.operator_id) }
+
 // A coordinator can't do this for them, or they might never learn of the change.
 pub fn command_to_acknowledge(db: State, user: User, id: Int) -> Command {
   saved = command(db, id)

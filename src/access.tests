@@ -7,13 +7,14 @@ import ./account { joined, signed_in }
 import ./board
 import ./commands { Details }
 import ./helpers {
-  acknowledging, add_station, changing_since, choice, details, mark_down_since, seen_version,
-  ten_minutes_from,
+  acknowledging, add_station, changing_since, choice, details, enter_holding, plan_for,
+  mark_down_since, seen_version, ten_minutes_from,
 }
 import ./slots
 import ./main { play }
 import ./people { invited }
 import ./reservations
+import ./room
 import ./sample
 import ./sending
 
@@ -106,8 +107,8 @@ fn set_up_users(name: Str) -> Customer {
 // These routes only work with a command as it was last seen, which the test can't guess.
 fn use_each_command_route(coordinator: TestClient, user: TestClient, name: Str) {
   soon = utc.clock(user.send(Server.board.current()).now + 2m)
-  add_station(coordinator, "North {name}", [soon, "10:00"])
-  add_station(coordinator, "South {name}", ["11:00"])
+  add_station(coordinator, "North {name}", [soon, "10:00", "10:20"])
+  add_station(coordinator, "South {name}", ["11:00", "11:20"])
   chosen = choice(user, "North {name} 10:00", "South {name} 11:00")
   imminent = choice(user, "North {name} {soon}", "South {name} 11:00")
   wanted = Details {
@@ -127,4 +128,8 @@ fn use_each_command_route(coordinator: TestClient, user: TestClient, name: Str) 
   sent = user.send(Server.commands.add(imminent, wanted))
   wait(2m)
   user.send(Server.sending.mark_sent(seen_version(user, sent), :main))
+
+  spare: List<Text> = ["North {name} 10:20", "South {name} 11:20"]
+  enter_holding(user, "North {name} 10:00", "South {name} 11:00", also: spare)
+  user.send(Server.room.apply(plan_for(user, id)))
 }

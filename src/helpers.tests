@@ -6,6 +6,7 @@ import ../share/book { Book }
 import ../share/command { Version }
 import ../share/down_since { Since }
 import ../share/pair { Pair }
+import ../share/plan { Plan }
 import ../share/slot { Slot }
 import ../share/standing { Standing }
 import ../share/utc { ClockTime }
@@ -16,6 +17,7 @@ import ./notices
 import ./outages
 import ./people { invited }
 import ./reservations { Choice }
+import ./room
 import ./slots { Series }
 import ./stations
 
@@ -90,6 +92,34 @@ pub fn booking(client: TestClient, main: Str, backup: Str) -> ExportCall<Int> {
 // Enters a command with these slots reserved, and returns its number.
 pub fn enter(client: TestClient, main: Str, backup: Str) -> Int {
   client.send(booking(client, main, backup))
+}
+
+fn ticking(client: TestClient, names: [Text]) -> Details {
+  Details { ..details(client), in_view: names.map(name => slot_id(client, name)) }
+}
+
+// Enters a command that ticks only the slots that are named here.
+pub fn enter_holding(client: TestClient, main: Str, backup: Str, also: List<Text> = []) {
+  chosen = choice(client, main, backup)
+  _ = client.send(Server.commands.add(chosen, ticking(client, [Text(main), Text(backup)] + also)))
+}
+
+pub fn enter_waiting(client: TestClient, ticks: List<Text>) {
+  _ = client.send(Server.commands.add(none, ticking(client, ticks)))
+}
+
+// Bo's #2 can only have the slots of Ann's #1, which could move to Troll 10:30. Returns Cora, Ann
+// and Bo.
+pub fn in_the_way() -> (TestClient, TestClient, TestClient) {
+  (cora, ann, bo) = (network(), joined("ann"), joined("bo"))
+  enter_holding(ann, "Kiruna 10:00", "Svalbard 12:00", also: ["Troll 10:30"])
+  enter_waiting(bo, ["Kiruna 10:00", "Svalbard 12:00"])
+  (cora, ann, bo)
+}
+
+pub fn plan_for(client: TestClient, id: Int) -> Plan {
+  :found(found) = client.send(Server.room.find_plan(id)).outcome else panic("there's no plan")
+  found
 }
 
 pub fn seen_version(client: TestClient, id: Int) -> Seen<Version> {

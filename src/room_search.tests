@@ -13,7 +13,7 @@ fn holding(id: Int, main: Str, backup: Str, also: List<Text> = []) -> Command {
 fn answer(book: Book, steps: Int = usual_steps) -> Text {
   expect plan.needs_room(book, book.commands[0])
   match best_plan(book, book.commands[0].id, steps: steps) {
-    :found(found) => ([found.for_room] + found.others)
+    :found(found) => found.moves()
       .map(move => "#{move.command.id} {move.to.main.id}/{move.to.backup.id}")
       .join(", ")
     :no_plan => "no plan"

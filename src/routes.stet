@@ -10,6 +10,7 @@ import ./outages
 import ./people
 import ./reservations
 import ./reset
+import ./room
 import ./sample
 import ./sending
 import ./slots
@@ -33,6 +34,7 @@ pub fn add(edit router: backend.Router) {
   people.add_routes(edit router)
   reservations.add_routes(edit router)
   reset.add_routes(edit router)
+  room.add_routes(edit router)
   sample.add_routes(edit router)
   sending.add_routes(edit router)
   slots.add_routes(edit router)
