@@ -1,7 +1,9 @@
 // A slow model of the book, written from SPEC.md and NOTES.md. It borrows the records from share/,
 // but calls none of the functions there, so that it can't share a mistake with them.
 import ../share/command { Command, Request }
+import ../share/notice { Change, Notice }
 import ../share/pair { Pair }
+import ../share/plan { Move, Plan }
 import ../share/slot { Slot }
 import ../share/standing { Standing }
 
@@ -174,5 +176,114 @@ pub fn Model.offers(self, command: Command) -> List<Pair> {
   found.sort_by(pair => pair.main.starts)
   found.sort_by(pair => if others.any(other => other.backup == pair.backup) { 0 } else { 1 })
   found.sort_by(pair => if contact == pair.main { 0 } else { 1 })
+  found
+}
+
+// ## Notices and plans
+
+fn slots_of(command: Command) -> Pair? {
+  if command.stage is :reserved(pair) { pair } else { none }
+}
+
+fn Model.position(self, id: Int) -> Int? { @commands.find_where(it => it.id == id) }
+
+pub fn Model.set_slots(edit self, id: Int, slots: Pair?, change: Change) {
+  edit command = @commands[@position(id) else panic("it's in the book")]
+  had = slots_of(command)
+  if had == slots { return }
+  command.stage = if slots is some(pair) { :reserved(pair) } else { :waiting }
+  if change.by_id == command.operator_id {
+    command.notice = none
+  } else if edit command.notice is some(notice) {
+    notice.latest = change
+  } else {
+    command.notice = Notice { latest: change, old_slots: had }
+  }
+}
+
+pub fn Model.needs_room(self, command: Command) -> Bool {
+  @standing(command) is not :covered | :overdue | :sent and @offers(command).is_empty()
+}
+
+fn Model.is_distant(self, slot: Slot) -> Bool { slot.starts - @now >= 16m }
+
+fn Model.may_be_moved(self, command: Command) -> Bool {
+  @standing(command) is :covered | :no_backup and slots_of(command) is some(pair) and @is_distant(pair.main)
+}
+
+pub fn Model.may_apply(self, plan: Plan) -> Bool {
+  moves = [plan.for_room] + plan.others
+  var after = copy self
+  for move in moves {
+    at = @position(move.command.id) else return false
+    (saved, shown) = (@commands[at], move.command)
+    if saved.stage != shown.stage
+        or saved.request.deadline != shown.request.deadline
+        or saved.request.in_view.sorted() != shown.request.in_view.sorted() {
+      return false
+    }
+
+    after.commands[at].stage = :reserved(move.to)
+  }
+
+  plan.others.all(move => @may_be_moved(move.command) and @is_distant(move.to.main))
+    and moves.all(move => {
+      @slots.has(move.to.main)
+        and @slots.has(move.to.backup)
+        and after.may_reserve(move.command, move.to.main, move.to.backup)
+    })
+}
+
+// The least is best.
+pub type Rank = (Int, Bool, Int, Moment, Int)
+
+pub fn Model.rank(self, plan: Plan) -> Rank {
+  mains = plan.others.map(move => (slots_of(move.command)?.main else panic("it has slots"), move.to.main))
+  (
+    mains.size,
+    @contact(plan.for_room.command) != plan.for_room.to.main,
+    mains.count(((was, now)) => was != now),
+    plan.for_room.to.main.starts,
+    mains.sum(((was, now)) => (now.starts - was.starts).ms()),
+  )
+}
+
+// Takes each group of one to three commands out of their slots, and tries every way to put them back.
+pub fn Model.best_rank(self, needy: Command) -> Rank? {
+  var groups: List<List<Command>> = [[needy]]
+  for other in @commands {
+    if other.id == needy.id or not @may_be_moved(other) { continue }
+    groups += groups.filter(group => group.size <= 3).map(group => group + [other])
+  }
+
+  ranks = groups[1..].flat_map(group => {
+    var emptied = copy self
+    for edit command in emptied.commands {
+      if group.has(command) { command.stage = :waiting }
+    }
+
+    emptied.placements(group)
+      .map(moves => Plan { for_room: moves[0], others: moves[1..] })
+      .filter(plan => plan.others.all(move => @is_distant(move.to.main)))
+      .map(plan => @rank(plan))
+  })
+
+  ranks.min()
+}
+
+fn Model.placements(self, group: [Command]) -> List<List<Move>> {
+  command = group.first() else return [[]]
+  ticked = @slots.filter(slot => fits_request(command.request, slot))
+  var found = List<List<Move>>()
+  for main in ticked {
+    for backup in ticked {
+      if not @may_reserve(command, main, backup) { continue }
+      var next = copy self
+      to = Pair { main, backup }
+      next.commands[@position(command.id) else panic("it's in the book")].stage = :reserved(to)
+      for rest in next.placements(group[1..]) { found.push([Move { command, to }] + rest) }
+    }
+  }
+
   found
 }

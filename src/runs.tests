@@ -1,6 +1,6 @@
 // Generated mornings, in which time passes, stations fail and recover, and commands are entered,
-// moved, edited, released, withdrawn and sent. Each step goes to the real mutations and to
-// model.tests, which have to agree on whether it's accepted, and on what everyone is then shown.
+// moved, edited, released, withdrawn, sent and given room. Each step goes to the real mutations and
+// to model.tests, which have to agree on whether it's accepted, and on what everyone is then shown.
 import calls { Edit, Seen }
 import random { Rng }
 import time
@@ -11,16 +11,20 @@ import ../share/book { Book }
 import ../share/command { Command, Request, Version }
 import ../share/down_since { Since }
 import ../share/examples { book_of, minute, waiting }
+import ../share/notice { Change }
 import ../share/pair { Pair }
+import ../share/plan { Plan }
 import ../share/planner
 import ../share/slot { Slot }
 import ../share/standing
 import ./board
 import ./commands { Details }
 import ./model { Model, fits_request }
+import ./notices
 import ./outages
 import ./reservations { Choice }
 import ./roles { Role }
+import ./room
 import ./sending { Via }
 import ./slots
 import ./state { State }
@@ -46,9 +50,10 @@ table Step     | weight: F64 {
   change_since | 3.0
   mark_up      | 3.0
   remove_slot  | 0.3
+  acknowledge  | 1.0
 }
 
-type Run { db: State, model: Model, rng: Rng }
+type Run { db: State, model: Model, rng: Rng, tick_chance: F64 = 0.8 }
 
 fn Run.new(seed: u32) -> Run {
   book = book_of([waiting(0, slot_ids)])
@@ -61,13 +66,15 @@ fn Run.new(seed: u32) -> Run {
 fn Run.one_of<T: Copy>(edit self, items: [T]) -> T { items[@rng.below(items.size)] }
 
 // Makes a change as the store would, and expects it to be accepted just when the model allows it.
+// Every command is Ann's. A test can't make a coordinator's `User`, so Cora's calls borrow Ann's.
 fn Run.attempt<E>(
   edit self,
   is_allowed: Bool,
   change: fn(edit State, edit Tx) fails E,
   role: Role = :coordinator,
+  by_id: Str = "ann",
 ) -> Bool {
-  var after = copy @db, tx = saved_state.fake_tx("ann", @model.now, role.rank())
+  var after = copy @db, tx = saved_state.fake_tx(by_id, @model.now, role.rank())
   change(edit after, edit tx) catch _ {
     expect not is_allowed
     return false
@@ -92,6 +99,7 @@ fn Run.take_step(edit self, step: Step) {
     :reserve => @reserve(@rng.below(@model.commands.size))
     :edit_ticks => @edit_ticks(@rng.below(@model.commands.size))
     :release => @release(@rng.below(@model.commands.size))
+    :acknowledge => @acknowledge(@rng.below(@model.commands.size))
     :withdraw => @withdraw(@rng.below(@model.commands.size))
     :send => @send(@rng.below(@model.commands.size), @one_of([Via.main, :backup, :backup]))
   }
@@ -102,7 +110,7 @@ fn Run.take_step(edit self, step: Step) {
 fn Run.some_request(edit self) -> Request {
   var in_view = List<Text>()
   for slot in @model.slots {
-    if @rng.chance(0.8) { in_view.push(slot.id) }
+    if @rng.chance(@tick_chance) { in_view.push(slot.id) }
   }
 
   Request { satellite: "SAT", deadline: minute(@one_of([50, 69, 70, 90, 90, 90])), in_view }
@@ -128,6 +136,16 @@ fn Run.some_slots(edit self, command: Command) -> (Slot, Slot) {
   (pair.main, pair.backup)
 }
 
+fn Run.someone(edit self) -> Text {
+  if @rng.chance(0.5) { "ann" } else { "cora" }
+}
+
+// The model can't guess a change's id, so it takes that from the saved row.
+fn Run.set_slots(edit self, id: Int, slots: Pair?, by_id: Str, room_for: Int? = none) {
+  change_id = @db.commands.get(id)?.notice?.latest.id else ""
+  @model.set_slots(id, slots, Change { id: change_id, by_id, at: @model.now, room_for })
+}
+
 fn Run.enter(edit self) {
   command = Command { id: @db.last_command_id + 1, operator_id: "ann", request: @some_request() }
   (main, backup) = @some_slots(command)
@@ -144,10 +162,13 @@ fn Run.reserve(edit self, at: Int) {
   command = copy @model.commands[at]
   (main, backup) = @some_slots(command)
   choice = Choice { main_id: main.id, backup_id: backup.id }
-  if @attempt(is_unsent(command) and @model.may_reserve(command, main, backup), (db, tx) => {
-    reservations.reserve(fake_user("ann"), edit db, edit tx, seen(command), choice)
-  }) {
-    @model.commands[at].stage = :reserved(Pair { main, backup })
+  by_id = @someone()
+  if @attempt(
+    is_unsent(command) and @model.may_reserve(command, main, backup),
+    (db, tx) => reservations.reserve(fake_user("ann"), edit db, edit tx, seen(command), choice),
+    by_id: by_id,
+  ) {
+    @set_slots(command.id, Pair { main, backup }, by_id)
     @expect_covered(command.id)
   }
 }
@@ -169,12 +190,24 @@ fn Run.edit_ticks(edit self, at: Int) {
 }
 
 fn Run.release(edit self, at: Int) {
-  command = copy @model.commands[at]
+  (command, by_id) = (copy @model.commands[at], @someone())
   if @attempt(
     is_unsent(command),
     (db, tx) => reservations.release(fake_user("ann"), edit db, edit tx, seen(command)),
+    by_id: by_id,
   ) {
-    @model.commands[at].stage = :waiting
+    @set_slots(command.id, none, by_id)
+  }
+}
+
+fn Run.acknowledge(edit self, at: Int) {
+  command = copy @model.commands[at]
+  change_id = Seen.of(Text(command.notice?.latest.id else ""))
+  if @attempt(
+    command.notice is not none,
+    (db, _) => notices.acknowledge(fake_user("ann"), edit db, command.id, change_id),
+  ) {
+    @model.commands[at].notice = none
   }
 }
 
@@ -207,6 +240,7 @@ fn Run.send(edit self, at: Int, via: Via) {
     role: role,
   ) {
     @model.commands[at].stage = :sent(slot else panic("it was allowed"))
+    @model.commands[at].notice = none
   }
 }
 
@@ -254,6 +288,49 @@ fn Run.mark_up(edit self, id: Text, fast_by: Duration = 0m) {
 fn Run.remove_slot(edit self, slot: Slot) {
   if @attempt(not @model.is_held(slot), (db, _) => slots.remove_if_free(edit db, slot.id)) {
     @model.slots.retain(it => it != slot)
+  }
+}
+
+// Enters a command without slots, and then gives it some if it can have any.
+fn Run.queue(edit self) {
+  command = Command { id: @db.last_command_id + 1, operator_id: "ann", request: @some_request() }
+  if @attempt(@model.now < command.request.deadline, (db, tx) => {
+    _ = commands.add(fake_user("ann"), edit db, edit tx, none, form_for(command.request))
+  }) {
+    @model.commands.push(command)
+    @reserve(@model.commands.size - 1)
+  }
+}
+
+fn Run.find_plan(self, command: Command) -> Plan? {
+  now = saved_state.fake_tx("ann", @model.now).now
+  finding = room.find_plan(fake_user("ann"), @db, now, command.id) catch _ {
+    expect not @model.needs_room(command)
+    return none
+  }
+
+  expect @model.needs_room(command)
+  :found(found) = finding.outcome else {
+    expect finding.outcome is :no_plan and @model.best_rank(command) is none
+    return none
+  }
+
+  expect @model.may_apply(found) and @model.rank(found) == @model.best_rank(command)
+  found
+}
+
+fn Run.apply(edit self, shown: Plan) {
+  (before, by_id) = (@book(), @someone())
+  if @attempt(
+    @model.may_apply(shown),
+    (db, tx) => room.apply(fake_user("ann"), edit db, edit tx, shown),
+    by_id: by_id,
+  ) {
+    for move in shown.moves() {
+      @set_slots(move.command.id, move.to, by_id, room_for: shown.for_room.command.id)
+    }
+
+    expect_nobody_worse_off(before, @book(), shown)
   }
 }
 
@@ -318,16 +395,50 @@ fn expect_no_harm(before: Book, after: Book) {
   }
 }
 
+fn expect_nobody_worse_off(before: Book, after: Book, applied: Plan) {
+  for command in before.commands {
+    now = after.commands.first_where(it => it.id == command.id) else panic("a plan removes nothing")
+    if applied.moves().any(move => move.command.id == command.id) {
+      expect standing.of(after, now) is :covered
+      continue
+    }
+
+    expect now == command
+    if standing.contact(before, command) is some(slot) {
+      expect standing.contact(after, now) == slot
+    }
+
+    if standing.of(before, command) is :covered { expect standing.of(after, now) is :covered }
+  }
+}
+
+fn Run.take_checked_step(edit self) {
+  before = @book()
+  @take_step(Step.all[@rng.weighted(Step.all.map(it => it.weight)) else panic("there are steps")])
+  after = @book()
+  @expect_agreement(after)
+  expect_no_harm(before, after)
+}
+
 test "the server agrees with the model all morning, and no command comes to harm" (seed: u32) {
   set_time_limit(2m)
   var run = Run(seed)
   for _ in 0..4 { run.take_step(:enter) }
-  while run.model.now < minute(95) {
-    before = run.book()
-    step = Step.all[run.rng.weighted(Step.all.map(it => it.weight)) else panic("there are steps")]
-    run.take_step(step)
-    after = run.book()
-    run.expect_agreement(after)
-    expect_no_harm(before, after)
+  while run.model.now < minute(95) { run.take_checked_step() }
+}
+
+// With few ticks, commands get in each other's way, and the model can try every plan.
+test "on a crowded morning, the best plan is found, and is applied just while it's valid" (
+  seed: u32,
+) {
+  set_time_limit(2m)
+  var run = Run(seed)
+  (run.tick_chance, run.model.now) = (0.3, minute(-15))
+  for _ in 0..12 { run.queue() }
+  for _ in 0..5 {
+    plans = run.model.commands.filter_map(command => run.find_plan(command))
+    for _ in 0..run.rng.below(6) { run.take_checked_step() }
+    for shown in plans { run.apply(shown) }
+    run.expect_agreement(run.book())
   }
 }
