@@ -39,6 +39,7 @@ fieldset[name=code] { display: contents }
 .what-if { width: auto; max-width: 14rem }
 .rehearsal { border: 2px dashed var(--in-use) }
 dialog.roomy { width: 40rem }
+dialog.plan:has(table) { width: 54rem }
 
 /* The look narrows these for reading, but here they line up with the cards and grids around them. */
 .alert, form.with-aside, form.full-width { max-width: none }

@@ -208,7 +208,9 @@ pub fn Model.needs_room(self, command: Command) -> Bool {
 fn Model.is_distant(self, slot: Slot) -> Bool { slot.starts - @now >= 16m }
 
 fn Model.may_be_moved(self, command: Command) -> Bool {
-  @standing(command) is :covered | :no_backup and slots_of(command) is some(pair) and @is_distant(pair.main)
+  @standing(command) is :covered | :no_backup
+    and slots_of(command) is some(pair)
+    and @is_distant(pair.main)
 }
 
 pub fn Model.may_apply(self, plan: Plan) -> Bool {
@@ -238,7 +240,8 @@ pub fn Model.may_apply(self, plan: Plan) -> Bool {
 pub type Rank = (Int, Bool, Int, Moment, Int)
 
 pub fn Model.rank(self, plan: Plan) -> Rank {
-  mains = plan.others.map(move => (slots_of(move.command)?.main else panic("it has slots"), move.to.main))
+  mains =
+    plan.others.map(move => (slots_of(move.command)?.main else panic("it has slots"), move.to.main))
   (
     mains.size,
     @contact(plan.for_room.command) != plan.for_room.to.main,
@@ -248,7 +251,8 @@ pub fn Model.rank(self, plan: Plan) -> Rank {
   )
 }
 
-// Takes each group of one to three commands out of their slots, and tries every way to put them back.
+// Takes each group of one to three commands out of their slots, and tries every way to put them
+// back.
 pub fn Model.best_rank(self, needy: Command) -> Rank? {
   var groups: List<List<Command>> = [[needy]]
   for other in @commands {

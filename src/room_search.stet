@@ -95,6 +95,8 @@ fn Search.place_next(edit self, chart: Chart, cost: Cost) fails OutOfSteps {
     }
 
     @layout.spots.push(option.spot)
+
+    // allow(may-not-terminate): each call places one more of at most four commands.
     @place_next(chart, total)
     @layout.spots.truncate(placed)
     @layout.movers.truncate(known)

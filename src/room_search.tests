@@ -74,6 +74,17 @@ test "moving a command earlier counts as a negative delay" {
   ])) == "#1 a 90/b 100, #2 d 20/c 500"
 }
 
+test "a stranded command is given room, but not the backup that went to another" {
+  book = book_of([
+    holding(2, "z 30", "a 100", also: ["b 40", "c 50", "d 120"]),
+    holding(1, "y 20", "a 100", also: ["e 60", "f 70"]),
+    holding(3, "b 40", "c 50", also: ["g 20"]),
+    holding(4, "d 120", "h 200"),
+  ])
+
+  expect answer(with_outage(with_outage(book, "y"), "z")) == "#2 b 40/c 50, #3 g 20/c 50"
+}
+
 test "the command that needs room may take a slot that's about to begin" {
   book =
     book_of([waiting(1, ["a 0", "c 1", "b 100"]), holding(2, "b 100", "d 200", also: ["b 110"])])

@@ -5,17 +5,21 @@ import ../../share/advice
 import ../../share/book { Book }
 import ../../share/command { Command }
 import ../../share/pair { Pair }
+import ../../share/plan
 import ../../share/planner
 import ../../share/slot { Slot }
 import ../../share/standing
 import ../../src/reservations { Choice }
+import ../../src/room { Finding }
 import ../../src/sending { Via }
 import ./parts { PairCards }
+import ./plan_dialog { PlanDialog }
 import ./proposal { Proposal }
 
 pub view CommandSlots(book: Book, command: Command, may_change: Bool, is_coordinator: Bool) {
   live status = standing.of(book, command)
   var is_changing = false
+  var finding: Finding? = none
 
   <div class="stack">
     <p class="alert advice {@status.tone}" role="status">{advice.about(book, command)}</p>
@@ -33,7 +37,15 @@ pub view CommandSlots(book: Book, command: Command, may_change: Bool, is_coordin
       }
     }
     if may_change and @status is not :overdue and (@is_changing or @status is not :covered) {
-      <NewSlots book={book} command={command} on.reserve={@is_changing = false}/>
+      <NewSlots
+        book={book}
+        command={command}
+        on.reserve={@is_changing = false}
+        on.find={@finding = value}
+      />
+    }
+    if @finding is some(finding) {
+      <PlanDialog book={book} command={command} finding={finding} on.close={@finding = none}/>
     }
   </div>
 }
@@ -110,7 +122,7 @@ view SentButton(book: Book, slot: Slot, name: Str, is_coordinator: Bool, on.clic
   }
 }
 
-view NewSlots(book: Book, command: Command, on.reserve) {
+view NewSlots(book: Book, command: Command, on.reserve, on.find: Finding) {
   live decision = calls.deciding_on(command.version())
   live pairs = planner.pairs(book, command).filter(pair => command.stage != :reserved(pair))
   var picked: Choice? = none
@@ -131,6 +143,10 @@ view NewSlots(book: Book, command: Command, on.reserve) {
       if proposal.chosen(@pairs, @picked) is some(pair) {
         <button class="primary" on.click={reserve(pair)}>
           if command.stage is :waiting { "Reserve both slots" } else { "Move to these slots" }
+        </button>
+      } else if plan.needs_room(book, command) {
+        <button class="primary" on.click={await on.find(await Server.room.find_plan(command.id))}>
+          "Make room"
         </button>
       }
       <a href="/commands/{command.id}/edit">"Tick other slots"</a>
