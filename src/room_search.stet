@@ -8,19 +8,32 @@ import ./room_options { Cost, Holdings, Option, Spot }
 
 pub type Outcome = found(Plan) | no_plan | gave_up
 
-// The search counts steps and not time, so that the same book always gets the same answer.
+// The search counts steps and not time, so that the same book always gets the same answer. A step
+// is a look at one option, and it has enough for two or three seconds.
 const usual_steps = 200_000_000
-
-// Listing a pair takes about as long as this many looks at one.
-const steps_to_list = 100
+const steps_to_place = 50  // a command
+const steps_to_try = 10    // two ticks as a pair
+const steps_to_keep = 400  // an option, so that they all fit in a request's memory
 
 type OutOfSteps {}
 
 // The command has to be in the book, and to have no pair on offer.
 pub fn best_plan(book: Book, id: Int, steps: Int = usual_steps) -> Outcome {
   needy = book.commands.find_where(it => it.id == id) else panic("the command is in the book")
-  best = search(book, needy, steps) catch _ { return :gave_up }
-  if best is some(found) { :found(plan_from(book, found)) } else { :no_plan }
+  var search = Search {
+    book,
+    holdings: Holdings(book, needy),
+    layout: Layout { movers: [needy] },
+    steps_left: steps,
+  }
+
+  for moved in 1..=most_moved {
+    search.most_movers = moved + 1
+    search.place_next(Cost {}) catch _ { return :gave_up }
+    if search.best is some((_, layout)) { return :found(plan_from(book, layout)) }
+  }
+
+  :no_plan
 }
 
 // `spots[i]` is for `movers[i]`, and the first is the command that needs room.
@@ -35,76 +48,98 @@ fn plan_from(book: Book, layout: Layout) -> Plan {
   Plan { for_room: moves[0], others: moves[1..].sorted_by(move => move.command.id) }
 }
 
-// By command, for those that the search can reach.
-type Chart = Map<Int, List<Option>>
+// A command's options, and the same again by their first blocker. Those that have none are filed
+// under the command itself. Each list has the cheapest first.
+data Options { all: List<Option>, by_blocker: Map<Int, List<Option>> }
 
-// In `layout`, the last few movers may be waiting for their spots.
-type Search { layout: Layout, steps_left: Int, most_movers: Int = 1, best: (Cost, Layout)? = none }
-
-fn search(book: Book, needy: Int, steps: Int) -> Layout? {
-  holdings = Holdings(book, needy)
-  var state = Search { layout: Layout { movers: [needy] }, steps_left: steps }, chart = Chart()
-  state.list(edit chart, book, holdings, needy)
-  for moved in 1..=most_moved {
-    for command in blockers_in(chart) { state.list(edit chart, book, holdings, command) }
-    state.most_movers = moved + 1
-    state.place_next(chart, Cost {})
-    if state.best is some((_, layout)) { return layout }
-  }
-
-  none
+type Search {
+  book: read Book,
+  holdings: Holdings,
+  layout: Layout,  // The last few movers may be waiting for their spots.
+  steps_left: Int,
+  most_movers: Int = 1,
+  best: (Cost, Layout)? = none,
+  listed: Map<Int, Frozen<Options>> = Map(),  // by command
 }
 
-fn blockers_in(chart: Chart) -> Set<Int> {
-  var found = Set<Int>()
-  for _, options in chart {
-    for option in options {
-      for blocker in option.blockers { _ = found.add(blocker) }
-    }
-  }
-
-  found
-}
-
-fn Search.spend(edit self, steps: Int) {
-  if @steps_left < steps { fail OutOfSteps {} }
-  @steps_left -= steps
-}
-
-fn Search.list(edit self, edit chart: Chart, book: Book, holdings: Holdings, command: Int) {
-  if chart.has(command) { return }
-  ticks = book.commands[command].request.in_view.size
-  @spend(steps_to_list * ticks * ticks / 2)
-  chart[command] = holdings.options(book, command)
-}
-
-fn Search.place_next(edit self, chart: Chart, cost: Cost) fails OutOfSteps {
+fn Search.place_next(edit self, cost: Cost) fails OutOfSteps {
+  @spend(steps_to_place)
   (placed, known) = (@layout.spots.size, @layout.movers.size)
   if placed == known {
     @best = (cost, @layout)
     return
   }
 
-  for option in chart.get(@layout.movers[placed]) else panic("every mover is listed") {
-    @spend(1)
-    total = cost.plus(option.cost)
-    if @best is some((best, _)) and best <= total { break }
-    if not @allows(option) { continue }
-    for blocker in option.blockers {
-      if not @layout.movers.has(blocker) { @layout.movers.push(blocker) }
+  // Those that are waiting will cost at least this much, whatever the next one takes.
+  var least = cost
+  for waiting in placed + 1..known { least = least.plus(@least_cost(waiting) else return) }
+
+  options = @options_at(placed)
+  for group in @worth_trying(options) {
+    for option in group {
+      @spend(1)
+      if @best is some((best, _)) and best <= least.plus(option.cost) { break }
+      if not @allows(option) { continue }
+      for blocker in option.blockers {
+        if not @layout.movers.has(blocker) { @layout.movers.push(blocker) }
+      }
+
+      @layout.spots.push(option.spot)
+
+      // allow(may-not-terminate): each call places one more of at most four commands.
+      @place_next(cost.plus(option.cost))
+      @layout.spots.truncate(placed)
+      @layout.movers.truncate(known)
     }
-
-    @layout.spots.push(option.spot)
-
-    // allow(may-not-terminate): each call places one more of at most four commands.
-    @place_next(chart, total)
-    @layout.spots.truncate(placed)
-    @layout.movers.truncate(known)
   }
+}
+
+// Returns none if that mover has nowhere left to go.
+fn Search.least_cost(edit self, position: Int) -> Cost? {
+  options = @options_at(position)
+  for option in options.all {
+    @spend(1)
+    if @allows(option) { return option.cost }
+  }
+
+  none
+}
+
+// Once nobody else can be moved, an option's blockers have to be among the movers.
+fn Search.worth_trying(self, options: Options) -> List<[Option]> {
+  from options
+
+  if @layout.movers.size < @most_movers { return [options.all[..]] }
+  var found = List<[Option]>()
+  for blocker in @layout.movers[1..] {
+    if options.by_blocker.get(blocker) is some(blocked) { found.push(blocked) }
+  }
+
+  found
 }
 
 fn Search.allows(self, option: Option) -> Bool {
   displaced = option.blockers.count(blocker => not @layout.movers.has(blocker))
   @layout.movers.size + displaced <= @most_movers
     and @layout.spots.all(spot => option.spot.fits_beside(spot))
+}
+
+fn Search.options_at(edit self, position: Int) -> Frozen<Options> {
+  mover = @layout.movers[position]
+  if @listed.get(mover) is some(options) { return options }
+  (all, ticks) = (@holdings.options(@book, mover), @book.commands[mover].request.in_view.size)
+  @spend(steps_to_try * ticks * ticks + steps_to_keep * all.size)
+  var by_blocker = Map<Int, List<Option>>()
+  for option in all {
+    by_blocker.get_or_insert(option.blockers.first() else mover, []).push(option)
+  }
+
+  options = Frozen.of(Options { all, by_blocker })
+  @listed[mover] = options
+  options
+}
+
+fn Search.spend(edit self, steps: Int) {
+  if @steps_left < steps { fail OutOfSteps {} }
+  @steps_left -= steps
 }

@@ -100,6 +100,6 @@ test "a search that runs out of steps gives up, and never gives another answer" 
   ]
 
   book = book_of(chain)
-  answers = Set.of(List.filled_by(2_000, steps => answer(book, steps: steps))).into_list()
+  answers = Set.of(List.filled_by(1_000, i => answer(book, steps: 7 * i))).into_list()
   expect answers == ["gave up", answer(book)]
 }

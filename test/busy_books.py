@@ -1,0 +1,162 @@
+#!/usr/bin/env python3
+# Fills the built server with 200 commands of 20 ticks each, in ways that make a plan hard to find,
+# and expects "Make room" to answer within two seconds. A far larger book makes it give up.
+import contextlib, datetime, http.client, json, os, random, subprocess, tempfile, time, uuid
+
+PORT = int(os.environ["PORT"])
+DAY = datetime.datetime.now(datetime.timezone.utc).date() + datetime.timedelta(days=2)
+
+
+class Book:
+    def __init__(self):
+        self.connection = http.client.HTTPConnection("127.0.0.1", PORT, timeout=30)
+        self.cookie, self.stations, self.slots, self.commands = "", {}, [], []
+        self.call("account/sign_in", email="admin@example.com", password="a-password")
+
+    def call(self, route, **arguments):
+        self.connection.request("POST", f"/_calls/{route}", json.dumps(arguments), {
+            "content-type": "application/json",
+            "origin": f"http://127.0.0.1:{PORT}",
+            "idempotency-key": str(uuid.uuid4()),
+            "cookie": self.cookie,
+        })
+        reply = self.connection.getresponse()
+        body = reply.read()
+        assert reply.status < 300, (route, reply.status, body)
+        self.cookie = reply.getheader("set-cookie", self.cookie).split(";")[0]
+        return json.loads(body or "null")
+
+    # Each slot has an antenna of its own, whose name stands for it until the commands are entered.
+    def slot(self, station, minute):
+        if station not in self.stations:
+            self.stations[station] = self.call("stations/add", name=f"Station {station}")
+        antenna = str(len(self.slots))
+        start = f"{minute // 60:02}:{minute % 60:02}"
+        series = {"antenna": antenna, "date": str(DAY), "start": start, "minutes": 10}
+        self.call("slots/add", station_id=self.stations[station], series=series)
+        self.slots.append(antenna)
+        return antenna
+
+    def command(self, ticks, main=None, backup=None):
+        self.commands.append((ticks, main, backup))
+
+    # Enters the commands, and times the search for the last of them.
+    def find_plan(self):
+        ids = {slot["antenna"]: slot["id"] for slot in self.call("board/current")["slots"]}
+        for ticks, main, backup in self.commands:
+            in_view = [ids[tick] for tick in ticks]
+            details = {"satellite": "SAT", "date": str(DAY), "clock": "23:59", "in_view": in_view}
+            choice = main and {"main_id": ids[main], "backup_id": ids[backup]}
+            last = self.call("commands/add", choice=choice, details=details)
+        began = time.monotonic()
+        outcome = self.call("room/find_plan", id=last)["outcome"]
+        return outcome, time.monotonic() - began
+
+
+@contextlib.contextmanager
+def empty_book():
+    with tempfile.TemporaryDirectory() as data:
+        settings = {"DATA": data, "ADMIN_EMAIL": "admin@example.com", "ADMIN_PASSWORD": "a-password"}
+        server = subprocess.Popen(
+            [os.environ["PROGRAM"]],
+            env=os.environ | settings,
+            stdout=subprocess.DEVNULL,
+            stderr=subprocess.DEVNULL,
+        )
+        try:
+            for tries_left in reversed(range(200)):
+                try:
+                    book = Book()
+                    break
+                except ConnectionError:
+                    assert tries_left, "the server didn't start"
+                    time.sleep(0.1)
+            yield book
+        finally:
+            server.kill()
+            server.wait()
+
+
+# Gives each backup a sharer from each station. Any of their pairs then displaces just one command,
+# which has as many pairs again. Returns a free main slot at each station, and the backups.
+def fill_backups(book, backup_count, stations=10, ticks=20):
+    rng = random.Random(1)
+    backups = [book.slot("late", 600) for _ in range(backup_count)]
+    free = [[book.slot(at % stations, 60) for at in range(ticks // 2)] for _ in range(12)]
+    for backup in backups:
+        for station in range(stations):
+            mains = [rng.choice(free)[at] for at in range(ticks // 2)]
+            mains[station] = book.slot(station, 60)
+            others = rng.sample([it for it in backups if it != backup], ticks // 2 - 1)
+            book.command(mains + [backup] + others, mains[station], backup)
+    return free[0], backups
+
+
+# Any two of these make a pair.
+def spare_slots(book):
+    return [book.slot(f"spare {at}", 300 + 10 * at) for at in range(20)]
+
+
+def roamer(book, spare, main, backup):
+    book.command([main, backup] + spare[:18], main, backup)
+
+
+def needy(book, ticks):
+    while len(book.commands) < 200:
+        book.command(ticks)
+
+
+def long_chains(book):
+    mains, backups = fill_backups(book, 19)
+    needy(book, mains + backups[:10])
+
+
+# Each pair displaces a command that can go anywhere, as well as starting a chain.
+def chains_beside_a_roamer(book):
+    _, backups = fill_backups(book, 18)
+    spare, mains = spare_slots(book), [book.slot(station, 60) for station in range(10)]
+    for main in mains:
+        roamer(book, spare, main, book.slot("late", 900))
+    needy(book, mains + backups[:10])
+
+
+# Each pair displaces two commands that can go anywhere, and a third that either can too, or has to
+# have the main slot that was taken from it.
+def three_at_once(book, is_stuck):
+    spare, late = spare_slots(book), [book.slot("late", 900) for _ in range(19)]
+    mains = [book.slot("shared", 30) for _ in range(10)]
+    for main in mains:
+        for station in range(2):
+            roamer(book, spare, book.slot(station, 10), main)
+    backups = [book.slot("third", 100) for _ in range(10)]
+    for at, backup in enumerate(backups):
+        if is_stuck:
+            book.command([backup] + late, backup, late[at])
+        else:
+            roamer(book, spare, backup, late[at])
+    needy(book, mains + backups)
+
+
+def too_many_ticks(book):
+    mains, backups = fill_backups(book, 60, stations=8, ticks=100)
+    book.command(mains + backups[:50])
+
+
+def expect(name, fill, answer, seconds=2):
+    with empty_book() as book:
+        fill(book)
+        assert len(book.commands) >= 200 and all(len(it[0]) >= 20 for it in book.commands)
+        outcome, took = book.find_plan()
+    said = outcome if isinstance(outcome, str) else f"{len(outcome['found']['others'])} moves"
+    print(f"{name}: {said} in {took:.2f} s")
+    assert said == answer and took < seconds
+
+
+if __name__ == "__main__":
+    expect("long chains", long_chains, "no_plan")
+    expect("chains beside a roamer", chains_beside_a_roamer, "no_plan")
+    expect("three at once", lambda book: three_at_once(book, is_stuck=False), "3 moves")
+    expect("three, with one stuck", lambda book: three_at_once(book, is_stuck=True), "no_plan")
+
+    # It has to give up before it reaches a request's limit on time or on memory.
+    expect("too many ticks", too_many_ticks, "gave_up", seconds=10)
