@@ -6,11 +6,13 @@ import ../share/utc
 import ./account { signed_in }
 import ./board
 import ./helpers {
-  add_station, booking, changing_since, enter, mark_down, reserved_slots, seen_version, slot_hours,
-  slot_id, standings, station_id,
+  acknowledging, in_the_way, notices_shown, plan_for, add_station, booking, changing_since, enter,
+  mark_down, reserved_slots, seen_version, slot_hours, slot_id, standings, station_id,
 }
 import ./main { play }
 import ./outages
+import ./reservations
+import ./room
 import ./sending
 import ./slots
 
@@ -105,6 +107,44 @@ test "of two changes to one outage's time, only the first is saved" {
       expect is_first != is_second
       saved = admin.send(Server.board.current()).stations.flat_map(it => copy it.outages)
       expect saved.map(it => utc.clock(it.from)) == [if is_first { "08:10" } else { "08:20" }]
+    })
+  })
+}
+
+test "a plan is saved whole or not at all, as another command asks for one of its slots" {
+  play(() => {
+    (cora, ann, _) = in_the_way()
+    applying = Server.room.apply(plan_for(cora, 2))
+    taking = booking(ann, "Troll 10:30", "Svalbard 13:00")
+    simulate(only: [], () => {
+      (is_applied, is_taken) = race(cora, applying, taking)
+      expect is_applied != is_taken
+      expect reserved_slots(cora)
+        == if is_applied {
+          ["#1 Troll 10:30, Svalbard 12:00", "#2 Kiruna 10:00, Svalbard 12:00"]
+        } else {
+          ["#1 Kiruna 10:00, Svalbard 12:00", "#3 Troll 10:30, Svalbard 13:00"]
+        }
+
+      expect notices_shown(cora).size == if is_applied { 2 } else { 0 }
+    })
+  })
+}
+
+test "Got it never clears the notice of a change that's made at the same time" {
+  play(() => {
+    (cora, ann, _) = in_the_way()
+    cora.send(Server.room.apply(plan_for(cora, 2)))
+    (clearing, releasing) =
+      (acknowledging(ann, 1), Server.reservations.release(seen_version(cora, 1)))
+    simulate(only: [], () => {
+      statuses = tasks.map_index(2, i => {
+        if i == 0 { ann.post_call(clearing).status() } else { cora.post_call(releasing).status() }
+      })
+
+      expect statuses[0] is 200 | 400 and statuses[1] == 200
+      had = if statuses[0] == 200 { "Troll 10:30" } else { "Kiruna 10:00" }
+      expect notices_shown(ann)[0] == "#1 cora 09:00, had {had}, Svalbard 12:00"
     })
   })
 }

@@ -274,3 +274,21 @@ test "a plan that the browser has altered gets no further than a real one would"
     )
   })
 }
+
+test "a plan and its notices are saved whole or not at all, if the server crashes or its disk fails" {
+  play(() => {
+    (cora, _, _) = in_the_way()
+    applying = Server.room.apply(plan_for(cora, 2))
+    reply = simulate(() => cora.post_call(applying))
+    kill()
+    start([])
+    if notices_shown(cora).is_empty() {
+      expect reply.end != :status(200)
+        and reserved_slots(cora) == ["#1 Kiruna 10:00, Svalbard 12:00"]
+    } else {
+      expect notices_shown(cora).size == 2
+      expect reserved_slots(cora)
+        == ["#1 Troll 10:30, Svalbard 12:00", "#2 Kiruna 10:00, Svalbard 12:00"]
+    }
+  })
+}
