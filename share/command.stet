@@ -55,11 +55,31 @@ pub fn Command.pair(self) -> read Pair? {
 
 // The command with these slots reserved, or with none, and the notice that this leaves it.
 pub fn Command.with_slots(self, slots: Pair?, change: Change) -> Command {
+  claim result.pair() == slots and result.stage is not :sent(_) and result.follows(self, change)
+
   stage: Stage = if slots is some(pair) { :reserved(pair) } else { :waiting }
   if stage == @stage { return self }
   if change.by_id == @operator_id { return Command { ..self, stage, notice: none } }
   old_slots: Pair? = if @notice is some(earlier) { earlier.old_slots } else { @pair() }
   Command { ..self, stage, notice: Notice { latest: change, old_slots } }
+}
+
+// Whether this is the earlier command apart from its slots, with the notice that NOTES.md calls
+// for.
+pub spec fn Command.follows(self, earlier: Command, change: Change) -> Bool {
+  @id == earlier.id
+    and @operator_id == earlier.operator_id
+    and @request == earlier.request
+    and if @stage == earlier.stage {
+      @notice == earlier.notice
+    } else if change.by_id == @operator_id {
+      @notice is none
+    } else {
+      @notice is some(notice) and notice.latest == change and match earlier.notice {
+        some(first) => notice.old_slots == first.old_slots
+        none => notice.old_slots == earlier.pair()
+      }
+    }
 }
 
 pub fn Command.was_sent_before(self, moment: Moment) -> Bool {

@@ -23,15 +23,21 @@ pub fn needs_room(book: Book, command: Command) -> Bool {
 
 // A moved command's operator needs time to hear of it, before the old main slot and the new one.
 pub fn leaves_time(book: Book, main: Slot) -> Bool {
+  claim if main.starts == utc.round_down(main.starts, 1m) {
+    result == (main.starts - book.now > 15m)
+  }
+
   utc.round_down(book.now, 1m) + 15m < main.starts
 }
 
 pub fn may_be_moved(book: Book, command: Command) -> Bool {
   // Working out a standing is a search of the book, and this comes to the same.
-  claim result
-    == (standing.of(book, command) is :covered | :no_backup
-      and command.stage is :reserved(pair)
-      and pair.main.starts - utc.round_down(book.now, 1m) > 15m)
+  claim if standing.of(book, command) returns status {
+    result
+      == (status is :covered | :no_backup
+        and command.stage is :reserved(pair)
+        and leaves_time(book, pair.main))
+  }
 
   command.stage is :reserved(pair) and leaves_time(book, pair.main) and not book.is_lost(pair.main)
 }

@@ -166,6 +166,27 @@ pub proof fn same_losses_give_the_same_user(before: Book, after: Book, backup_id
   }
 }
 
+// A command keeps its contact when others move, as long as none of them joins the line for its
+// backup.
+pub proof fn no_new_rival_keeps_a_contact(before: Book, after: Book, command: Command) {
+  require before.is_safe() and before.commands.has(command) and after.commands.has(command)
+  require after.now == before.now and after.stations == before.stations
+  require every other in after.commands {
+    if command.stage is :reserved(pair)
+        and (was_sent_in(other, pair.backup.id) or is_in_line(after, other, pair.backup.id)) {
+      before.commands.has(other)
+    }
+  }
+
+  claim keeps_contact(before, after, command)
+}
+
+pub spec fn keeps_contact(before: Book, after: Book, command: Command) -> Bool {
+  if contact(before, command) returns was and contact(after, command) returns now {
+    was is none or now == was
+  }
+}
+
 // However many stations are down, two commands are never told to use the same slot.
 pub proof fn contacts_never_collide(book: Book, one: Command, other: Command) {
   require one.id != other.id and one.fits_beside(other)

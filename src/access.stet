@@ -55,12 +55,11 @@ pub fn may_move(user: User, saved: Command) -> Bool { is_responsible(user, saved
 
 // A coordinator can't do this for them, or they might never learn of the change.
 pub fn command_to_acknowledge(db: State, user: User, id: Int) -> Command {
-  saved = command(db, id)
-  if saved.operator_id != user.id {
+  if command(db, id).operator_id != user.id {
     fail calls.forbidden("Only its operator can clear a command's notice.")
   }
 
-  saved
+  command_to_change(db, user, id)
 }
 
 // Such a command most likely never went up, and marking it as sent gives up its backup for good.

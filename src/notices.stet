@@ -12,6 +12,14 @@ pub fn new_change(edit tx: Tx, room_for: Int? = none) -> Change {
 
 // `change_id` is that of the latest change which the screen shows.
 export mutation acknowledge(user: User, edit db: State, id: Int, change_id: Seen<Text>) {
+  claim succeeds
+    == ((old db).commands.row(id) is some(saved)
+      and saved.operator_id == user.id
+      and saved.stage is not :sent(_)
+      and saved.notice?.latest.id == change_id.value)
+  claim db.commands.differs_only_at((old db).commands, id)
+  claim if succeeds { db.commands.row(id) is some(saved) and saved.notice is none }
+
   command = access.command_to_acknowledge(db, user, id)
   notice = command.notice else fail calls.invalid("That notice has already been cleared.")
   change_id.check_unchanged(notice.latest.id)

@@ -99,6 +99,60 @@ spec fn State.is_a_backup(self, slot_id: Str) -> Bool {
   }
 }
 
+// ## Reserving for several commands at once
+
+// Each command that has changed has a pair that it may reserve, in the book after all the changes.
+pub spec fn State.only_reserves_since(self, earlier: State, book: Book) -> Bool {
+  @is_shown_by_commands(book.commands, book.now) and every id: Int {
+    @commands.row(id) == earlier.commands.row(id)
+      or (@commands.row(id) is some(command)
+        and command.id == id
+        and command.stage is :reserved(pair)
+        and planner.may_reserve(book, command, pair))
+  }
+}
+
+pub proof fn reserving_together_is_safe(earlier: State, db: State, book: Book) {
+  claim if earlier.is_safe() and db.only_reserves_since(earlier, book) { db.is_safe() }
+  claim if earlier.is_safe()
+      and earlier.slots_carry_one_command()
+      and db.only_reserves_since(earlier, book) {
+    db.slots_carry_one_command()
+  }
+}
+
+pub proof fn reserving_together_takes_no_contact(
+  earlier: State,
+  db: State,
+  before: Book,
+  after: Book,
+) {
+  spec applies = earlier.is_safe()
+    and earlier.is_shown_by(before)
+    and before.is_safe()
+    and db.only_reserves_since(earlier, after)
+    and after.now == before.now
+    and after.stations == before.stations
+  claim if applies {
+    every id: Int {
+      if earlier.commands.row(id) is some(command) and db.commands.row(id) == command {
+        standing.keeps_contact(before, after, command)
+      }
+    }
+  }
+
+  if not applies { return }
+  prove every id: Int {
+    if earlier.commands.row(id) is some(command) and db.commands.row(id) == command {
+      standing.keeps_contact(before, after, command)
+    }
+  } by {
+    if earlier.commands.row(id) is some(kept) and kept.stage is :reserved(_) {
+      standing.no_new_rival_keeps_a_contact(before, after, kept)
+    }
+  }
+}
+
 // ## Losing a station
 
 pub spec fn State.has_lost(self, slot: Slot, now: Moment) -> Bool {

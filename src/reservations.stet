@@ -76,6 +76,14 @@ pub fn reserve_for(edit db: State, change: Change, command: Command, choice: Cho
     fail refusal(book, pair.backup, obstacle)
   }
 
+  prove if db.is_safe() {
+    every id: Int {
+      if id != command.id and db.commands.row(id)?.stage is some(:reserved(theirs)) {
+        pair.fits_beside(theirs) and theirs.fits_beside(pair)
+      }
+    }
+  }
+
   db.commands.put(command.id, command.with_slots(pair, change))
   pair
 }

@@ -6,8 +6,10 @@ import ../share/command { Command }
 import ../share/notice { Change }
 import ../share/plan { Move, Plan }
 import ../share/planner
+import ../share/standing
 import ./access
 import ./notices
+import ./roles { Role }
 import ./room_search { Outcome }
 import ./state { State }
 
@@ -30,23 +32,131 @@ export query find_plan(user: User, db: State, now: Now, id: Int) -> Finding {
 // refusal undoes the moves, as any failure in a mutation does.
 // allow(mass-assignment): the plan's commands are only compared with the saved ones.
 export mutation apply(user: User, edit db: State, edit tx: Tx, shown: Plan) {
-  change = notices.new_change(edit tx, room_for: shown.for_room.command.id)
-  before = db.book(tx.now)
+  claim if succeeds {
+    every move in shown.moves() {
+      db.commands.row(move.command.id) is some(now)
+        and now.stage == :reserved(move.to)
+        and if now.operator_id != tx.user_id and now.stage != move.command.stage {
+          now.notice is some(notice) and notice.latest.room_for == shown.for_room.command.id
+        }
+    }
+  }
+
+  save(edit db, user, notices.new_change(edit tx, room_for: shown.for_room.command.id), shown)
+}
+
+fn save(edit db: State, user: User, change: Change, shown: Plan) {
+  claim identical(db.stations, (old db).stations) and identical(db.slots, (old db).slots)
+  claim if succeeds {
+    has_just_these_moves(old db, db, user, change, shown.moves())
+  }
+
+  claim if succeeds {
+    every move in shown.moves() { change.at < move.to.main.starts }
+  }
+
+  claim if succeeds and (old db).is_safe() { db.is_safe() }
+  claim if succeeds and (old db).is_safe() and (old db).slots_carry_one_command() {
+    db.slots_carry_one_command()
+  }
+
+  claim if succeeds and (old db).book(change.at) returns before {
+    every move in shown.others {
+      (old db).commands.row(move.command.id) is some(was)
+        and plan.may_be_moved(before, was)
+        and plan.leaves_time(before, move.to.main)
+    }
+  }
+
+  // Nobody is worse off.
+  claim if succeeds and (old db).is_safe() and db.book(change.at) returns after {
+    every move in shown.moves() {
+      db.commands.row(move.command.id) is some(now)
+        and planner.may_reserve(after, now, move.to)
+        and if standing.of(after, now) returns status { status is :covered }
+    }
+  }
+
+  claim if succeeds
+      and (old db).is_safe()
+      and (old db).book(change.at) returns before
+      and db.book(change.at) returns after {
+    every id: Int {
+      if (old db).commands.row(id) is some(command) and db.commands.row(id) == command {
+        standing.keeps_contact(before, after, command)
+      }
+    }
+  }
+
+  before = db.book(change.at)
+  moved = moved_commands(db, before, user, change, shown.moves())
+  check_may_be_moved(db, before, shown.others)
+  put_all(edit db, moved)
+  after = db.book(change.at)
+  check_reservations(after, moved)
+
+  prove if (old db).is_safe() {
+    every command in moved { planner.is_unsent(after, command) }
+  }
+
+  prove if (old db).is_safe() { db.only_reserves_since(old db, after) }
+  proof state.reserving_together_is_safe(old db, db, after)
+  prove after.stations == before.stations
+  proof state.reserving_together_takes_no_contact(old db, db, before, after)
+  prove if (old db).is_safe() {
+    every command in moved {
+      command.stage is :reserved(pair) and standing.is_covered(after, pair)
+    }
+  }
+}
+
+fn moved_commands(
+  db: State,
+  book: Book,
+  user: User,
+  change: Change,
+  moves: [Move],
+) -> List<Command> {
+  claim if succeeds {
+    result.size == moves.size
+      and are_distinct(result)
+      and every i, move in moves { is_made(db, user, change, move, result[i]) }
+  }
+
   var moved = List<Command>()
-  for move in shown.moves() {
+  for at, move in moves {
+    invariant moved.size == at and are_distinct(moved)
+    invariant every i in 0..at { is_made(db, user, change, moves[i], moved[i]) }
+
     saved = command_as_shown(db, user, move.command)
     if moved.any(it => it.id == saved.id) { fail refusal("{saved.title()} is listed twice.") }
-    if saved.id != change.room_for { check_may_be_moved(before, saved, move) }
-    check_slots(db, before, saved, move)
+    check_slots(db, book, saved, move)
     moved.push(saved.with_slots(move.to, change))
   }
 
-  for command in moved { db.commands.put(command.id, command) }
-  check_reservations(db.book(tx.now), moved)
+  moved
+}
+
+fn put_all(edit db: State, moved: [Command]) {
+  proved require are_distinct(moved)
+  claim every command in moved { db.commands.row(command.id) == command }
+  claim every id: Int {
+    db.commands.row(id) == (old db).commands.row(id) or any command in moved { command.id == id }
+  }
+
+  for at, command in moved {
+    invariant every i in 0..at { db.commands.row(moved[i].id) == moved[i] }
+    invariant every id: Int {
+      db.commands.row(id) == (old db).commands.row(id) or any i in 0..at { moved[i].id == id }
+    }
+
+    db.commands.put(command.id, command)
+  }
 }
 
 fn command_as_shown(db: State, user: User, shown: Command) -> Command {
   saved = db.commands.get(shown.id) else fail refusal("#{shown.id} has been withdrawn.")
+  if saved.id != shown.id { panic("a command is saved under its number") }
   if not access.may_move(user, saved) {
     fail calls.forbidden("Only a coordinator can apply a plan that has someone else's command.")
   }
@@ -67,17 +177,28 @@ fn difference(saved: Command, shown: Command) -> Str? {
   "had its ticks changed"
 }
 
-fn check_may_be_moved(book: Book, saved: Command, move: Move) {
-  if not plan.may_be_moved(book, saved) {
-    fail refusal(
-      "{saved.title()} can only be moved while it has a main slot that's more than 15 minutes away."
-    )
+fn check_may_be_moved(db: State, book: Book, others: [Move]) {
+  claim if succeeds {
+    every move in others {
+      db.commands.row(move.command.id) is some(was)
+        and plan.may_be_moved(book, was)
+        and plan.leaves_time(book, move.to.main)
+    }
   }
 
-  if not plan.leaves_time(book, move.to.main) {
-    fail refusal(
-      "For {saved.title()}, {book.describe(move.to.main)} is no longer more than 15 minutes away."
-    )
+  for move in others {
+    saved = access.command(db, move.command.id)
+    if not plan.may_be_moved(book, saved) {
+      fail refusal(
+        "{saved.title()} can only be moved while it has a main slot that's more than 15 minutes away."
+      )
+    }
+
+    if not plan.leaves_time(book, move.to.main) {
+      fail refusal(
+        "For {saved.title()}, {book.describe(move.to.main)} is no longer more than 15 minutes away."
+      )
+    }
   }
 }
 
@@ -96,6 +217,14 @@ fn check_slots(db: State, book: Book, saved: Command, move: Move) {
 // A command whose new main slot is lost seems to be using its backup. So main slots come first, or
 // the refusal could blame another command that shares it.
 fn check_reservations(book: Book, moved: [Command]) {
+  claim if succeeds {
+    every command in moved {
+      command.stage is :reserved(pair)
+        and planner.may_be_main(book, command, pair.main)
+        and if planner.is_unsent(book, command) { planner.may_be_backup(book, command, pair) }
+    }
+  }
+
   for command in moved {
     main = command.pair()?.main else panic("a plan gives each of its commands a pair")
     if planner.main_obstacle(book, command, main) is some(obstacle) {
@@ -112,3 +241,43 @@ fn check_reservations(book: Book, moved: [Command]) {
 }
 
 fn refusal(reason: Str) -> CallError { calls.invalid("Nothing was moved. {reason}") }
+
+// Each command in the plan has had its move made, and no other has changed.
+spec fn has_just_these_moves(
+  before: State,
+  after: State,
+  user: User,
+  change: Change,
+  moves: [Move],
+) -> Bool {
+  (every move in moves {
+    after.commands.row(move.command.id) is some(now) and is_made(before, user, change, move, now)
+  })
+    and every id: Int {
+      after.commands.row(id) == before.commands.row(id)
+        or any move in moves { move.command.id == id }
+    }
+}
+
+// The command was as the plan showed it, and the user's to move. Now it has the plan's slots.
+spec fn is_made(before: State, user: User, change: Change, move: Move, now: Command) -> Bool {
+  before.commands.row(move.command.id) is some(was)
+    and was.id == move.command.id
+    and (was.operator_id == user.id or user.role >= Role.coordinator.rank())
+    and was.stage is not :sent(_)
+    and was.stage == move.command.stage
+    and was.request.deadline == move.command.request.deadline
+    and (every id: Text {
+      was.request.in_view.has(id) == move.command.request.in_view.has(id)
+    })
+    and before.slots.row(move.to.main.id) == move.to.main
+    and before.slots.row(move.to.backup.id) == move.to.backup
+    and now.stage == :reserved(move.to)
+    and now.follows(was, change)
+}
+
+spec fn are_distinct(commands: [Command]) -> Bool {
+  every i, one in commands {
+    every j, other in commands { i == j or one.id != other.id }
+  }
+}

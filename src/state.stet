@@ -12,6 +12,7 @@ import ../share/book { Book }
 import ../share/command { Command, Request }
 import ../share/names
 import ../share/pair { Pair }
+import ../share/planner
 import ../share/slot { Slot, longest_slot }
 import ../share/standing
 import ../share/station { Station }
@@ -228,15 +229,25 @@ pub fn State.book(self, now: Moment) -> Book {
   }
 
   commands = @shown_commands(now)
-  people = commands.map(it => copy it.operator_id)
-    + commands.filter_map(it => it.notice.map(notice => copy notice.latest.by_id))
   Book {
     now,
     stations: @shown_stations(),
     slots: @shown_slots(now),
-    operator_names: Map.of(people, id => (copy id, Text(@names.get(id) else ""))),
+    operator_names: @names_for(commands),
     commands,
   }
+}
+
+fn State.names_for(self, commands: [Command]) -> Map<Text, Text> {
+  var found = Map<Text, Text>()
+  for command in commands {
+    found[command.operator_id] = @names.get(command.operator_id) else ""
+    if command.notice is some(notice) {
+      found[notice.latest.by_id] = @names.get(notice.latest.by_id) else ""
+    }
+  }
+
+  found
 }
 
 fn State.shown_stations(self) -> List<Station> {
