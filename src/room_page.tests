@@ -2,13 +2,17 @@
 import calls { Edit }
 import test_tabs { BrowserTab, css }
 import server/scenarios { TestClient, becomes_true, wait }
-import ./account { joined }
+import ./account { joined, signed_in }
 import ./commands { Details }
 import ./helpers {
-  enter_holding, enter_waiting, in_the_way, mark_down, network, release, reserved_slots, standings,
-  wait_until,
+  clock, monday, ten_minutes_from, enter_holding, enter_waiting, in_the_way, mark_down, network,
+  release, reserved_slots, standings, wait_until,
 }
 import ./main { play }
+import ./reservations { Choice }
+import ./slots { Series }
+import ./stations
+import ./board
 
 with scenarios, test_tabs
 
@@ -115,5 +119,38 @@ test "it's offered just for a command that lacks a slot and has no pair on offer
     expect standings(ann)[1] is :stranded and is_offered(ann, 2)
     wait_until(ann, "18:00")
     expect not is_offered(ann, 4)
+  })
+}
+
+// Each of a hundred slots is the main slot of a command that ticks nearly all of them.
+test "a search that gives up says so, and not that there's no plan" {
+  set_time_limit(3m)
+  play(() => {
+    admin = signed_in("admin")
+    for at in 0..=10 {
+      station_id = admin.send(Server.stations.add("Station {at}"))
+      start = if at < 10 { "10:{(2 * at).zero_pad(2)}" } else { "15:00" }
+      series = Series { ..ten_minutes_from(start), minutes: 1, count: 10, minutes_apart: 20 }
+      admin.send(Server.slots.add(station_id, series))
+    }
+
+    ids = admin.send(Server.board.current()).slots.map(slot => slot.id)
+    (mains, backups) = (ids[..100], ids[100..])
+    blank = Details { satellite: "TERN", date: monday, clock: clock("23:00"), in_view: [] }
+    for at, main_id in mains {
+      backup_id = backups[at / 10]
+      in_view = mains.filter(id => id != mains[(at + 1) % 100]) + [backup_id]
+      _ = admin.send(
+        Server.commands.add(Choice { main_id, backup_id }, Details { ..blank, in_view })
+      )
+    }
+
+    id = admin.send(Server.commands.add(none, Details { ..blank, in_view: mains }))
+    tab = admin.open_tab("/commands/{id}")
+    tab.click("Make room")
+    expect tab.texts(css(".verdict")) == [
+      "The search gave up, as there are too many ways to move these commands. "
+        + "There may still be a plan. Try with fewer ticks, or move commands by hand.",
+    ]
   })
 }
