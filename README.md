@@ -2,11 +2,13 @@
 
 An antenna book for satellite collision avoidance teams. Coordinators enter ground stations' antenna slots. An operator ticks the slots when a satellite is in view and gives a deadline, and the app proposes a main slot and a later backup at another station, sharing a backup where it can. When a station is marked as down, every open screen shows which backups come into use. Anyone can rehearse that first. A coordinator who hears of an outage late can say when it began, up to 24 hours back.
 
+If a command has no pair on offer, "Make room" on its page shows a plan that gives it one by moving up to three others. Whenever someone else changes a command's slots, by a plan or by hand, its operator gets a notice in the book.
+
     ADMIN_EMAIL=you@example.com ADMIN_PASSWORD=choose-a-password stet run --watch
 
 That needs Node 22.15 or later. Sign in at http://127.0.0.1:8081, load the sample network or enter your own, and invite your team under People. `stet run` prints the invitations instead of mailing them. Admins give roles, and can demote or disable each other.
 
-The app sends no mail or alarm about an outage, and it doesn't predict passes or talk to a station. An operator marks each command as sent.
+The app sends no mail or alarm about an outage or a notice, and it doesn't predict passes or talk to a station. An operator marks each command as sent.
 
 If a station is marked as working while the server's clock is fast, the book can't know when it really came back. Once the clock is put right, it's shown as down until the recorded time, or until a coordinator marks it as working again. Any slot that begins before then counts as lost, even though the station was working. If it's marked as down by a fast clock, its slots to come are lost at once, but one that's over before the recorded time then counts as missed, and its operator can mark a command as sent in it. To mend that, change the outage's time.
 
@@ -18,6 +20,7 @@ For every change that this server can make, starting from an empty book:
 - A command is marked as sent only in a slot that it had reserved and that has begun. It then never changes, and no other is marked as sent in that slot or has it as a main slot.
 - Only a coordinator marks a command as sent in a slot whose station has been down throughout, by the recorded times.
 - Only a coordinator changes stations and slots. Only its operator or a coordinator changes a command.
+- If anyone but its operator reserves, moves or releases a command's slots, it's left with a notice of who did that, when, and the slots that it had before the first such change. Nobody else can clear that notice, except by withdrawing the command or marking it as sent.
 
 For the book that people are sent:
 - It has only saved rows, including every station, every slot that isn't over, every unsent command, and any command that was sent in an unsent one's backup.
@@ -38,8 +41,20 @@ For the calls that mark an outage and change its time:
 - They change no command, and no other station.
 
 For reserving:
-- The pairs on offer are exactly those that the rules allow, in the order that NOTES.md gives. The server's one function for reserving accepts just the pairs that those rules allow, and saves the pair that was asked for.
+- The pairs on offer are exactly those that the rules allow, in the order that NOTES.md gives. The server's one function for reserving by hand accepts just the pairs that those rules allow, and saves the pair that was asked for.
 - It never reserves a lost slot, nor a backup that another command needs.
+
+For applying a plan, whatever the browser sends:
+- If it's accepted, each of its commands had the ticks, deadline and slots that the plan showed, and now has the plan's new slots. Apart from their notices, nothing else about any command has changed. That a refused plan saves nothing rests on the store.
+- An operator's plan has only their own commands.
+- Each command that's moved to make the room was Covered or had No backup, and its old and new main slots are more than 15 minutes away.
+- Every new pair is one that the rules for reserving allow, in the book after all the moves.
+- Every command in the plan is then Covered, and every other still has any contact that it had.
+- Each notice that it leaves names the command that needed the room.
+
+"Got it" is accepted just from an unsent command's operator, and just for its notice's latest change. It clears that notice, and changes no other command.
+
+Finding a plan is only tested.
 
 For maneuver notes:
 - A note is always saved under its command's operator, and is opened only for them or a coordinator.
@@ -63,17 +78,20 @@ For maneuver notes:
 ## What's only tested
 - Whole mornings, in which time passes, stations fail and recover, outages are reported late or given other times, and commands are entered, moved, edited, released, withdrawn and sent. src/runs.tests generates them, and compares every step with a slow model. Only tests show that:
   - a valid edit, release, withdrawal, send or time for an outage is accepted;
-  - no other command's move takes a backup that's under way.
+  - no other command's move takes a backup that's under way;
+  - a notice goes when its operator changes the slots or the command is sent.
+- The search for a plan. On crowded mornings, src/runs.tests compares it with a model that tries every way to move up to three commands. So only tests show when "Make room" is offered, that its plan is the best, that there's none when it says so, and that a plan which is still valid is accepted.
+- How long that search takes. test/busy_books.py gives the built server four books of 200 commands with 20 ticks each, which were made to be hard, and the slowest takes about 0.3 seconds. It gives up on a far larger one. The search counts its steps, so giving up doesn't depend on the machine, and took up to three seconds on ours.
 - That only invited people get in, who may invite or give roles, and that no reply gives away an email address.
 - Old screens, lost replies, restarts, a clock that's put right, and races. Each race is tried in only 4 to 13 orders, unless you add `--for`.
 - Everything that the page shows, including what it says will change, and the warning that a station was down.
 
-To check it all, run `stet prove --thorough` and `stet test --thorough --scripts`. Run `stet accept` after changing a saved type.
+To check it all, run `stet prove --thorough` and `stet test --thorough --scripts`. That needs Python 3.9 or later. Run `stet accept` after changing a saved type.
 
 ## Reading the code
 NOTES.md has the rules and the open questions.
 - share/ has the rules as plain functions, which both sides use. Start with pair.stet, planner.stet and standing.stet.
-- src/ is the server. state.stet and rules.stet say what's saved and how it may change, and access.stet says who may do what. promises.stet and privacy.stet are only for the proofs.
+- src/ is the server. state.stet and rules.stet say what's saved and how it may change, and access.stet says who may do what. room_search.stet finds a plan, and room.stet applies it. promises.stet and privacy.stet are only for the proofs.
 - site/ is the page, which starts in site/src/app.stet.
 
 The page uses Stet's look, data_table, dialog, menus, toasts, tooltips and icons. It leaves out these parts:
@@ -83,6 +101,8 @@ The page uses Stet's look, data_table, dialog, menus, toasts, tooltips and icons
 
 ## Putting it online
 Stet's pages are experimental, and `stet doc KNOWN.pages` lists their known bugs.
+
+A release from before notices won't start on data in which a command has one. `stet doc STORE-MIGRATIONS.back` says how to go back then.
 
 For a hosting service, run `stet release --verify --target x86_64-linux-gnu` and then `stet deploy docker`, which adds a Dockerfile and out/backup. Ship everything in out/, and give it these settings. `stet doc DEPLOY BACKUPS` has the rest.
 - HOST=0.0.0.0 serves other machines, and PORT is 8080 by default. HOSTS lists the names that people call it by, separated by commas, such as notes.example.com or a router's nas.lan or nas.fritz.box. The server refuses any other, apart from an address or a local name such as localhost.
