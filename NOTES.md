@@ -1,8 +1,7 @@
 # Notes
 
 ## Open questions
-- **Should an operator be told when a coordinator withdraws their command, or marks it as sent?** Both free its slots, but we leave no notice, since the ticket says that either one ends a notice. So a withdrawn command just leaves the book.
-- **Should a plan be refused once its command no longer needs room,** as when its station is working again? We say no, since other changes to the book don't matter. So a plan that's still on a screen can move commands that could have stayed.
+- **Should an operator be able to find another operator's command by a word in its notes?** We say no, since rule 20 keeps those notes from them, and even being listed would tell them what the notes say. So only a coordinator finds every command for an event.
 
 ## Rules that always hold
 ### Slots and reservations
@@ -29,7 +28,11 @@
 17. A **coordinator** can do that for anyone's command. Only coordinators enter stations and slots, and mark a station as down or working. They also invite and disable operators.
 18. An **admin** is a coordinator who also gives out roles.
 19. Only a coordinator can mark a command as sent in a slot whose station has been down throughout, whether that's its main slot or its backup.
-20. A command's maneuver notes are seen only by its operator and the coordinators. Only coordinators see email addresses.
+20. A command's maneuver notes are seen and searched only by its operator and the coordinators. Only coordinators see email addresses.
+
+### Searching
+21. A command that Search finds by its number, satellite or operator is found whatever its notes say.
+22. Searching changes nothing in the book.
 
 ## Other rules
 - Every time is in UTC, in whole minutes.
@@ -68,10 +71,18 @@
 - The plan that's shown moves the fewest commands. Among those, in order: the command that needs room keeps its present contact as its main slot; the fewest others change their main slot; it gets the earliest main slot; the others' main slots are delayed least in total, where earlier counts as negative. The same book always gives the same plan.
 - If there's no plan, the page says that moving up to three commands won't help. With 200 unsent commands of 20 ticks each, the answer comes within two seconds. A harder search may give up, and then says so, and shows no plan even if it had found one that may not be the best.
 - A coordinator may apply any plan, and an operator one that touches only their own commands. Otherwise the operator is told to ask a coordinator.
-- A plan stays on the screen as it was found. It's refused, with the reason, if one of its commands has been sent or withdrawn, or has different ticks, deadline or slots, or if the plan now breaks a rule. Nothing else matters, such as a satellite's name, the order of the ticks, or a better plan.
+- A plan stays on the screen as it was found. It's refused, with the reason, if one of its commands has been sent or withdrawn, or has different ticks, deadline or slots, if the command that needed the room is Covered by then, or if the plan now breaks a rule. Nothing else matters, such as a satellite's name, the order of the ticks, or a better plan.
 
 ### Notices
 - When anyone but its operator changes a command's slots, by a plan or by hand, it gets a notice of who did that and when, the old slots, and for a plan, which command needed the room. Reserving the slots that it already has is no change.
+- Withdrawing a command or marking it as sent leaves no notice, whoever does it.
+- A notice says which slots the command has now, or that it has none, before it gives the old ones.
 - Everyone sees the notice on the command's page, and a mark in the book's list. Its operator also sees it at the top of the book.
 - It stays until that operator presses "Got it" or changes the slots, or the command is sent or withdrawn. Nobody else can press "Got it".
 - A further change replaces who, when and which command needed the room, but the old slots stay. "Got it" from a screen that doesn't show the latest change is refused, even if both were in the same minute.
+
+### Search
+- The book's Search lists a command if each word is in its number, its satellite, its operator's name or notes that the person may read. A word may be part of a longer one, and order, case and accents make no difference.
+- It covers the commands in the list, sent ones included, and follows an edit to the notes without a reload.
+- If any of the words is in a listed command's notes, the first line that has one is shown under the command's name.
+- A line of over 100 characters is cut to the part around its first match. A "…" marks each cut, and counts as one of the 100.
