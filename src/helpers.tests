@@ -117,6 +117,15 @@ pub fn in_the_way() -> (TestClient, TestClient, TestClient) {
   (cora, ann, bo)
 }
 
+// Kiruna is down, so Ann's #1 is on the backup that it shares with her #2. Returns Cora and Ann.
+pub fn on_a_shared_backup() -> (TestClient, TestClient) {
+  (cora, ann) = (network(), joined("ann"))
+  enter_holding(ann, "Kiruna 10:00", "Svalbard 12:00", also: ["Troll 14:00"])
+  enter_holding(ann, "Troll 10:30", "Svalbard 12:00", also: ["Svalbard 13:00"])
+  mark_down(cora, "Kiruna")
+  (cora, ann)
+}
+
 pub fn plan_for(client: TestClient, id: Int) -> Plan {
   :found(found) = client.send(Server.room.find_plan(id)).outcome else panic("there's no plan")
   found

@@ -228,7 +228,8 @@ pub fn Model.may_apply(self, plan: Plan) -> Bool {
     after.commands[at].stage = :reserved(move.to)
   }
 
-  plan.others.all(move => @may_be_moved(move.command) and @is_distant(move.to.main))
+  @standing(plan.for_room.command) is not :covered
+    and plan.others.all(move => @may_be_moved(move.command) and @is_distant(move.to.main))
     and moves.all(move => {
       @slots.has(move.to.main)
         and @slots.has(move.to.backup)

@@ -90,6 +90,7 @@ fn save(edit db: State, user: User, change: Change, shown: Plan) {
 
   before = db.book(change.at)
   moved = moved_commands(db, before, user, change, shown.moves())
+  check_is_not_covered(db, before, shown.for_room.command.id)
   check_may_be_moved(db, before, shown.others)
   put_all(edit db, moved)
   after = db.book(change.at)
@@ -175,6 +176,13 @@ fn difference(saved: Command, shown: Command) -> Str? {
   if saved.request.deadline != shown.request.deadline { return "had its deadline changed" }
   if ticks.all(id => shown_ticks.has(id)) and shown_ticks.all(id => ticks.has(id)) { return none }
   "had its ticks changed"
+}
+
+fn check_is_not_covered(db: State, book: Book, id: Int) {
+  saved = access.command(db, id)
+  if standing.of(book, saved) is :covered {
+    fail refusal("{saved.title()} is Covered now, so it no longer needs room.")
+  }
 }
 
 fn check_may_be_moved(db: State, book: Book, others: [Move]) {

@@ -5,9 +5,9 @@ import server/scenarios { TestClient, kill, start }
 import ./account { joined }
 import ./commands { Details }
 import ./helpers {
-  acknowledging, clock, enter_holding, enter_waiting, in_the_way, mark_down, move_by_hand, network,
-  notices_shown, pair_name, plan_for, release, reserved_slots, seen_version, slot_id, standings,
-  wait_until,
+  acknowledging, clock, enter_holding, enter_waiting, in_the_way, mark_down, mark_up, move_by_hand,
+  network, on_a_shared_backup, notices_shown, pair_name, plan_for, release, reserved_slots,
+  seen_version, slot_id, standings, wait_until,
 }
 import ./main { play }
 import ./slots
@@ -235,16 +235,29 @@ test "a plan is accepted as it was shown, even if nobody has to move any more" {
 
 test "8: a command that's on its backup keeps that contact, and is never moved for another" {
   play(() => {
-    (cora, ann) = (network(), joined("ann"))
-    enter_holding(ann, "Kiruna 10:00", "Svalbard 12:00", also: ["Troll 14:00"])
-    enter_holding(ann, "Troll 10:30", "Svalbard 12:00", also: ["Svalbard 13:00"])
-    mark_down(cora, "Kiruna")
+    (_, ann) = on_a_shared_backup()
     expect standings(ann) == [:on_backup, :no_backup]
     expect moves_for(ann, 1) == ["#1 Svalbard 12:00, Troll 14:00", "#2 Troll 10:30, Svalbard 13:00"]
 
     edit_command(ann, 1, it => it.in_view.push(slot_id(ann, "Svalbard 13:00")))
     enter_waiting(ann, ["Awarua 11:00", "Svalbard 12:00"])
     expect outcome_for(ann, 3) is :no_plan
+  })
+}
+
+// This is case 8 of the ticket "Find a command by a word in its maneuver notes".
+test "a plan is refused just if the command that needed the room is Covered by then" {
+  play(() => {
+    (cora, _) = on_a_shared_backup()
+    shown = plan_for(cora, 1)
+    mark_up(cora, "Kiruna")
+    expect standings(cora) == [:covered, :covered]
+    expect_refusal(cora, shown, "#1 TERN is Covered now, so it no longer needs room.")
+
+    mark_down(cora, "Kiruna")
+    cora.send(Server.room.apply(shown))
+    expect reserved_slots(cora)
+      == ["#1 Svalbard 12:00, Troll 14:00", "#2 Troll 10:30, Svalbard 13:00"]
   })
 }
 

@@ -5,8 +5,8 @@ import server/scenarios { TestClient, becomes_true, wait }
 import ./account { joined, signed_in }
 import ./commands { Details }
 import ./helpers {
-  clock, monday, ten_minutes_from, enter_holding, enter_waiting, in_the_way, mark_down, network,
-  release, reserved_slots, standings, wait_until,
+  clock, monday, ten_minutes_from, enter_holding, enter_waiting, in_the_way, mark_down, mark_up,
+  network, on_a_shared_backup, release, reserved_slots, standings, wait_until,
 }
 import ./main { play }
 import ./reservations { Choice }
@@ -78,6 +78,22 @@ test "a refused plan stays on the screen with the reason, and asking again finds
     tab.click("Make room")
     expect tab.texts(css(".verdict")) == ["Moving up to three commands won't help."]
     expect tab.texts(css("dialog button")) == ["Close"]
+  })
+}
+
+test "a plan whose command has become Covered stays on the screen, which says why it's refused" {
+  play(() => {
+    (cora, _) = on_a_shared_backup()
+    tab = cora.open_tab("/commands/1")
+    tab.click("Make room")
+    mark_up(cora, "Kiruna")
+    expect becomes_true(5s, () => tab.texts(css("hgroup .badge")) == ["Covered"])
+    wait(1s)
+    tab.click("Apply this plan")
+    expect tab.screen()
+      .contains("Nothing was moved. #1 TERN is Covered now, so it no longer needs room.")
+    expect reserved_slots(cora)
+      == ["#1 Kiruna 10:00, Svalbard 12:00", "#2 Troll 10:30, Svalbard 12:00"]
   })
 }
 
