@@ -3,8 +3,8 @@ import test_tabs { css }
 import server/scenarios { becomes_true, kill, start, wait }
 import ./commands { Details }
 import ./helpers {
-  acknowledging, choice, details, move_by_hand, notices_shown, release, seen_version, shared_backup,
-  wait_until,
+  acknowledging, choice, details, in_the_way, move_by_hand, notices_shown, release, seen_version,
+  shared_backup, wait_until,
 }
 import ./main { play }
 import ./sending
@@ -104,7 +104,7 @@ test "everyone sees a notice and its mark, and its operator sees it at the top o
     (anns_book, bos_book) = (ann.open_tab("/"), bo.open_tab("/"))
     expect anns_book.count(css(".notice, .changed")) == 0
     release(cora, 1)
-    told = "cora changed the slots of #1 TERN on Mon 1 Mar at 09:00. "
+    told = "cora changed the slots of #1 TERN on Mon 1 Mar at 09:00. It has no slots now. "
       + "It had Kiruna A1 at Mon 1 Mar 10:00, with Svalbard A1 at Mon 1 Mar 12:00 as its backup."
     expect becomes_true(5s, () => anns_book.texts(css(".notice p")) == [told])
     expect becomes_true(5s, () => bos_book.texts(css("tr:has(.changed) a")) == ["#1 TERN"])
@@ -116,6 +116,26 @@ test "everyone sees a notice and its mark, and its operator sees it at the top o
 
     anns_book.click("Got it, for #1 TERN")
     expect anns_book.count(css(".notice, .changed")) == 0
+  })
+}
+
+// This is case 7 of the ticket "Find a command by a word in its maneuver notes".
+test "a notice gives the slots that the command has now, and then the old ones" with test_tabs {
+  play(() => {
+    (cora, ann, _) = in_the_way()
+    move_by_hand(cora, 1, "Troll 10:30", "Svalbard 12:00")
+    tab = ann.open_tab("/")
+    who = "cora changed the slots of #1 TERN on Mon 1 Mar at 09:00."
+    backup = "with Svalbard A1 at Mon 1 Mar 12:00 as its backup"
+    had = "It had Kiruna A1 at Mon 1 Mar 10:00, {backup}."
+    expect tab.texts(css(".notice p"))
+      == ["{who} It now has Troll A1 at Mon 1 Mar 10:30, {backup}. {had}"]
+
+    release(cora, 1)
+    expect becomes_true(
+      5s,
+      () => tab.texts(css(".notice p")) == ["{who} It has no slots now. {had}"],
+    )
   })
 }
 
@@ -132,8 +152,9 @@ test "a press of Got it that crosses a further change is refused, and the next o
     release(cora, 1)
     wait(10s)
     tab.set_network(:ok)
-    expect tab.texts(css(".notice p"))
-      == ["cora changed the slots of #1 TERN on Mon 1 Mar at 09:05. It had no slots before."]
+    expect tab.texts(css(".notice p")) == [
+      "cora changed the slots of #1 TERN on Mon 1 Mar at 09:05. It has no slots now. It had no slots before.",
+    ]
 
     tab.click("Got it, for #1 TERN")
     expect notices_shown(ann).is_empty()

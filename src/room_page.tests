@@ -52,10 +52,13 @@ test "an operator is shown the plan and told to ask a coordinator, who applies i
     coras.click("Apply this plan")
     expect coras.count(css("dialog")) == 0 and coras.texts(css("hgroup .badge")) == ["Covered"]
     expect coras.texts(css(".notice p")) == [
-      "cora changed the slots of #2 TERN on Mon 1 Mar at 09:00, to make room for it. It had no slots before.",
+      "cora changed the slots of #2 TERN on Mon 1 Mar at 09:00, to make room for it. "
+        + "It now has Kiruna A1 at Mon 1 Mar 10:00, with Svalbard A1 at Mon 1 Mar 12:00 as its backup. "
+        + "It had no slots before.",
     ]
     expect ann.open_tab("/").texts(css(".notice p")) == [
       "cora changed the slots of #1 TERN on Mon 1 Mar at 09:00, to make room for #2. "
+        + "It now has Troll A1 at Mon 1 Mar 10:30, with Svalbard A1 at Mon 1 Mar 12:00 as its backup. "
         + "It had Kiruna A1 at Mon 1 Mar 10:00, with Svalbard A1 at Mon 1 Mar 12:00 as its backup.",
     ]
   })
