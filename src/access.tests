@@ -63,6 +63,8 @@ test "nothing that another operator is sent depends on a command's notes" with s
       () => ann.post_call(Server.commands.add(none, Details { ..typed, notes: "Burn early" })),
       () => ann.post_call(Server.commands.add(none, Details { ..typed, notes: "Burn later" })),
     )
+
+    _ = bo.post_call(Server.commands.readable_notes(true))
   })
 }
 
@@ -114,6 +116,7 @@ fn use_each_command_route(coordinator: TestClient, user: TestClient, name: Str) 
   wanted = Details {
     ..details(user),
     in_view: [imminent.main_id, chosen.main_id, chosen.backup_id],
+    notes: "Burn for {name}",
   }
 
   id = user.send(Server.commands.add(none, wanted))

@@ -1,11 +1,12 @@
 // Entering, editing and withdrawing a command.
 import calls { Edit, Seen }
 import time
-import server/backend { Tx, User }
+import server/backend { Now, Tx, User }
 import server/private_rows { Private }
 import ../share/command { Command, Request, SatelliteName, TickedSlots, Version }
 import ../share/utc { ClockTime }
 import ./access
+import ./board
 import ./notices
 import ./reservations { Choice }
 import ./state { Note, NoteText, State }
@@ -29,6 +30,17 @@ export query one(user: User, db: State, id: Int) -> CommandFile {
     operator: db.names.get(command.operator_id) else "",
     may_change: access.refusal_to_change(user, command) is none,
   }
+}
+
+pub data CommandNotes { key id: Int, text: Text }
+
+// What the book's Search may look in. Notes that the user may not read are left out, just as empty
+// ones are. They can be long, so a page whose Search is empty is sent none.
+export query readable_notes(user: User, db: State, now: Now, is_searching: Bool) -> List<CommandNotes> {
+  if not is_searching { return [] }
+  board.current(user, db, now).commands
+    .map(command => CommandNotes { id: command.id, text: notes_for(db, user, command.id) })
+    .filter(notes => not notes.text.is_empty())
 }
 
 // If the chosen slots are refused, the command isn't entered either, and the form stays open.

@@ -1,5 +1,5 @@
 // What the scenes share. Each starts on Monday 2027-03-01, just after 09:00 UTC.
-import calls { ExportCall, Seen }
+import calls { Edit, ExportCall, Seen }
 import time
 import server/scenarios { TestClient, wait }
 import ../share/book { Book }
@@ -129,6 +129,13 @@ pub fn on_a_shared_backup() -> (TestClient, TestClient) {
 pub fn plan_for(client: TestClient, id: Int) -> Plan {
   :found(found) = client.send(Server.room.find_plan(id)).outcome else panic("there's no plan")
   found
+}
+
+pub fn edit_command(client: TestClient, id: Int, change: fn(edit Details)) {
+  was = client.send(Server.commands.one(id)).details
+  var edited = copy was
+  change(edit edited)
+  _ = client.send(Server.commands.update(id, Edit.of(was, edited)))
 }
 
 pub fn seen_version(client: TestClient, id: Int) -> Seen<Version> {

@@ -23,7 +23,7 @@ import ./state { database }
 claim never uses private_rows.read_as except [access.read_note]
 
 // And only these exports call it. To add another, prove in privacy.stet that it reveals nothing.
-claim never uses access.read_note except [commands.one, commands.update]
+claim never uses access.read_note except [commands.one, commands.readable_notes, commands.update]
 
 fn main() {
   system.private_file_modes()  // so that this machine's other users can't read what it saves

@@ -1,13 +1,12 @@
 // Making room, through the server's calls. A title that starts with a number is that case of the
 // ticket "Make room for a command that has no pair".
-import calls { Edit }
 import server/scenarios { TestClient, kill, start }
 import ./account { joined }
-import ./commands { Details }
+import ./commands
 import ./helpers {
-  acknowledging, clock, enter_holding, enter_waiting, in_the_way, mark_down, mark_up, move_by_hand,
-  network, on_a_shared_backup, notices_shown, pair_name, plan_for, release, reserved_slots,
-  seen_version, slot_id, standings, wait_until,
+  acknowledging, clock, edit_command, enter_holding, enter_waiting, in_the_way, mark_down, mark_up,
+  move_by_hand, network, on_a_shared_backup, notices_shown, pair_name, plan_for, release,
+  reserved_slots, seen_version, slot_id, standings, wait_until,
 }
 import ./main { play }
 import ./slots
@@ -22,13 +21,6 @@ fn moves_for(client: TestClient, id: Int) -> List<Text> {
 
 fn outcome_for(client: TestClient, id: Int) -> Outcome {
   client.send(Server.room.find_plan(id)).outcome
-}
-
-fn edit_command(client: TestClient, id: Int, change: fn(edit Details)) {
-  was = client.send(Server.commands.one(id)).details
-  var edited = copy was
-  change(edit edited)
-  _ = client.send(Server.commands.update(id, Edit.of(was, edited)))
 }
 
 fn expect_refusal(client: TestClient, shown: Plan, reason: Str) {

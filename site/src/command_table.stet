@@ -1,42 +1,48 @@
 // Every command in the book, with the ones in most trouble first.
 import fields
-import extra/data_table
+import extra/data_table { Query }
 import ../../share/book { Book }
 import ../../share/command { Command }
 import ../../share/slot { Slot }
 import ../../share/standing { Standing }
 import ../../share/utc
+import ../../src/commands
 import ./parts { StandingBadge, numbers, time_left }
 
 // The table sorts and searches by these fields, and its cells are drawn from the command.
-data CommandRow { id: Int, title: Text, standing: Standing, deadline: Moment, operator: Text }
+data CommandRow { id: Int, title: Text, standing: Standing, deadline: Moment, operator: Text, notes: Text }
 
 CommandRow is fields.Fields
 
-fn row_for(book: Book, command: Command) -> CommandRow {
+fn row_for(book: Book, command: Command, notes: Str) -> CommandRow {
   CommandRow {
     id: command.id,
     title: command.title(),
     standing: standing.of(book, command),
     deadline: command.request.deadline,
     operator: book.operator_names.get(command.operator_id) else "",
+    notes,
   }
 }
 
 pub view CommandTable(book: Book, my_id: Text) {
   var is_only_mine = false
+  var query = Query {}
+  live is_searching = not @query.search_words().is_empty()
+  live fetched = Server.commands.readable_notes(@is_searching)
+  live notes = Map.of(@fetched else [], it => (it.id, copy it.text))
   live rows = book.commands
     .filter(it => not @is_only_mine or it.operator_id == my_id)
-    .map(it => row_for(book, it))
+    .map(it => row_for(book, it, @notes.get(it.id) else ""))
   live columns = [
-    data_table.column("title", "Command", also_shows: ["operator"]),
+    data_table.column("title", "Command", also_shows: ["operator", "notes"]),
     data_table.column("standing", "Standing", cell_class: "card-top", searchable: false),
     data_table.column("main", "Main slot", has_data: false),
     data_table.column("backup", "Backup", has_data: false),
     data_table.column("deadline", "Deadline", searchable: false),
   ]
   live table =
-    data_table.table(@rows, row => "{row.id}", @columns, default_sort: "standing,deadline")
+    data_table.table(@rows, row => "{row.id}", @columns, @query, default_sort: "standing,deadline", on.query: @query = value)
 
   <section>
     <header>
@@ -51,6 +57,9 @@ pub view CommandTable(book: Book, my_id: Text) {
         }
       }
     </data_table.Table>
+    if @is_searching and @fetched is none {
+      <p class="muted" role="status">"Still looking in the maneuver notes…"</p>
+    }
     if @table.page_count > 1 { <data_table.Footer table={@table}/> }
   </section>
 }
