@@ -25,7 +25,8 @@ fn four_commands() -> (TestClient, TestClient, TestClient) {
   (cora, ann, bo)
 }
 
-fn listed(tab: BrowserTab) -> List<Text> { tab.texts(css("tbody a")) }
+// Each row's command, and then any line of its notes.
+fn listed(tab: BrowserTab) -> List<Text> { tab.texts(css("tbody a, tbody .note-line")) }
 
 fn found(tab: BrowserTab, typed: Str) -> List<Text> {
   tab.type("Search", typed)
@@ -41,8 +42,16 @@ fn send_petrel(ann: TestClient) {
 test "1: a word is found in the notes, whatever its case, and as part of a longer one" {
   play(() => {
     tab = four_commands().0.open_tab("/")
-    expect found(tab, "cdm-4471") == ["#1 TERN", "#3 SKUA"]
-    expect found(tab, "CDM-44") == ["#1 TERN", "#2 PETREL", "#3 SKUA"]
+    expect found(tab, "cdm-4471")
+      == ["#1 TERN", "Event CDM-4471", "#3 SKUA", "Second look at CDM-4471"]
+    expect found(tab, "CDM-44") == [
+      "#1 TERN",
+      "Event CDM-4471",
+      "#2 PETREL",
+      "Event CDM-4480",
+      "#3 SKUA",
+      "Second look at CDM-4471",
+    ]
     tab.click("Only mine")
     expect listed(tab).is_empty()
   })
@@ -51,8 +60,8 @@ test "1: a word is found in the notes, whatever its case, and as part of a longe
 test "2: every word has to be found, in the notes or elsewhere" {
   play(() => {
     tab = four_commands().0.open_tab("/")
-    expect found(tab, "prograde tern") == ["#1 TERN"]
-    expect found(tab, "prograde 4471") == ["#1 TERN"]
+    expect found(tab, "prograde tern") == ["#1 TERN", "Burn 0.2 m/s prograde"]
+    expect found(tab, "prograde 4471") == ["#1 TERN", "Event CDM-4471"]
     expect found(tab, "petrel prograde").is_empty()
   })
 }
@@ -69,10 +78,10 @@ test "3: a command is still found by its number, satellite or operator" {
 test "4: an operator finds their own commands by their notes, even once they're sent" {
   play(() => {
     (_, ann, bo) = four_commands()
-    expect found(ann.open_tab("/"), "4480") == ["#2 PETREL"]
+    expect found(ann.open_tab("/"), "4480") == ["#2 PETREL", "Event CDM-4480"]
     send_petrel(ann)
-    expect found(ann.open_tab("/"), "4480") == ["#2 PETREL"]
-    expect found(bo.open_tab("/"), "noon") == ["#3 SKUA"]
+    expect found(ann.open_tab("/"), "4480") == ["#2 PETREL", "Event CDM-4480"]
+    expect found(bo.open_tab("/"), "noon") == ["#3 SKUA", "Screening due at noon"]
   })
 }
 
@@ -80,10 +89,29 @@ test "5: the results follow an edit to the notes" {
   play(() => {
     (cora, ann, _) = four_commands()
     tab = cora.open_tab("/")
-    expect found(tab, "4480") == ["#2 PETREL"]
+    expect found(tab, "4480") == ["#2 PETREL", "Event CDM-4480"]
     edit_command(ann, 2, it => { it.notes = "Event CDM-4502" })
     expect becomes_true(5s, () => listed(tab).is_empty())
-    expect found(tab, "4502") == ["#2 PETREL"]
+    expect found(tab, "4502") == ["#2 PETREL", "Event CDM-4502"]
+  })
+}
+
+test "6: a long line is cut to the 100 characters around its match" {
+  play(() => {
+    (cora, _, _) = four_commands()
+    edit_command(cora, 4, it => { it.notes = "wait ".repeat(390) + "CDM-9000" })
+    expect found(cora.open_tab("/"), "9000")
+      == ["#4 FULMAR", "… " + "wait ".repeat(18) + "CDM-9000"]
+  })
+}
+
+test "a number is found in a name however it's written, and in the notes only as it's typed" {
+  play(() => {
+    (cora, _, _) = four_commands()
+    enter_with_notes(cora, "Cosmos 4471", "Seen by Cosmos")
+    tab = cora.open_tab("/")
+    expect found(tab, "4,471") == ["#5 Cosmos 4471"]
+    expect found(tab, "cosmos") == ["#5 Cosmos 4471", "Seen by Cosmos"]
   })
 }
 
@@ -92,7 +120,7 @@ test "an operator can't search another's notes, even those that a coordinator wr
     (cora, ann, bo) = four_commands()
     edit_command(cora, 3, it => it.notes.add(" and CDM-4480"))
     tab = ann.open_tab("/")
-    expect found(tab, "cdm-44") == ["#1 TERN", "#2 PETREL"]
+    expect found(tab, "cdm-44") == ["#1 TERN", "Event CDM-4471", "#2 PETREL", "Event CDM-4480"]
     expect found(tab, "skua noon").is_empty() and found(tab, "skua") == ["#3 SKUA"]
     sent = [cora, ann, bo].map(it => it.send(Server.commands.readable_notes(true)).map(n => n.id))
     expect sent == [[1, 2, 3], [1, 2], [3]]
@@ -105,9 +133,23 @@ test "results keep the list's order, and searching changes nothing in the book" 
     move_by_hand(ann, 1, "Kiruna 10:00", "Svalbard 12:00")
     before = cora.send(Server.board.current())
     tab = cora.open_tab("/")
-    expect found(tab, "cdm") == ["#2 PETREL", "#3 SKUA", "#1 TERN"]
+    expect found(tab, "cdm") == [
+      "#2 PETREL",
+      "Event CDM-4480",
+      "#3 SKUA",
+      "Second look at CDM-4471",
+      "#1 TERN",
+      "Event CDM-4471",
+    ]
     tab.click("Command")
-    expect listed(tab) == ["#1 TERN", "#2 PETREL", "#3 SKUA"]
+    expect listed(tab) == [
+      "#1 TERN",
+      "Event CDM-4471",
+      "#2 PETREL",
+      "Event CDM-4480",
+      "#3 SKUA",
+      "Second look at CDM-4471",
+    ]
     expect cora.send(Server.board.current()) == before
   })
 }
@@ -130,7 +172,7 @@ test "with the server out of reach, a satellite is still found, and the notes ca
     wait(1m)
     expect found(tab, "4480").is_empty() and tab.is_visible("Still looking in the maneuver notes…")
     tab.set_network(:ok)
-    expect becomes_true(1m, () => listed(tab) == ["#2 PETREL"])
+    expect becomes_true(1m, () => listed(tab) == ["#2 PETREL", "Event CDM-4480"])
     expect not tab.is_visible("Still looking in the maneuver notes…")
   })
 }

@@ -7,35 +7,50 @@ import ../../share/slot { Slot }
 import ../../share/standing { Standing }
 import ../../share/utc
 import ../../src/commands
+import ./note_search { SearchableNotes }
 import ./parts { StandingBadge, numbers, time_left }
 
 // The table sorts and searches by these fields, and its cells are drawn from the command.
-data CommandRow { id: Int, title: Text, standing: Standing, deadline: Moment, operator: Text, notes: Text }
+data CommandRow {
+  id: Int,
+  title: Text,
+  standing: Standing,
+  deadline: Moment,
+  operator: Text,
+
+  // The search's words that are in the notes. Given the notes themselves, the table would also try
+  // other spellings of a number, and list a command that has no line to show for it.
+  words_in_notes: Text = "",
+}
 
 CommandRow is fields.Fields
 
-fn row_for(book: Book, command: Command, notes: Str) -> CommandRow {
+fn row_for(book: Book, command: Command) -> CommandRow {
   CommandRow {
     id: command.id,
     title: command.title(),
     standing: standing.of(book, command),
     deadline: command.request.deadline,
     operator: book.operator_names.get(command.operator_id) else "",
-    notes,
   }
 }
 
 pub view CommandTable(book: Book, my_id: Text) {
   var is_only_mine = false
   var query = Query {}
-  live is_searching = not @query.search_words().is_empty()
+  live words = @query.search_words()
+  live is_searching = not @words.is_empty()
   live fetched = Server.commands.readable_notes(@is_searching)
-  live notes = Map.of(@fetched else [], it => (it.id, copy it.text))
-  live rows = book.commands
+  live notes = Map.of(@fetched else [], it => (it.id, SearchableNotes(it.text)))
+  live plain_rows = book.commands
     .filter(it => not @is_only_mine or it.operator_id == my_id)
-    .map(it => row_for(book, it, @notes.get(it.id) else ""))
+    .map(it => row_for(book, it))
+  live rows = @plain_rows.map(row => CommandRow {
+    ..row,
+    words_in_notes: @notes.get(row.id)?.words_found(@words).join(" ") else "",
+  })
   live columns = [
-    data_table.column("title", "Command", also_shows: ["operator", "notes"]),
+    data_table.column("title", "Command", also_shows: ["operator", "words_in_notes"]),
     data_table.column("standing", "Standing", cell_class: "card-top", searchable: false),
     data_table.column("main", "Main slot", has_data: false),
     data_table.column("backup", "Backup", has_data: false),
@@ -53,7 +68,8 @@ pub view CommandTable(book: Book, my_id: Text) {
     <data_table.Table table={@table} label="Commands" empty="There are no commands to show.">
       view cell(row, field) {
         if book.commands.first_where(it => it.id == row.id) is some(command) {
-          <Cell book={book} command={command} row={row} field={field}/>
+          note_line = if field == "title" { @notes.get(row.id)?.excerpt(@words) } else { none }
+          <Cell book={book} command={command} row={row} field={field} note_line={note_line}/>
         }
       }
     </data_table.Table>
@@ -64,11 +80,12 @@ pub view CommandTable(book: Book, my_id: Text) {
   </section>
 }
 
-view Cell(book: Book, command: Command, row: CommandRow, field: Str) {
+view Cell(book: Book, command: Command, row: CommandRow, field: Str, note_line: Text?) {
   <div class="cell">
     match (field, command.stage) {
       ("title", _) => {
         <a class="row-link" href="/commands/{row.id}">{row.title}</a>
+        if note_line is some(line) { <span class="note-line">{line}</span> }
         <small>{row.operator}</small>
         if command.notice is not none { <span class="badge warning changed">"Slots changed"</span> }
       }
