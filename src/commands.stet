@@ -36,7 +36,12 @@ pub data CommandNotes { key id: Int, text: Text }
 
 // What the book's Search may look in. Notes that the user may not read are left out, just as empty
 // ones are. They can be long, so a page whose Search is empty is sent none.
-export query readable_notes(user: User, db: State, now: Now, is_searching: Bool) -> List<CommandNotes> {
+export query readable_notes(
+  user: User,
+  db: State,
+  now: Now,
+  is_searching: Bool,
+) -> List<CommandNotes> {
   if not is_searching { return [] }
   board.current(user, db, now).commands
     .map(command => CommandNotes { id: command.id, text: notes_for(db, user, command.id) })

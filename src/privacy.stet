@@ -1,7 +1,7 @@
 // Proves that no reply gives away a maneuver note. Nothing calls this code. main.stet shows that
-// only the two exports here can open a note.
+// only the three exports here can open a note.
 import calls { CallError, Edit }
-import server/backend { Tx, User }
+import server/backend { Now, Tx, User }
 import server/private_rows { Private }
 import ./commands { CommandFile, Details }
 import ./roles { Role }
@@ -33,6 +33,25 @@ pub fn reading_reveals_no_note(
   before = outcome(() => commands.one(user, db, asked_id))
   db.notes.put(id, Private(note.owner, Note { text }))
   after = outcome(() => commands.one(user, db, asked_id))
+  proof_only(identical(before, after))
+}
+
+// Nor does what their Search is sent depend on it.
+pub fn searching_reveals_no_note(
+  edit db: State,
+  user: User,
+  now: Now,
+  is_searching: Bool,
+  id: Int,
+  text: NoteText,
+) -> ProofOnly<Bool> fails nothing {
+  claim if (old db).notes_match_commands() { result }
+
+  note = db.notes.get(id) else return proof_only(true)
+  if not is_outsider(user, db, id) { return proof_only(true) }
+  before = outcome(() => commands.readable_notes(user, db, now, is_searching))
+  db.notes.put(id, Private(note.owner, Note { text }))
+  after = outcome(() => commands.readable_notes(user, db, now, is_searching))
   proof_only(identical(before, after))
 }
 

@@ -68,6 +68,12 @@ fn save(edit db: State, user: User, change: Change, shown: Plan) {
     }
   }
 
+  // Nobody is moved for a command that's Covered already.
+  claim if succeeds and (old db).book(change.at) returns before {
+    (old db).commands.row(shown.for_room.command.id) is some(was)
+      and not (was.stage is :reserved(pair) and standing.is_covered(before, pair))
+  }
+
   // Nobody is worse off.
   claim if succeeds and (old db).is_safe() and db.book(change.at) returns after {
     every move in shown.moves() {

@@ -49,6 +49,7 @@ pub view CommandTable(book: Book, my_id: Text) {
     ..row,
     words_in_notes: @notes.get(row.id)?.words_found(@words).join(" ") else "",
   })
+
   live columns = [
     data_table.column("title", "Command", also_shows: ["operator", "words_in_notes"]),
     data_table.column("standing", "Standing", cell_class: "card-top", searchable: false),
@@ -56,8 +57,14 @@ pub view CommandTable(book: Book, my_id: Text) {
     data_table.column("backup", "Backup", has_data: false),
     data_table.column("deadline", "Deadline", searchable: false),
   ]
-  live table =
-    data_table.table(@rows, row => "{row.id}", @columns, @query, default_sort: "standing,deadline", on.query: @query = value)
+  live table = data_table.table(
+    @rows,
+    row => "{row.id}",
+    @columns,
+    @query,
+    default_sort: "standing,deadline",
+    on.query: @query = value,
+  )
 
   <section>
     <header>

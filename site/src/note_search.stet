@@ -28,6 +28,8 @@ pub fn SearchableNotes.excerpt(self, words: [Text]) -> Text? {
 }
 
 fn around(line: Str, span: Span) -> Text {
+  claim result.char_count() <= 100
+
   chars = line.char_list()
   if chars.size <= longest_excerpt { return line }
 
