@@ -154,6 +154,18 @@ test "results keep the list's order, and searching changes nothing in the book" 
   })
 }
 
+test "a search covers every page of the list, and its results have pages too" {
+  play(() => {
+    cora = network()
+    for id in 1..=30 { enter_with_notes(cora, "TERN", "Event CDM-{4400 + id}") }
+    tab = cora.open_tab("/")
+    expect found(tab, "4430") == ["#30 TERN", "Event CDM-4430"]
+    expect found(tab, "cdm").size == 2 * 25
+    tab.click("Next page")
+    expect listed(tab) == [26, 27, 28, 29, 30].flat_map(id => ["#{id} TERN", "Event CDM-44{id}"])
+  })
+}
+
 test "a page is sent no notes until it searches, and none of a command that has left the list" {
   play(() => {
     (_, ann, _) = four_commands()
