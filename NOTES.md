@@ -83,6 +83,8 @@
 
 ### Search
 - The book's Search lists a command if each word is in its number, its satellite, its operator's name or notes that the person may read. A word may be part of a longer one, and order, case and accents make no difference.
+- A number in a name is also found with other separators, so "4,471" finds "Cosmos 4471". In the notes it has to be written as it's typed.
+- Notes are fetched when someone starts to search. Until they've come, the list has only what's found without them, and says so.
 - It covers the commands in the list, sent ones included, and follows an edit to the notes without a reload.
 - If any of the words is in a listed command's notes, the first line that has one is shown under the command's name.
 - A line of over 100 characters is cut to the part around its first match. A "…" marks each cut, and counts as one of the 100.

@@ -2,7 +2,9 @@
 
 An antenna book for satellite collision avoidance teams. Coordinators enter ground stations' antenna slots. An operator ticks the slots when a satellite is in view and gives a deadline, and the app proposes a main slot and a later backup at another station, sharing a backup where it can. When a station is marked as down, every open screen shows which backups come into use. Anyone can rehearse that first. A coordinator who hears of an outage late can say when it began, up to 24 hours back.
 
-If a command has no pair on offer, "Make room" on its page shows a plan that gives it one by moving up to three others. Whenever someone else changes a command's slots, by a plan or by hand, its operator gets a notice in the book.
+If a command has no pair on offer, "Make room" on its page shows a plan that gives it one by moving up to three others. Whenever someone else changes a command's slots, by a plan or by hand, its operator gets a notice in the book, with the new slots and the old.
+
+The book's Search finds a command by its number, satellite or operator, or by a word in its maneuver notes, and shows the line that has the word. A coordinator searches everyone's notes, and an operator only their own.
 
     ADMIN_EMAIL=you@example.com ADMIN_PASSWORD=choose-a-password stet run --watch
 
@@ -47,6 +49,7 @@ For reserving:
 For applying a plan, whatever the browser sends:
 - If it's accepted, each of its commands had the ticks, deadline and slots that the plan showed, and now has the plan's new slots. Apart from their notices, nothing else about any command has changed. That a refused plan saves nothing rests on the store.
 - An operator's plan has only their own commands.
+- The command that needed the room wasn't Covered.
 - Each command that's moved to make the room was Covered or had No backup, and its old and new main slots are more than 15 minutes away.
 - Every new pair is one that the rules for reserving allow, in the book after all the moves.
 - Every command in the plan is then Covered, and every other still has any contact that it had.
@@ -58,7 +61,8 @@ Finding a plan is only tested.
 
 For maneuver notes:
 - A note is always saved under its command's operator, and is opened only for them or a coordinator.
-- Only the calls that show and edit a command can open one. For anyone else, their replies and refusals are the same whatever it says.
+- Only the calls that show and edit a command, and the one that fetches notes for Search, can open one. For anyone else, their replies and refusals are the same whatever it says.
+- The function that cuts a line for Search gives at most 100 characters. What a search finds, and which line it shows, are only tested.
 
 ### Where the proofs stop
 - They end at the book, the badge and the sentence. Nothing is proved about how the page draws those, or how a slot's place and time are put in words. A command's screen fetches the command and the book separately.
@@ -82,6 +86,7 @@ For maneuver notes:
   - a notice goes when its operator changes the slots or the command is sent.
 - The search for a plan. On crowded mornings, src/runs.tests compares it with a model that tries every way to move up to three commands. So only tests show when "Make room" is offered, that its plan is the best, that there's none when it says so, and that a plan which is still valid is accepted.
 - How long that search takes. test/busy_books.py gives the built server four books of 200 commands with 20 ticks each, which were made to be hard, and the slowest takes about 0.3 seconds. It gives up on a far larger one. The search counts its steps, so giving up doesn't depend on the machine, and took up to three seconds on ours.
+- Search: that it still finds a command by its number, satellite or operator, finds the notes that the person may read, and follows an edit. It runs in the page, and its one call is a query, which can't save anything. test/long_notes.py fetches 500 of the longest notes from the built server.
 - That only invited people get in, who may invite or give roles, and that no reply gives away an email address.
 - Old screens, lost replies, restarts, a clock that's put right, and races. Each race is tried in only 4 to 13 orders, unless you add `--for`.
 - Everything that the page shows, including what it says will change, and the warning that a station was down.
