@@ -31,13 +31,13 @@ For the book that people are sent:
 - While a station is shown as up, none of its slots to come is lost. A coordinator whose screen is up to date can always mark one that's down as working, and it's then up.
 - No two commands are told to use the same slot, however many stations are down, and whatever times their outages have. None is told to use a slot that's lost, is over, ends after its deadline or has carried another.
 - A command has its main slot until that's lost or over.
-- If it's lost, the command gets its backup, even if others that share it have let their main slots go by unreported. That holds as long as those that share it have lost slots at just that one station, and the backup isn't over or already sent in.
+- If just one station fails, a command that loses its main slot gets its backup, unless that's over or has carried another command. That holds even if others that share the backup have let their main slots go by unreported.
 - After more failures, a backup goes to the command that's first by the order in NOTES.md. The call that marks a command as sent accepts no other in it.
 - A command that's shown as "Covered" still has a slot if any one station goes down at that moment.
-- The badge and the sentence "Send it from …" name that same slot. With no slot, they don't tell anyone to send.
+- A command's badge and its sentence "Send it from …" both follow the slot that these rules give it. With no slot, they don't tell anyone to send.
 
 For the calls that mark an outage and change its time:
-- A time that's accepted is saved as the outage's start. It's within the limits in NOTES.md, and every backup that has begun stays with the command that had it. The server makes sure of that on each call, by comparing the book before and after, and that comparison is proved to refuse just the times that it should.
+- A time that's accepted is saved as the outage's start. It's within the limits in NOTES.md, and every backup that has begun stays with the command that had it. That's checked on every call, and the check is proved to refuse just the times that it should.
 - A change is accepted only from a screen that shows the same outage and time.
 - With no time, a station that's up is always marked as down. Neither that nor marking it as working changes which past slots were lost.
 - They change no command, and no other station.
@@ -47,7 +47,7 @@ For reserving:
 - It never reserves a lost slot, nor a backup that another command needs.
 
 For applying a plan, whatever the browser sends:
-- If it's accepted, each of its commands had the ticks, deadline and slots that the plan showed, and now has the plan's new slots. Apart from their notices, nothing else about any command has changed. That a refused plan saves nothing rests on the store.
+- If it's accepted, each of its commands had the ticks, deadline and slots that the plan showed, and now has the plan's new slots. No other command's slots have changed, and nor has any satellite, deadline or tick.
 - An operator's plan has only their own commands.
 - The command that needed the room wasn't Covered.
 - Each command that's moved to make the room was Covered or had No backup, and its old and new main slots are more than 15 minutes away.
@@ -55,20 +55,22 @@ For applying a plan, whatever the browser sends:
 - Every command in the plan is then Covered, and every other still has any contact that it had.
 - Each notice that it leaves names the command that needed the room.
 
-"Got it" is accepted just from an unsent command's operator, and just for its notice's latest change. It clears that notice, and changes no other command.
+"Got it" is accepted just from an unsent command's operator, and just for its notice's latest change. It clears that notice, and changes no other command. That it leaves this command's slots alone is only tested.
 
-Finding a plan is only tested.
+Finding a plan is only tested, and so is that a valid one is accepted.
 
 For maneuver notes:
 - A note is always saved under its command's operator, and is opened only for them or a coordinator.
-- Only the calls that show and edit a command, and the one that fetches notes for Search, can open one. For anyone else, their replies and refusals are the same whatever it says.
+- Only three calls can open a saved note: showing a command, editing it, and Search. They give another operator the same reply or refusal whatever the note says. That saving a note puts no copy of it where others can see is only tested.
 - The function that cuts a line for Search gives at most 100 characters. What a search finds, and which line it shows, are only tested.
 
 ### Where the proofs stop
-- They end at the book, the badge and the sentence. Nothing is proved about how the page draws those, or how a slot's place and time are put in words. A command's screen fetches the command and the book separately.
+- They start from a command's saved deadline and ticks. That those are what the operator entered is only tested.
+- They end at the book, the badge and the sentence. Nothing is proved about how the page draws those, how a slot's place and time are put in words, or whether a screen is up to date. A command's screen fetches the command and the book separately.
 - They take the server's clock as right. If it's set back, a slot that had begun is on offer again unless a command was sent in it.
 - That a slot which has carried a command isn't used again also rests on a slot never changing, which is checked and not proved.
-- They trust Stet's store and accounts, and say nothing of a call that panics, or of how long a reply takes.
+- They trust Stet's accounts and its store, which has to save nothing of a refused call. They say nothing of how long a reply takes.
+- A call that's proved to be accepted could still panic, or be stopped by one of the checks below.
 - Rows from a backup or another release aren't proved. A start checks that their reservations fit together and are in the book, and that notes and stations are filed correctly.
 
 ## What's checked on every change
@@ -85,7 +87,7 @@ For maneuver notes:
   - no other command's move takes a backup that's under way;
   - a notice goes when its operator changes the slots or the command is sent.
 - The search for a plan. On crowded mornings, src/runs.tests compares it with a model that tries every way to move up to three commands. So only tests show when "Make room" is offered, that its plan is the best, that there's none when it says so, and that a plan which is still valid is accepted.
-- How long that search takes. test/busy_books.py gives the built server four books of 200 commands with 20 ticks each, which were made to be hard, and the slowest takes about 0.3 seconds. It gives up on a far larger one. The search counts its steps, so giving up doesn't depend on the machine, and took up to three seconds on ours.
+- How long that search takes. test/busy_books.py gives the built server four books of 200 commands with 20 ticks each, which were made to be hard, and the slowest takes about 0.3 seconds. It gives up on a far larger one, and also on some books of only 61 commands (REVIEWS.md). The search counts its steps, so giving up doesn't depend on the machine, and took up to three seconds on ours.
 - Search: that it still finds a command by its number, satellite or operator, finds the notes that the person may read, and follows an edit. It runs in the page, and its one call is a query, which can't save anything. test/long_notes.py fetches 500 of the longest notes from the built server.
 - That only invited people get in, who may invite or give roles, and that no reply gives away an email address.
 - Old screens, lost replies, restarts, a clock that's put right, and races. Each race is tried in only 4 to 13 orders, unless you add `--for`.
