@@ -48,3 +48,34 @@ These follow README.md and NOTES.md, but could hurt someone. In each, Ann's #1 h
 - **A wrong clock is believed.** After a clock three hours fast marked Kiruna as down, Ann could mark #1 as sent there. With a clock that's set back, a slot that was over could be reserved.
 - **A coordinator can change a command's deadline or notes, and its operator gets no notice.**
 - **One station can be entered twice** as "Tromsø" and "Tromso", or "Kiruna" and "Kiruna.", so that it counts as two.
+
+## 2027-01-09, at 193eb52
+This review looked where the one above didn't. It found two small bugs, both in the command's form. Neither gives a wrong slot or loses anything that was saved. The code hasn't changed since the review above, so its three bugs are still open.
+
+### What was tried
+- The built server in Chromium: double clicks, a phone's width, other time zones, a slow network, odd addresses, odd times for an outage, selecting slots across pages, two people in one browser, and Back after signing out.
+- Leaving and reloading a form as slots begin, are added or are reserved, and editing a command that's then withdrawn.
+- Eight callers at once for nearly seven minutes, with some 62,000 calls that reserved, made room, withdrew and changed outages, though only three sends were accepted. None got a 500, no two reservations clashed, and the book was the same after a kill.
+- Invitations to someone who is disabled or outranks the inviter, and two admins demoting each other at once.
+- An upgrade from 041ea5b with a page left open, a second server on the same data, and data behind a link. A journal that was cut short started with what was left, and the log said so.
+- 50,000 slots on 500 antennas, where the first screen opened in 4.5 s. With 300,000, the server still sent the book in 0.3 s.
+
+### Bugs
+**4. A half-filled new command is lost once the operator has picked another pair.** This looks like bug 2, but every tick is within 12 hours.
+- Input: at 09:00, open "New command". Enter PETREL, a deadline of 18:00 and the notes "CDM-4471", and tick Kiruna 10:00, Svalbard 12:00 and Svalbard 13:00. Under "Choose from 2 possible pairs", pick Svalbard 13:00 as the backup. Reload, or press "Stations" and then Back.
+- Right answer: the form comes back, as it does if the proposed pair is left alone. NOTES.md lets the operator pick any safe pair.
+- What it did: the satellite, time and notes were blank, and no pair was shown. The ticks stayed, and a message quoted the typed text.
+- The same happens with no pair picked, if one of the ticked slots begins while the form is open or the operator is at another screen.
+
+**5. Unticking a reserved slot that has begun leaves a form that can't be saved.**
+- Input: Ann's #1 holds Kiruna 10:00 / Svalbard 12:00. At 10:15 it's On backup, and she follows "Tick other slots". She unticks Kiruna 10:00, which has gone by, ticks Troll 14:00, and presses Save.
+- Right answer: the edit is refused, and she can tick Kiruna 10:00 again, since the refusal says that it has to stay ticked.
+- What it did: Kiruna 10:00's box vanished as she unticked it. Save said "Both reserved slots have to stay ticked, and end by the deadline. To change that, release them first." Following that advice would give up the backup that she's relying on. A reload brings the box back, but nothing says so.
+
+### For the owner to decide
+These break no rule in README.md or NOTES.md, but could hurt someone.
+- **A command can be moved by hand while it's being sent.** Ann's #1 holds Kiruna 10:00 / Svalbard 12:00, and Svalbard fails at 10:02. The page offers Cora "Move to these slots", and doesn't warn that the main slot is under way. Ann then gets a notice and is told "Send it from Troll", and can no longer record that it went up at Kiruna. So it could be sent twice. Only a plan has to leave 15 minutes.
+- **A disabled operator's command still shows as Covered.** Its page doesn't say that its operator can't sign in, it can't be handed to another, and a notice on it waits for a "Got it" that nobody can press. On People, a coordinator sees a disabled coordinator just like any other.
+- **A disabled admin's invitations still work.** Eve invites a second address as an admin, and is then disabled. That link still makes an admin. The invitation is listed under People, but not who sent it.
+- **"Add slots" goes back to today's date after each use.** A coordinator who added slots for tomorrow, and then typed just the next antenna and start, got a slot today. The message says only "Added to the book."
+- **The 24-hour timeline hides some commands' numbers.** Of three ten-minute main slots in a row, only the last number could be read.
