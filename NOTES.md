@@ -1,7 +1,7 @@
 # Notes
 
 ## Open questions
-- **Should an operator be able to find another operator's command by a word in its notes?** We say no, since rule 20 keeps those notes from them, and even being listed would tell them what the notes say. So only a coordinator finds every command for an event.
+None.
 
 ## Rules that always hold
 ### Slots and reservations
@@ -28,7 +28,7 @@
 17. A **coordinator** can do that for anyone's command. Only coordinators enter stations and slots, and mark a station as down or working. They also invite and disable operators.
 18. An **admin** is a coordinator who also gives out roles.
 19. Only a coordinator can mark a command as sent in a slot whose station has been down throughout, whether that's its main slot or its backup.
-20. A command's maneuver notes are seen and searched only by its operator and the coordinators. Only coordinators see email addresses.
+20. A command's maneuver notes are seen and searched only by its operator and the coordinators, so an operator never finds another's command by its notes. Only coordinators see email addresses.
 
 ### Searching
 21. A command that Search finds by its number, satellite or operator is found whatever its notes say.
