@@ -12,11 +12,15 @@ import server/earlier_pages
 import server/http
 import server/private_rows
 import server/saved_state
+import ../share/command
 import ./access
 import ./commands
 import ./people
 import ./privacy
+import ./reservations
+import ./room
 import ./routes
+import ./sample
 import ./state { database }
 
 // Only access.read_note can look inside a saved note.
@@ -24,6 +28,12 @@ claim never uses private_rows.read_as except [access.read_note]
 
 // And only these exports call it. To add another, prove in privacy.stet that it reveals nothing.
 claim never uses access.read_note except [commands.one, commands.readable_notes, commands.update]
+
+// Only these take a command's slots away, and each is proved to ask about those that have begun.
+claim never uses command.Command.with_slots except [
+  reservations.reserve, reservations.release, room.apply,
+  commands.add, sample.load,  // Their commands are new, and have no slots to lose.
+]
 
 fn main() {
   system.private_file_modes()  // so that this machine's other users can't read what it saves

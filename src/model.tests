@@ -117,6 +117,17 @@ pub fn Model.contact(self, command: Command) -> Slot? {
   if @can_use(pair.backup) and @line_for(pair.backup)[0] == command.id { pair.backup } else { none }
 }
 
+// Whether the question named each slot in which the command may have gone up.
+pub fn Model.was_asked(self, command: Command, asked_about: [Text]) -> Bool {
+  :reserved(pair) = command.stage else return true
+  [pair.main, pair.backup].all(slot => {
+    asked_about.has(slot.id)
+      or @now < slot.starts
+      or @was_down_throughout(slot)
+      or (slot == pair.backup and @line_for(slot).first() != command.id)
+  })
+}
+
 pub fn Model.standing(self, command: Command) -> Standing {
   match command.stage {
     :sent(_) => :sent

@@ -3,6 +3,7 @@ import calls { CallError, Seen }
 import server/backend { Tx, User }
 import ../share/book { Book }
 import ../share/command { Command, Version }
+import ../share/maybe_sent
 import ../share/notice { Change }
 import ../share/pair { Pair }
 import ../share/planner { Obstacle }
@@ -14,20 +15,41 @@ import ./state { State }
 // The slots that were on the operator's screen. They get those or a refusal, and never some others.
 pub data Choice { main_id: Text, backup_id: Text }
 
+// `asked_about` has the ids of the slots that the page's question named. An earlier release's page
+// sends none.
 export mutation reserve(
   user: User,
   edit db: State,
   edit tx: Tx,
   seen: Seen<Version>,
   choice: Choice,
+  asked_about: List<Text> = [],
 ) {
+  claim if succeeds { was_asked(old db, tx.now, seen.value.id, asked_about) }
+
   command = access.command_to_decide(db, user, seen)
   _ = reserve_for(edit db, notices.new_change(edit tx), command, choice)
 }
 
-export mutation release(user: User, edit db: State, edit tx: Tx, seen: Seen<Version>) {
+export mutation release(
+  user: User,
+  edit db: State,
+  edit tx: Tx,
+  seen: Seen<Version>,
+  asked_about: List<Text> = [],
+) {
+  claim if succeeds { was_asked(old db, tx.now, seen.value.id, asked_about) }
+
   command = access.command_to_decide(db, user, seen)
   db.commands.put(command.id, command.with_slots(none, notices.new_change(edit tx)))
+}
+
+// The question named every slot in which the saved command may have gone up.
+pub spec fn was_asked(db: State, now: Moment, id: Int, asked_about: [Text]) -> Bool {
+  db.commands.row(id) is some(saved)
+    and if db.book(now) returns book and maybe_sent.slots(book, saved) returns at_stake {
+      every slot in at_stake { asked_about.has(slot.id) }
+    }
 }
 
 // Saves the command with the chosen slots, in place of any that it had.

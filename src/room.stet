@@ -9,6 +9,7 @@ import ../share/planner
 import ../share/standing
 import ./access
 import ./notices
+import ./reservations
 import ./roles { Role }
 import ./room_search { Outcome }
 import ./state { State }
@@ -31,7 +32,19 @@ export query find_plan(user: User, db: State, now: Now, id: Int) -> Finding {
 // `shown` comes from the browser, so nothing rests on its being a plan that was found here. A
 // refusal undoes the moves, as any failure in a mutation does.
 // allow(mass-assignment): the plan's commands are only compared with the saved ones.
-export mutation apply(user: User, edit db: State, edit tx: Tx, shown: Plan) {
+export mutation apply(
+  user: User,
+  edit db: State,
+  edit tx: Tx,
+  shown: Plan,
+  asked_about: List<Text> = [],
+) {
+  claim if succeeds {
+    every move in shown.moves() {
+      reservations.was_asked(old db, tx.now, move.command.id, asked_about)
+    }
+  }
+
   claim if succeeds {
     every move in shown.moves() {
       db.commands.row(move.command.id) is some(now)

@@ -11,6 +11,7 @@ import ../share/book { Book }
 import ../share/command { Command, Request, Version }
 import ../share/down_since { Since }
 import ../share/examples { book_of, minute, waiting }
+import ../share/maybe_sent
 import ../share/notice { Change }
 import ../share/pair { Pair }
 import ../share/plan { Plan }
@@ -140,6 +141,16 @@ fn Run.someone(edit self) -> Text {
   if @rng.chance(0.5) { "ann" } else { "cora" }
 }
 
+// What the page would ask about. An old screen may leave a slot out, or name one needlessly.
+fn Run.some_question(edit self, command: Command) -> List<Text> {
+  pair = command.pair() else return []
+  if @rng.chance(0.6) {
+    return maybe_sent.slots(@book(), command).map(slot => slot.id)
+  }
+
+  @rng.sample([copy pair.main.id, copy pair.backup.id], @rng.below(3))
+}
+
 // The model can't guess a change's id, so it takes that from the saved row.
 fn Run.set_slots(edit self, id: Int, slots: Pair?, by_id: Str, room_for: Int? = none) {
   change_id = @db.commands.get(id)?.notice?.latest.id else ""
@@ -162,10 +173,19 @@ fn Run.reserve(edit self, at: Int) {
   command = copy @model.commands[at]
   (main, backup) = @some_slots(command)
   choice = Choice { main_id: main.id, backup_id: backup.id }
-  by_id = @someone()
+  (by_id, asked) = (@someone(), @some_question(command))
   if @attempt(
-    is_unsent(command) and @model.may_reserve(command, main, backup),
-    (db, tx) => reservations.reserve(fake_user("ann"), edit db, edit tx, seen(command), choice),
+    is_unsent(command)
+      and @model.may_reserve(command, main, backup)
+      and @model.was_asked(command, asked),
+    (db, tx) => reservations.reserve(
+      fake_user("ann"),
+      edit db,
+      edit tx,
+      seen(command),
+      choice,
+      asked_about: asked,
+    ),
     by_id: by_id,
   ) {
     @set_slots(command.id, Pair { main, backup }, by_id)
@@ -191,9 +211,16 @@ fn Run.edit_ticks(edit self, at: Int) {
 
 fn Run.release(edit self, at: Int) {
   (command, by_id) = (copy @model.commands[at], @someone())
+  asked = @some_question(command)
   if @attempt(
-    is_unsent(command),
-    (db, tx) => reservations.release(fake_user("ann"), edit db, edit tx, seen(command)),
+    is_unsent(command) and @model.was_asked(command, asked),
+    (db, tx) => reservations.release(
+      fake_user("ann"),
+      edit db,
+      edit tx,
+      seen(command),
+      asked_about: asked,
+    ),
     by_id: by_id,
   ) {
     @set_slots(command.id, none, by_id)
@@ -320,10 +347,10 @@ fn Run.find_plan(self, command: Command) -> Plan? {
 }
 
 fn Run.apply(edit self, shown: Plan) {
-  (before, by_id) = (@book(), @someone())
+  (before, by_id, asked) = (@book(), @someone(), @some_question(shown.for_room.command))
   if @attempt(
-    @model.may_apply(shown),
-    (db, tx) => room.apply(fake_user("ann"), edit db, edit tx, shown),
+    @model.may_apply(shown) and shown.moves().all(move => @model.was_asked(move.command, asked)),
+    (db, tx) => room.apply(fake_user("ann"), edit db, edit tx, shown, asked_about: asked),
     by_id: by_id,
   ) {
     for move in shown.moves() {
@@ -355,6 +382,7 @@ fn Run.expect_agreement(self, book: Book) {
     contact = @model.contact(command)
     expect standing.contact(book, command) == contact
     expect standing.of(book, command) == @model.standing(command)
+    expect @model.was_asked(command, maybe_sent.slots(book, command).map(slot => slot.id))
     (_, order) = advice.about(book, command).cut_text("Send it from ")
     expect order.map(it => it.cut('.').0) == contact.map(slot => book.describe(slot))
     if is_unsent(command) {

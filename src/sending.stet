@@ -3,8 +3,10 @@ import calls { Seen }
 import server/backend { Tx, User }
 import ../share/command { Command, Version }
 import ../share/downtime { Downtime }
+import ../share/maybe_sent
 import ../share/standing
 import ./access
+import ./roles { Role }
 import ./state { State }
 
 pub type Via = main | backup
@@ -32,6 +34,18 @@ export mutation mark_sent(
       and (old db).commands.row(seen.value.id)?.stage is some(:reserved(pair))
       and (old db).book(tx.now) returns book {
     standing.user_of(book, pair.backup.id)?.id == seen.value.id
+  }
+
+  // Wherever an operator can still record that it went up, taking the slot away needs a question.
+  claim if succeeds
+      and tx.role < Role.coordinator.rank()
+      and (old db).is_safe()
+      and (old db).stations_match_keys()
+      and (old db).commands.row(seen.value.id) is some(was)
+      and db.commands.row(seen.value.id)?.stage is some(:sent(used))
+      and (old db).book(tx.now) returns book
+      and maybe_sent.slots(book, was) returns at_stake {
+    at_stake.has(used)
   }
 
   command = access.command_to_decide(db, user, seen)
