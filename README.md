@@ -4,6 +4,8 @@ An antenna book for satellite collision avoidance teams. Coordinators enter grou
 
 If a command has no pair on offer, "Make room" on its page shows a plan that gives it one by moving up to three others. Whenever someone else changes a command's slots, by a plan or by hand, its operator gets a notice in the book, with the new slots and the old.
 
+Before a move, a release or a plan takes away a slot that has begun, the page asks whether the command went up there, and the server refuses the change unless it did ask.
+
 The book's Search finds a command by its number, satellite or operator, or by a word in its maneuver notes, and shows the line that has the word. A coordinator searches everyone's notes, and an operator only their own.
 
     ADMIN_EMAIL=you@example.com ADMIN_PASSWORD=choose-a-password stet run --watch
@@ -46,6 +48,10 @@ For reserving:
 - The pairs on offer are exactly those that the rules allow, in the order that NOTES.md gives. The server's one function for reserving by hand accepts just the pairs that those rules allow, and saves the pair that was asked for.
 - It never reserves a lost slot, nor a backup that another command needs.
 
+For a move by hand, a release and a plan:
+- Each is accepted only if the call names every slot in which the command may have gone up. Those include any slot in which its operator could still mark it as sent.
+- The server can't see a screen, so that the page asks about the slots that it names is only tested. So is that it asks about no others.
+
 For applying a plan, whatever the browser sends:
 - If it's accepted, each of its commands had the ticks, deadline and slots that the plan showed, and now has the plan's new slots. No other command's slots have changed, and nor has any satellite, deadline or tick.
 - An operator's plan has only their own commands.
@@ -83,7 +89,7 @@ For maneuver notes:
 
 ## What's only tested
 - Whole mornings, in which time passes, stations fail and recover, outages are reported late or given other times, and commands are entered, moved, edited, released, withdrawn and sent. src/runs.tests generates them, and compares every step with a slow model. Only tests show that:
-  - a valid edit, release, withdrawal, send or time for an outage is accepted;
+  - a valid move, edit, release, withdrawal, send or time for an outage is accepted;
   - no other command's move takes a backup that's under way;
   - a notice goes when its operator changes the slots or the command is sent.
 - The search for a plan. On crowded mornings, src/runs.tests compares it with a model that tries every way to move up to three commands. So only tests show when "Make room" is offered, that its plan is the best, that there's none when it says so, and that a plan which is still valid is accepted.

@@ -4,7 +4,7 @@ import server/scenarios { becomes_true, kill, start, wait }
 import ./commands { Details }
 import ./helpers {
   acknowledging, choice, details, in_the_way, move_by_hand, notices_shown, release, seen_version,
-  shared_backup, wait_until,
+  shared_backup, slot_id, wait_until,
 }
 import ./main { play }
 import ./sending
@@ -83,10 +83,15 @@ test "a notice goes when its operator changes the slots, or the command is sent 
     move_by_hand(cora, 1, "Kiruna 10:00", "Svalbard 13:00")
     wait_until(cora, "10:00")
     seen = seen_version(ann, 1)
-    moving = Server.reservations.reserve(seen, choice(ann, "Kiruna 11:30", "Svalbard 13:00"))
+    begun: List<Text> = [slot_id(ann, "Kiruna 10:00")]
+    moving = Server.reservations.reserve(
+      seen,
+      choice(ann, "Kiruna 11:30", "Svalbard 13:00"),
+      asked_about: begun,
+    )
     (client, call) = each(
       (ann, moving),
-      (ann, Server.reservations.release(seen)),
+      (ann, Server.reservations.release(seen, asked_about: begun)),
       (ann, Server.sending.mark_sent(seen, :main)),
       (cora, Server.sending.mark_sent(seen, :main)),
       (cora, Server.commands.withdraw(seen)),

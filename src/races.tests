@@ -6,8 +6,8 @@ import ../share/utc
 import ./account { signed_in }
 import ./board
 import ./helpers {
-  acknowledging, in_the_way, notices_shown, plan_for, add_station, booking, changing_since, enter,
-  mark_down, reserved_slots, seen_version, slot_hours, slot_id, standings, station_id,
+  acknowledging, in_the_way, notices_shown, plan_for, add_station, booking, changing_since, choice,
+  enter, mark_down, reserved_slots, seen_version, slot_hours, slot_id, standings, station_id,
 }
 import ./main { play }
 import ./outages
@@ -145,6 +145,24 @@ test "Got it never clears the notice of a change that's made at the same time" {
       expect statuses[0] is 200 | 400 and statuses[1] == 200
       had = if statuses[0] == 200 { "Troll 10:30" } else { "Kiruna 10:00" }
       expect notices_shown(ann)[0] == "#1 cora 09:00, had {had}, Svalbard 12:00"
+    })
+  })
+}
+
+test "a command that's marked as sent as it's being moved is sent or moved, and never both" {
+  play(() => {
+    admin = small_network()
+    _ = enter(admin, "Kiruna 09:02", "Inuvik 09:30")
+    wait(2m)
+    (seen, chosen) = (seen_version(admin, 1), choice(admin, "Awarua 09:15", "Inuvik 09:30"))
+    begun: List<Text> = [slot_id(admin, "Kiruna 09:02")]
+    both = [
+      Server.sending.mark_sent(seen, :main),
+      Server.reservations.reserve(seen, chosen, asked_about: begun),
+    ]
+    simulate(only: [], () => {
+      statuses = tasks.map_index(2, i => admin.post_call(both[i]).status())
+      expect (statuses, standings(admin)) is ([200, 403], [:sent]) | ([400, 200], [:covered])
     })
   })
 }

@@ -28,6 +28,7 @@ export mutation reserve(
   claim if succeeds { was_asked(old db, tx.now, seen.value.id, asked_about) }
 
   command = access.command_to_decide(db, user, seen)
+  check_was_asked(db.book(tx.now), command, asked_about)
   _ = reserve_for(edit db, notices.new_change(edit tx), command, choice)
 }
 
@@ -41,7 +42,17 @@ export mutation release(
   claim if succeeds { was_asked(old db, tx.now, seen.value.id, asked_about) }
 
   command = access.command_to_decide(db, user, seen)
+  check_was_asked(db.book(tx.now), command, asked_about)
   db.commands.put(command.id, command.with_slots(none, notices.new_change(edit tx)))
+}
+
+pub fn check_was_asked(book: Book, command: Command, asked_about: [Text]) {
+  begun = maybe_sent.slots(book, command)
+  if begun.any(slot => not asked_about.has(slot.id)) {
+    fail calls.invalid(
+      "Nothing was changed. {maybe_sent.warning(book, command, begun)} Otherwise, try again."
+    )
+  }
 }
 
 // The question named every slot in which the saved command may have gone up.

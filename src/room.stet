@@ -55,10 +55,16 @@ export mutation apply(
     }
   }
 
-  save(edit db, user, notices.new_change(edit tx, room_for: shown.for_room.command.id), shown)
+  save(
+    edit db,
+    user,
+    notices.new_change(edit tx, room_for: shown.for_room.command.id),
+    shown,
+    asked_about,
+  )
 }
 
-fn save(edit db: State, user: User, change: Change, shown: Plan) {
+fn save(edit db: State, user: User, change: Change, shown: Plan, asked_about: [Text]) {
   claim identical(db.stations, (old db).stations) and identical(db.slots, (old db).slots)
   claim if succeeds {
     has_just_these_moves(old db, db, user, change, shown.moves())
@@ -78,6 +84,12 @@ fn save(edit db: State, user: User, change: Change, shown: Plan) {
       (old db).commands.row(move.command.id) is some(was)
         and plan.may_be_moved(before, was)
         and plan.leaves_time(before, move.to.main)
+    }
+  }
+
+  claim if succeeds {
+    every move in shown.moves() {
+      reservations.was_asked(old db, change.at, move.command.id, asked_about)
     }
   }
 
@@ -109,11 +121,20 @@ fn save(edit db: State, user: User, change: Change, shown: Plan) {
 
   before = db.book(change.at)
   moved = moved_commands(db, before, user, change, shown.moves())
-  check_is_not_covered(db, before, shown.for_room.command.id)
+  needy = access.command(db, shown.for_room.command.id)
+  check_is_not_covered(before, needy)
   check_may_be_moved(db, before, shown.others)
   put_all(edit db, moved)
   after = db.book(change.at)
   check_reservations(after, moved)
+
+  // The others' slots are all still to come.
+  reservations.check_was_asked(before, needy, asked_about)
+  prove every move in shown.others {
+    reservations.was_asked(old db, change.at, move.command.id, asked_about)
+  }
+
+  prove reservations.was_asked(old db, change.at, shown.for_room.command.id, asked_about)
 
   prove if (old db).is_safe() {
     every command in moved { planner.is_unsent(after, command) }
@@ -197,8 +218,7 @@ fn difference(saved: Command, shown: Command) -> Str? {
   "had its ticks changed"
 }
 
-fn check_is_not_covered(db: State, book: Book, id: Int) {
-  saved = access.command(db, id)
+fn check_is_not_covered(book: Book, saved: Command) {
   if standing.of(book, saved) is :covered {
     fail refusal("{saved.title()} is Covered now, so it no longer needs room.")
   }

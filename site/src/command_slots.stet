@@ -4,6 +4,7 @@ import widgets/dialog
 import ../../share/advice
 import ../../share/book { Book }
 import ../../share/command { Command }
+import ../../share/maybe_sent
 import ../../share/pair { Pair }
 import ../../share/plan
 import ../../share/planner
@@ -12,6 +13,7 @@ import ../../share/standing
 import ../../src/reservations { Choice }
 import ../../src/room { Finding }
 import ../../src/sending { Via }
+import ./move_question
 import ./parts { PairCards }
 import ./plan_dialog { PlanDialog }
 import ./proposal { Proposal }
@@ -77,14 +79,16 @@ view Decisions(book: Book, command: Command, pair: Pair, is_coordinator: Bool) {
   action release() {
     skip if running
 
-    detail = "{command.title()} will have no contact until new ones are reserved."
+    begun = maybe_sent.slots(book, command)
+    warning = if begun.is_empty() { "" } else { "{maybe_sent.warning(book, command, begun)} " }
+    detail = "{warning}{command.title()} will have no contact until new ones are reserved."
     if await dialog.confirm(
       "Release both slots?",
       detail,
       accept: "Release",
       is_destructive: true,
     ) {
-      await Server.reservations.release(@decision.seen)
+      await Server.reservations.release(@decision.seen, asked_about: begun.map(slot => slot.id))
     }
   }
 
@@ -130,7 +134,12 @@ view NewSlots(book: Book, command: Command, on.reserve, on.find: Finding) {
   action reserve(pair: Pair) {
     skip if running
 
-    await Server.reservations.reserve(@decision.seen, proposal.choice_of(pair))
+    asked_about = (await move_question.ask(book, command)) else return
+    await Server.reservations.reserve(
+      @decision.seen,
+      proposal.choice_of(pair),
+      asked_about: asked_about,
+    )
     await on.reserve()
   }
 

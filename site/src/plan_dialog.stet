@@ -8,12 +8,17 @@ import ../../share/command { Command }
 import ../../share/pair { Pair }
 import ../../share/plan { Plan }
 import ../../src/room { Finding }
+import ./move_question
 
 pub view PlanDialog(book: Book, command: Command, finding: Finding, on.close) {
   <dialog.Dialog aria-label="A plan to make room" class="plan" on.close={on.close()}>
     <form
       on.submit={
-        if finding.outcome is :found(shown) { await Server.room.apply(shown) }
+        if finding.outcome is :found(shown) {
+          asked_about = (await move_question.ask(book, command)) else return
+          await Server.room.apply(shown, asked_about: asked_about)
+        }
+
         on.close()
       }
     >
