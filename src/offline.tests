@@ -1,7 +1,8 @@
 // A screen that has lost the server.
+import test_server
 import test_tabs { BrowserTab, css }
-import server/scenarios { becomes_true, wait }
-import ./helpers { mark_down, shared_backup, wait_until }
+import server/scenarios { becomes_true, kill, move_clock, start, wait }
+import ./helpers { mark_down, move_by_hand, shared_backup, station_id, wait_until }
 import ./main { play }
 
 with scenarios, test_tabs
@@ -34,5 +35,92 @@ test "an offline screen says since when it may be out of date, until it has caug
     tab.set_network(:ok)
     expect becomes_true(20s, () => warnings(tab).is_empty())
     expect tab.screen().contains("On backup")
+  })
+}
+
+type Loss = offline | server_stopped | every_call_lost | while_hidden
+
+test "every screen warns within a minute, however and whenever it loses the server" {
+  set_time_limit(3m)
+  (loss, seconds) = (each(Loss.all), each(1, 14, 47))
+  play(() => {
+    (cora, ann, _) = shared_backup()
+    addresses: List<Text> = [
+      "/",
+      "/stations",
+      "/stations/{station_id(cora, "Kiruna")}",
+      "/commands/1",
+      "/commands/1/edit",
+      "/new",
+    ]
+    tabs = addresses.map(address => ann.open_tab(address))
+    wait(1m + 1s * (seconds + 2))
+    expect tabs.all(tab => warnings(tab).is_empty())
+
+    if loss is :while_hidden {
+      for tab in tabs { tab.hide() }
+    }
+
+    match loss {
+      :offline | :while_hidden => tabs[0].set_network(:offline)
+      :every_call_lost =>
+        tabs[0].set_network(:lost_request(test_server.every_time), only: "/_calls/")
+      :server_stopped => kill()
+    }
+
+    wait(1m)
+    for tab in tabs {
+      tab.show()
+      dismiss_all(tab)
+      expect warnings(tab) == [warning_since("09:01")]
+    }
+
+    if loss is :server_stopped { start([]) } else { tabs[0].set_network(:ok) }
+    expect becomes_true(30s, () => tabs.all(tab => warnings(tab).is_empty()))
+  })
+}
+
+test "wherever someone goes while they're offline, the book has its warning and its latest news" {
+  set_time_limit(3m)
+  moves = [
+    each("Book", "Stations", "#1 TERN", "back"),
+    each("Book", "Go to the book", "back"),
+    each("Book", "back"),
+  ]
+  play(() => {
+    (cora, ann, _) = shared_backup()
+    tab = ann.open_tab("/commands/1")
+    tab.click("Book")
+    move_by_hand(cora, 1, "Kiruna 11:30", "Svalbard 13:00")
+    wait(130s)
+    tab.set_network(:offline)
+    wait(1m)
+    for move in moves {
+      if move == "back" {
+        if tab.address() != "/commands/1" or tab.is_visible("Go to the book") { tab.back() }
+      } else if tab.count(css("a", text: move)) == 1 {
+        tab.click(css("a", text: move))
+      }
+
+      for _ in 0..5 {
+        expect tab.count(css(".shell")) == 0 or warnings(tab) == [warning_since("09:02")]
+        expect not tab.screen().contains("Send it from Kiruna A1 at Mon 1 Mar 10:00")
+        wait(1s)
+      }
+    }
+  })
+}
+
+test "a screen that's in touch never warns, even if the server's clock is changed" {
+  set_time_limit(2m)
+  play(() => {
+    tab = shared_backup().1.open_tab("/commands/1")
+    for change in [0m, 3h, -3h] {
+      move_clock(change)
+      for _ in 0..130 {
+        wait(1s)
+        expect warnings(tab).is_empty()
+      }
+    }
   })
 }
