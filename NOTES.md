@@ -31,9 +31,12 @@ None.
 20. Only a coordinator can mark a command as sent in a slot whose station has been down throughout, whether that's its main slot or its backup.
 21. A command's maneuver notes are seen and searched only by its operator and the coordinators, so an operator never finds another's command by its notes. Only coordinators see email addresses.
 
+### Screens
+22. A screen that has lost the server for a minute never shows where to send without a warning.
+
 ### Searching
-22. A command that Search finds by its number, satellite or operator is found whatever its notes say.
-23. Searching changes nothing in the book.
+23. A command that Search finds by its number, satellite or operator is found whatever its notes say.
+24. Searching changes nothing in the book.
 
 ## Other rules
 - Every time is in UTC, in whole minutes.
@@ -66,6 +69,11 @@ None.
 - A station is removed only if it has no slots to come, and no command holds or was sent in one of its slots.
 - Slots and sent commands leave the first screen a day after the slot began. An unsent command stays until it's withdrawn or marked as sent, and so does a command that was sent in its backup.
 - The sample network only goes in a book with no stations, and its commands belong to whoever loads it.
+
+### A screen that has lost the server
+- After 40 seconds with no word from the server, every signed-in screen says that it may be out of date, and since when. That's the minute of the last book that it had, in UTC by the server's clock.
+- The warning stays in sight as the screen scrolls, and an open dialog repeats it. It can't be dismissed, and goes once the screen has caught up. Meanwhile the screen shows what it last knew.
+- A hidden tab doesn't follow the book, so it may have the warning for a moment when it's shown again.
 
 ### Plans
 - "Make room" is offered for a command that Needs slots, is Stranded, is On backup or has No backup, when no pair is on offer for it. Only its operator and the coordinators can ask. Asking saves nothing.

@@ -4,7 +4,7 @@ An antenna book for satellite collision avoidance teams. Coordinators enter grou
 
 If a command has no pair on offer, "Make room" on its page shows a plan that gives it one by moving up to three others. Whenever someone else changes a command's slots, by a plan or by hand, its operator gets a notice in the book, with the new slots and the old.
 
-Before a move, a release or a plan takes away a slot that has begun, the page asks whether the command went up there, and the server refuses the change unless it did ask.
+Before a move, a release or a plan takes away a slot that has begun, the page asks whether the command went up there, and the server refuses the change unless it did ask. A screen that loses the server says within a minute that it may be out of date, and since when.
 
 The book's Search finds a command by its number, satellite or operator, or by a word in its maneuver notes, and shows the line that has the word. A coordinator searches everyone's notes, and an operator only their own.
 
@@ -72,7 +72,7 @@ For maneuver notes:
 
 ### Where the proofs stop
 - They start from a command's saved deadline and ticks. That those are what the operator entered is only tested.
-- They end at the book, the badge and the sentence. Nothing is proved about how the page draws those, how a slot's place and time are put in words, or whether a screen is up to date. A command's screen fetches the command and the book separately.
+- They end at the book, the badge and the sentence. Nothing is proved about how the page draws those, how a slot's place and time are put in words, or whether a screen is up to date.
 - They take the server's clock as right. If it's set back, a slot that had begun is on offer again unless a command was sent in it.
 - That a slot which has carried a command isn't used again also rests on a slot never changing, which is checked and not proved.
 - They trust Stet's accounts and its store, which has to save nothing of a refused call. They say nothing of how long a reply takes.
@@ -97,6 +97,7 @@ For maneuver notes:
 - Search: that it still finds a command by its number, satellite or operator, finds the notes that the person may read, and follows an edit. It runs in the page, and its one call is a query, which can't save anything. test/long_notes.py fetches 500 of the longest notes from the built server.
 - That only invited people get in, who may invite or give roles, and that no reply gives away an email address.
 - Old screens, lost replies, restarts, a clock that's put right, and races. Each race is tried in only 4 to 13 orders, unless you add `--for`.
+- The warning on a screen that has lost the server. src/offline.tests loses it in four ways, but can't put a device to sleep. The warning needs the page's script, so a first screen whose script never arrives doesn't get it.
 - Everything that the page shows, including what it says will change, and the warning that a station was down.
 
 To check it all, run `stet prove --thorough` and `stet test --thorough --scripts`. That needs Python 3.9 or later. Run `stet accept` after changing a saved type.

@@ -43,3 +43,7 @@ dialog.plan:has(table) { width: 54rem }
 
 /* The look narrows these for reading, but here they line up with the cards and grids around them. */
 .alert, form.with-aside, form.full-width { max-width: none }
+
+/* This has to be seen wherever the screen is scrolled to, and a dialog may cover it. */
+.out-of-date { position: sticky; top: 3.25rem; z-index: 5; margin: 0; justify-content: center; border-radius: 0; font-weight: 600; background: color-mix(in srgb, var(--in-use) 15%, var(--card)) }
+body:has(.out-of-date) dialog::before { content: "This may be out of date."; display: block; margin-bottom: 0.75rem; font-weight: 600; color: var(--in-use) }

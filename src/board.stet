@@ -1,4 +1,4 @@
-// The one query that most screens draw from.
+// The query that most screens draw from, and the one by which they know that it's current.
 import server/backend { Now, User }
 import ../share/book { Book }
 import ../share/standing
@@ -47,3 +47,6 @@ export query current(_user: User, db: State, now: Now) -> Book {
 
   db.book(utc.round_down(now, 1m))
 }
+
+// This changes four times a minute, so a page that hears nothing knows that it has lost the server.
+export query heartbeat(_user: User, now: Now) -> Moment { utc.round_down(now, 15s) }

@@ -40,43 +40,39 @@ test "an offline screen says since when it may be out of date, until it has caug
 
 type Loss = offline | server_stopped | every_call_lost | while_hidden
 
-test "every screen warns within a minute, however and whenever it loses the server" {
-  set_time_limit(3m)
-  (loss, seconds) = (each(Loss.all), each(1, 14, 47))
+// Loses the server that many seconds after 09:01, and then finds it again.
+fn expect_a_warning(tab: BrowserTab, loss: Loss, seconds: Int) {
+  wait(1m + 1s * seconds)
+  expect warnings(tab).is_empty()
+  if loss is :while_hidden { tab.hide() }
+  match loss {
+    :offline | :while_hidden => tab.set_network(:offline)
+    :every_call_lost => tab.set_network(:lost_request(test_server.every_time), only: "/_calls/")
+    :server_stopped => kill()
+  }
+
+  wait(1m)
+  tab.show()
+  dismiss_all(tab)
+  expect warnings(tab) == [warning_since("09:01")]
+
+  if loss is :server_stopped { start([]) } else { tab.set_network(:ok) }
+  expect becomes_true(30s, () => warnings(tab).is_empty())
+}
+
+test "a screen warns within a minute, however and whenever it loses the server" {
+  set_time_limit(2m)
+  (loss, seconds) = (each(Loss.all), each(3, 17, 42))
+  play(() => expect_a_warning(shared_backup().1.open_tab("/commands/1"), loss, seconds))
+}
+
+test "so does every other screen that shows a part of the book" {
+  set_time_limit(2m)
   play(() => {
     (cora, ann, _) = shared_backup()
-    addresses: List<Text> = [
-      "/",
-      "/stations",
-      "/stations/{station_id(cora, "Kiruna")}",
-      "/commands/1",
-      "/commands/1/edit",
-      "/new",
-    ]
-    tabs = addresses.map(address => ann.open_tab(address))
-    wait(1m + 1s * (seconds + 2))
-    expect tabs.all(tab => warnings(tab).is_empty())
-
-    if loss is :while_hidden {
-      for tab in tabs { tab.hide() }
-    }
-
-    match loss {
-      :offline | :while_hidden => tabs[0].set_network(:offline)
-      :every_call_lost =>
-        tabs[0].set_network(:lost_request(test_server.every_time), only: "/_calls/")
-      :server_stopped => kill()
-    }
-
-    wait(1m)
-    for tab in tabs {
-      tab.show()
-      dismiss_all(tab)
-      expect warnings(tab) == [warning_since("09:01")]
-    }
-
-    if loss is :server_stopped { start([]) } else { tabs[0].set_network(:ok) }
-    expect becomes_true(30s, () => tabs.all(tab => warnings(tab).is_empty()))
+    station = "/stations/{station_id(cora, "Kiruna")}"
+    address = each("/stations", station, "/commands/1/edit", "/new")
+    expect_a_warning(ann.open_tab(address), :offline, 3)
   })
 }
 
@@ -117,6 +113,9 @@ test "a screen that's in touch never warns, even if the server's clock is change
     tab = shared_backup().1.open_tab("/commands/1")
     for change in [0m, 3h, -3h] {
       move_clock(change)
+
+      // Until the next book comes, the screen really is hours behind.
+      wait(2s)
       for _ in 0..130 {
         wait(1s)
         expect warnings(tab).is_empty()

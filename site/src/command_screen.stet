@@ -18,7 +18,9 @@ view CommandScreen(id: Int) at "/commands/{id}" in Shell {
   live me = await Server.account.me()
   live book = await Server.board.current()
   live file = await Server.commands.one(id)
-  live command = @file.command
+
+  // After Back with no server, the file may be older than the book.
+  live command = @book.commands.first_where(it => it.id == id) else @file.command
 
   <title>{@command.title()}</title>
   <main class="flow">

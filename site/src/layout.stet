@@ -6,6 +6,7 @@ import widgets/dialog
 import widgets/toasts
 import widgets/tooltips
 import ../../src/account
+import ./out_of_date { OutOfDate }
 import ./sign_in { SignInAgain }
 
 // Goes around every screen, including the sign-in form.
@@ -68,6 +69,7 @@ pub view Shell(children: view()) in Layout {
         <button class="ghost small" on.click={Server.sign_out("/")}>"Sign out"</button>
       </div>
     </header>
+    <OutOfDate/>
     children()
   </div>
 }

@@ -10,7 +10,7 @@ pub fn ask(book: Book, command: Command) -> List<Text>? {
   if begun.is_empty() { return [] }
   is_accepted = await dialog.confirm(
     "Move {command.title()}, which may have gone up?",
-    "{maybe_sent.warning(book, command, begun)} Otherwise it could be sent twice.",
+    "{maybe_sent.warning(book, command, begun)} Moving it could have it sent twice.",
     accept: "Move it anyway",
     is_destructive: true,
   )
