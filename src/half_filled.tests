@@ -1,0 +1,133 @@
+// A command's form comes back as it was left.
+import test_tabs { BrowserTab, css, role }
+import time
+import server/scenarios { TestClient, wait }
+import ./account { joined }
+import ./helpers { monday, network, reserved_slots, station_id, ten_minutes_from, wait_until }
+import ./main { play }
+import ./slots { Series }
+
+with scenarios, test_tabs
+
+// The usual network, where Troll also has Tuesday 11:00. Returns Cora and Ann.
+fn two_days() -> (TestClient, TestClient) {
+  cora = network()
+  tuesday = Series { ..ten_minutes_from("11:00"), date: time.Date { ..monday, day: 2 } }
+  cora.send(Server.slots.add(station_id(cora, "Troll"), tuesday))
+  (cora, joined("ann"))
+}
+
+// A slot is named as in "Kiruna Mon 1 Mar 10:00".
+fn tick(tab: BrowserTab, slot: Str) {
+  (station, when) = slot.cut(' ')
+  tab.click(role(:checkbox, "{station} A1 at {when else ""}"))
+}
+
+fn petrel(operator: TestClient, date: Str, ticks: [Str]) -> BrowserTab {
+  tab = operator.open_tab("/new")
+  tab.type("Satellite", "PETREL")
+  tab.type("Deadline date (UTC)", date)
+  tab.type("Deadline time (UTC)", "18:00")
+  tab.type("Maneuver notes", "CDM-4471")
+  for slot in ticks { tick(tab, slot) }
+  tab
+}
+
+fn typed(tab: BrowserTab) -> List<Text> {
+  ["Satellite", "Deadline date (UTC)", "Deadline time (UTC)", "Maneuver notes"].map(
+    it => tab.value(it)
+  )
+}
+
+fn ticked(tab: BrowserTab) -> List<Text> { tab.texts(css(".tick:has(input:checked) b")) }
+
+fn proposed(tab: BrowserTab) -> List<Text> {
+  tab.texts(css(".proposal .hours")).map(it => Text(it.first_bytes(5)))
+}
+
+fn expect_blank(tab: BrowserTab) {
+  expect typed(tab) == ["", "2027-03-01", "", ""] and ticked(tab).is_empty()
+  expect not tab.screen().contains("PETREL") and not tab.screen().contains("CDM-4471")
+}
+
+type Return = reload | back
+
+fn leave_and_return(tab: BrowserTab, way: Return, away: Duration = 1s) {
+  if way is :back { tab.click("Stations") }
+  wait(away)
+  if way is :back { tab.back() } else { tab.reload() }
+  wait(1s)
+}
+
+test "a new command comes back with a tick that's over 12 hours away" {
+  play(() => {
+    tab = petrel(two_days().1, "2027-03-02", ["Kiruna Mon 1 Mar 10:00", "Troll Tue 2 Mar 11:00"])
+    leave_and_return(tab, each(Return.all))
+    expect typed(tab) == ["PETREL", "2027-03-02", "18:00", "CDM-4471"]
+    expect ticked(tab) == ["10:00–10:10", "11:00–11:10"] and proposed(tab) == ["10:00", "11:00"]
+  })
+}
+
+fn with_a_picked_pair(operator: TestClient) -> BrowserTab {
+  tab = petrel(operator, "2027-03-01", [
+    "Kiruna Mon 1 Mar 10:00",
+    "Svalbard Mon 1 Mar 12:00",
+    "Svalbard Mon 1 Mar 13:00",
+  ])
+  tab.click("Choose from 2 possible pairs")
+  tab.type("Backup", "Svalbard A1 at Mon 1 Mar 13:00")
+  tab
+}
+
+test "a new command comes back with its picked pair, and once it's saved the next form is blank" {
+  play(() => {
+    (_, ann) = two_days()
+    tab = with_a_picked_pair(ann)
+    leave_and_return(tab, each(Return.all))
+    expect typed(tab) == ["PETREL", "2027-03-01", "18:00", "CDM-4471"]
+    expect ticked(tab).size == 3 and proposed(tab) == ["10:00", "13:00"]
+
+    tab.click("Reserve both slots")
+    expect tab.address() == "/commands/1"
+      and reserved_slots(ann) == ["#1 Kiruna 10:00, Svalbard 13:00"]
+    if each(true, false) {
+      tab.back()
+    } else {
+      tab.click("Book")
+      tab.click("New command")
+    }
+
+    expect_blank(tab)
+    tab.reload()
+    expect_blank(tab)
+  })
+}
+
+test "a new command comes back after one of its ticked slots has begun" {
+  play(() => {
+    (_, ann) = two_days()
+    wait_until(ann, "09:58")
+    tab = petrel(ann, "2027-03-01", [
+      "Kiruna Mon 1 Mar 10:00",
+      "Troll Mon 1 Mar 10:30",
+      "Svalbard Mon 1 Mar 13:00",
+    ])
+    leave_and_return(tab, each(Return.all), away: 3m)
+    expect typed(tab) == ["PETREL", "2027-03-01", "18:00", "CDM-4471"]
+    expect ticked(tab).size == 3 and proposed(tab) == ["10:30", "13:00"]
+  })
+}
+
+test "nobody else who signs in on that browser sees a half-filled command" {
+  play(() => {
+    (_, ann) = two_days()
+    _ = joined("bo")
+    tab = with_a_picked_pair(ann)
+    tab.click("Sign out")
+    tab.type("Email", "bo@example.com")
+    tab.type("Password", "a-password")
+    tab.click("Sign in")
+    tab.click("New command")
+    expect_blank(tab)
+  })
+}
