@@ -1,9 +1,12 @@
 // A command's form comes back as it was left.
+import random { Rng }
 import test_tabs { BrowserTab, css, role }
 import time
 import server/scenarios { TestClient, wait }
 import ./account { joined }
-import ./helpers { monday, network, reserved_slots, station_id, ten_minutes_from, wait_until }
+import ./helpers {
+  enter_holding, monday, network, reserved_slots, station_id, ten_minutes_from, wait_until,
+}
 import ./main { play }
 import ./slots { Series }
 
@@ -18,9 +21,9 @@ fn two_days() -> (TestClient, TestClient) {
 }
 
 // A slot is named as in "Kiruna Mon 1 Mar 10:00".
-fn tick(tab: BrowserTab, slot: Str) {
+fn box_for(slot: Str) -> Text {
   (station, when) = slot.cut(' ')
-  tab.click(role(:checkbox, "{station} A1 at {when else ""}"))
+  role(:checkbox, "{station} A1 at {when else ""}")
 }
 
 fn petrel(operator: TestClient, date: Str, ticks: [Str]) -> BrowserTab {
@@ -29,7 +32,7 @@ fn petrel(operator: TestClient, date: Str, ticks: [Str]) -> BrowserTab {
   tab.type("Deadline date (UTC)", date)
   tab.type("Deadline time (UTC)", "18:00")
   tab.type("Maneuver notes", "CDM-4471")
-  for slot in ticks { tick(tab, slot) }
+  for slot in ticks { tab.click(box_for(slot)) }
   tab
 }
 
@@ -129,5 +132,48 @@ test "nobody else who signs in on that browser sees a half-filled command" {
     tab.click("Sign in")
     tab.click("New command")
     expect_blank(tab)
+  })
+}
+
+const boxes: [Str] = [
+  "Kiruna Mon 1 Mar 10:00", "Troll Mon 1 Mar 10:30", "Svalbard Mon 1 Mar 12:00",
+  "Svalbard Mon 1 Mar 13:00", "Troll Mon 1 Mar 14:00", "Troll Tue 2 Mar 11:00",
+]
+
+fn fill_in_something(tab: BrowserTab, edit rng: Rng) {
+  match rng.below(9) {
+    0 => tab.type("Satellite", ["PETREL", "SKUA", ""][rng.below(3)])
+    1 => tab.type("Deadline date (UTC)", ["2027-03-01", "2027-03-02"][rng.below(2)])
+    2 => tab.type("Deadline time (UTC)", ["18:00", "13:30", "18:"][rng.below(3)])
+    3 => tab.type("Maneuver notes", "CDM-{rng.below(9_999)}")
+    4 | 5 if tab.count(css(".proposal summary")) == 1 => {
+      if tab.count(css(".proposal details[open]")) == 0 { tab.click(css(".proposal summary")) }
+      backups = tab.texts(css(".alternatives label:last-child option"))
+      tab.type(css(".alternatives label:last-child select"), backups[rng.below(backups.size)])
+    }
+    else => {
+      box = box_for(boxes[rng.below(boxes.size)])
+      if tab.count(box) == 1 { tab.click(box) }
+    }
+  }
+}
+
+test "whatever is filled in, a command's form comes back just as it was" (seed: u32) {
+  set_time_limit(2m)
+  address = each("/new", "/commands/1/edit")
+  play(() => {
+    (_, ann) = two_days()
+    enter_holding(ann, "Awarua 11:00", "Kiruna 12:30")
+    wait_until(ann, "09:57")
+    var rng = random.new(seed)
+    tab = ann.open_tab(address)
+    tab.type("Deadline time (UTC)", "18:30")
+    for _ in 0..3 {
+      for _ in 0..8 { fill_in_something(tab, edit rng) }
+      wait(1m)
+      left = (typed(tab), ticked(tab), proposed(tab))
+      leave_and_return(tab, Return.all[rng.below(2)])
+      expect (typed(tab), ticked(tab), proposed(tab)) == left
+    }
   })
 }
