@@ -33,10 +33,11 @@ None.
 
 ### Screens
 22. A screen that has lost the server for a minute never shows where to send without a warning.
+23. Nobody else who signs in on a browser sees a half-filled command.
 
 ### Searching
-23. A command that Search finds by its number, satellite or operator is found whatever its notes say.
-24. Searching changes nothing in the book.
+24. A command that Search finds by its number, satellite or operator is found whatever its notes say.
+25. Searching changes nothing in the book.
 
 ## Other rules
 - Every time is in UTC, in whole minutes.
@@ -74,6 +75,11 @@ None.
 - After 40 seconds with no word from the server, every signed-in screen says that it may be out of date, and since when. That's the minute of the last book that it had, in UTC by the server's clock.
 - The warning stays in sight as the screen scrolls, and an open dialog repeats it. It can't be dismissed, and goes once the screen has caught up. Meanwhile the screen shows what it last knew.
 - A hidden tab doesn't follow the book, so it may have the warning for a moment when it's shown again.
+
+### A half-filled command
+- "New command" and "Edit" come back as they were left, after a reload or a look at another screen, with the picked pair if that's still on offer.
+- The browser keeps the form until it's saved, cancelled or discarded, or its owner signs out or someone else signs in. Once a command is saved, the next form is blank.
+- In another tab, or if the date in UTC has changed meanwhile, a new command's form shows what was typed, and "Continue here" fills it in.
 
 ### Plans
 - "Make room" is offered for a command that Needs slots, is Stranded, is On backup or has No backup, when no pair is on offer for it. Only its operator and the coordinators can ask. Asking saves nothing.

@@ -98,6 +98,7 @@ For maneuver notes:
 - That only invited people get in, who may invite or give roles, and that no reply gives away an email address.
 - Old screens, lost replies, restarts, a clock that's put right, and races. Each race is tried in only 4 to 13 orders, unless you add `--for`.
 - The warning on a screen that has lost the server. src/offline.tests loses it in four ways, but can't put a device to sleep. The warning needs the page's script, so a first screen whose script never arrives doesn't get it.
+- That a half-filled command comes back whole, and that the next person at the browser doesn't see it.
 - Everything that the page shows, including what it says will change, and the warning that a station was down.
 
 To check it all, run `stet prove --thorough` and `stet test --thorough --scripts`. That needs Python 3.9 or later. Run `stet accept` after changing a saved type.
@@ -108,7 +109,7 @@ NOTES.md has the rules and the open questions.
 - src/ is the server. state.stet and rules.stet say what's saved and how it may change, and access.stet says who may do what. room_search.stet finds a plan, and room.stet applies it. promises.stet and privacy.stet are only for the proofs.
 - site/ is the page, which starts in site/src/app.stet.
 
-The page uses Stet's look, data_table, dialog, menus, toasts, tooltips and icons. It leaves out these parts:
+The page uses Stet's look, data_table, dialog, menus, toasts, tooltips, drafts and icons. It leaves out these parts:
 - zoomable, which would scale the timeline's labels along with its hours.
 - combobox's MultiSelect, since an operator has to see all the slots at once, and who holds each.
 - relative_time, which goes by the device's clock and zone. The book goes by the server's clock, in UTC.

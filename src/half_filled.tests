@@ -1,9 +1,9 @@
 // A command's form comes back as it was left.
 import random { Rng }
-import test_tabs { BrowserTab, css, role }
+import test_tabs { BrowserTab, TabStorageArea, css, role }
 import time
-import server/scenarios { TestClient, wait }
-import ./account { joined }
+import server/scenarios { TestClient, becomes_true, wait }
+import ./account { joined, sign_in_by_form }
 import ./helpers {
   enter_holding, monday, network, reserved_slots, station_id, ten_minutes_from, wait_until,
 }
@@ -36,9 +36,10 @@ fn petrel(operator: TestClient, date: Str, ticks: [Str]) -> BrowserTab {
   tab
 }
 
+// A saved time is shown with its seconds.
 fn typed(tab: BrowserTab) -> List<Text> {
   ["Satellite", "Deadline date (UTC)", "Deadline time (UTC)", "Maneuver notes"].map(
-    it => tab.value(it)
+    it => tab.value(it).replace(":00:00", ":00")
   )
 }
 
@@ -126,12 +127,57 @@ test "nobody else who signs in on that browser sees a half-filled command" {
     (_, ann) = two_days()
     _ = joined("bo")
     tab = with_a_picked_pair(ann)
-    tab.click("Sign out")
-    tab.type("Email", "bo@example.com")
-    tab.type("Password", "a-password")
-    tab.click("Sign in")
-    tab.click("New command")
+    if each(true, false) {
+      tab.click("Sign out")
+    } else {
+      expect ann.post("/_calls/sign_out", "").status() == 204
+      expect becomes_true(1m, () => tab.is_visible("Your session has ended."))
+    }
+
+    sign_in_by_form(tab, "bo", "a-password")
+    tab.visit("/new")
     expect_blank(tab)
+    for area in TabStorageArea.all {
+      expect tab.stored_keys(area).all(key => tab.stored(area, key)?.contains("CDM-4471") != true)
+    }
+  })
+}
+
+test "after midnight, a half-filled command is offered, and comes back with its own date" {
+  play(() => {
+    (_, ann) = two_days()
+    wait_until(ann, "23:58")
+    tab = petrel(ann, "2027-03-01", [])
+    leave_and_return(tab, each(Return.all), away: 3m)
+    tab.click("Continue here")
+    expect typed(tab) == ["PETREL", "2027-03-01", "18:00", "CDM-4471"]
+  })
+}
+
+test "a new command whose reply was lost isn't put back in the form, to be entered twice" {
+  play(() => {
+    (_, ann) = two_days()
+    tab = with_a_picked_pair(ann)
+    tab.set_network(:late_reply(5s))
+    tab.click("Reserve both slots")
+    leave_and_return(tab, :reload, away: 0s)
+    expect becomes_true(15s, () => tab.is_visible("It was saved"))
+    expect tab.value("Satellite") == "" and reserved_slots(ann).size == 1
+  })
+}
+
+test "an edit that's saved or cancelled doesn't come back as unsaved" {
+  (button, notes) = each(("Save", "Burn early"), ("Cancel", ""))
+  play(() => {
+    (_, ann) = two_days()
+    enter_holding(ann, "Kiruna 10:00", "Svalbard 12:00")
+    tab = ann.open_tab("/commands/1/edit")
+    tab.type("Maneuver notes", "Burn early")
+    tab.reload()
+    expect tab.is_visible("Discard")
+    tab.click(button)
+    tab.click("Edit")
+    expect tab.value("Maneuver notes") == notes and not tab.is_visible("Discard")
   })
 }
 

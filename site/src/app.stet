@@ -13,8 +13,8 @@ import ./sign_in { SignInForm }
 import ./station_screen
 import ./stations_screen
 
-// The page's settings, which an ordinary app leaves as they are.
-const config = site.Config {}
+// A half-filled command has private notes, and the next person may use the same browser.
+const config = site.Config { erase_unsent_at_sign_out: true }
 
 // This takes a screen's place if there's no such address, or if a query that the screen awaits is
 // refused.

@@ -1,4 +1,5 @@
 // The screens for entering a command and for editing one.
+import drafts
 import editing { Draft }
 import router
 import time
@@ -14,13 +15,19 @@ import ./layout { Field, Shell }
 import ./proposal { Proposal }
 import ./slot_ticks { SlotTicks }
 
+// The picked pair is in the draft so that it's kept with the rest.
+data NewCommand { details: Details, picked: Choice? = none }
+
 view NewCommandScreen() at "/new" in Shell {
   live book = await Server.board.current()
-  var draft = Draft<Details>.blank().preset((edit new) => new.date.set(time.date(@book.now)))
-  var picked: Choice? = none
-  live command = unsaved_command(@draft)
+  var draft =
+    Draft<NewCommand>.blank().preset((edit new) => new.details.date.set(time.date(@book.now)))
+  live picked = @draft.picked.value()
+  live command = unsaved_command(@draft.details)
   live pairs = @command.map(it => planner.pairs(@book, it)) else []
   live choice = proposal.chosen(@pairs, @picked).map(proposal.choice_of)
+
+  fn save(entered: NewCommand) -> Int { await Server.commands.add(@choice, entered.details) }
 
   <title>"New command"</title>
   <main class="flow">
@@ -30,15 +37,25 @@ view NewCommandScreen() at "/new" in Shell {
       edits={edit @draft}
       key={1}
       on.submit={
-        id = await Server.commands.add(@choice, form)
+        id = await save(form)
+        form.reset()
         router.push("/commands/{id}")
       }
     >
-      <CommandFields book={@book} draft={edit @draft}/>
+      <div class="stack">
+        <drafts.Autosave name="new command"/>
+        <CommandFields book={@book} draft={edit @draft.details}/>
+      </div>
       <aside class="card stack">
         <h2>"Proposed slots"</h2>
         if @command is some(command) and not command.request.in_view.is_empty() {
-          <Proposal book={@book} command={command} pairs={@pairs} picked={edit @picked}/>
+          <Proposal
+            book={@book}
+            command={command}
+            pairs={@pairs}
+            picked={@picked}
+            on.pick={@draft.picked.set(value)}
+          />
         } else {
           <p class="muted">
             "Give a deadline and tick some slots, and a main slot and a backup will appear here."
@@ -69,9 +86,18 @@ view EditCommandScreen(id: Int) at "/commands/{id}/edit" in Shell {
         router.push("/commands/{id}")
       }
     >
+      <drafts.Autosave name="edit command"/>
       <CommandFields book={@book} draft={edit @draft} reserved={@file.command.pair()}/>
       <footer>
-        <button type="button" on.click={router.push("/commands/{id}")}>"Cancel"</button>
+        <button
+          type="button"
+          on.click={
+            form.reset()
+            router.push("/commands/{id}")
+          }
+        >
+          "Cancel"
+        </button>
         <button class="primary">"Save"</button>
       </footer>
     </form>

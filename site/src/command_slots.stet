@@ -147,7 +147,13 @@ view NewSlots(book: Book, command: Command, on.reserve, on.find: Finding) {
     <h2>
       if command.stage is :waiting { "Proposed slots" } else { "Proposed new slots" }
     </h2>
-    <Proposal book={book} command={command} pairs={@pairs} picked={edit @picked}/>
+    <Proposal
+      book={book}
+      command={command}
+      pairs={@pairs}
+      picked={@picked}
+      on.pick={@picked = value}
+    />
     <div class="row">
       if proposal.chosen(@pairs, @picked) is some(pair) {
         <button class="primary" on.click={reserve(pair)}>

@@ -1,5 +1,6 @@
 // What the screens share.
 import avatar { Avatar }
+import drafts
 import icons { Icon }
 import router
 import widgets/dialog
@@ -70,6 +71,7 @@ pub view Shell(children: view()) in Layout {
       </div>
     </header>
     <OutOfDate/>
+    <div class="unsaved"><drafts.UnsavedDrafts/></div>
     children()
   </div>
 }

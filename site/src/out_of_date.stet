@@ -8,7 +8,7 @@ import ../../src/board
 const longest_silence = 40s
 const checks = 8
 
-// These outlast the view, which goes while an error is shown in a screen's place.
+// These outlast the view, since Back can bring a screen's old results with no server.
 var last_beat: Moment? = none
 var is_silent = false
 

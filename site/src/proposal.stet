@@ -17,10 +17,16 @@ pub fn chosen(pairs: [Pair], picked: Choice?) -> Pair? {
   try pairs.first()
 }
 
-pub view Proposal(book: Book, command: Command, pairs: List<Pair>, edit picked: Choice?) {
+pub view Proposal(
+  book: Book,
+  command: Command,
+  pairs: List<Pair>,
+  picked: Choice?,
+  on.pick: Choice,
+) {
   <div class="stack proposal" aria-live="polite">
-    if chosen(pairs, @picked) is some(pair) {
-      if @picked is not none and choice_of(pair) != @picked {
+    if chosen(pairs, picked) is some(pair) {
+      if picked is not none and choice_of(pair) != picked {
         <p class="alert warning">
           "The pair that you picked is no longer on offer. This is the best one left."
         </p>
@@ -30,7 +36,7 @@ pub view Proposal(book: Book, command: Command, pairs: List<Pair>, edit picked: 
         "The backup ends {utc.span(command.request.deadline - pair.backup.ends)} before the deadline."
       </p>
       if pairs.size > 1 {
-        <Alternatives book={book} pairs={pairs} current={pair} on.pick={@picked = value}/>
+        <Alternatives book={book} pairs={pairs} current={pair} on.pick={on.pick(value)}/>
       }
     } else {
       <NoPair book={book} command={command}/>

@@ -19,11 +19,7 @@ pub view SlotTicks(book: Book, deadline: Moment?, reserved: Pair?, edit draft: D
   // A slot that has left the book has no box to untick, so it mustn't count toward the limit.
   fn drop_unseen_ticks() {
     boxes = @shown.map(slot => slot.id).filter(id => @ticked.has(id))
-
-    // Once a handler has changed a list, a reload no longer fills the form in again.
-    if boxes.size < @ticked.size {
-      @draft.in_view.retain(tick => tick.value() is some(id) and boxes.has(id))
-    }
+    @draft.in_view.retain(tick => tick.value() is some(id) and boxes.has(id))
   }
 
   if @shown.is_empty() {
