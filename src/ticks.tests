@@ -1,10 +1,14 @@
-// A ticked slot can leave the book, by being removed or by getting old. Its box goes with it.
+// A ticked slot can leave the book, by being removed or by getting old. Its box goes with it,
+// unless it's reserved.
 import test_tabs { css, role }
 import time
 import server/scenarios { TestClient, wait }
-import ./account { signed_in }
+import ./account { joined, signed_in }
 import ./commands { Details }
-import ./helpers { add_station, choice, details, monday, network, ten_minutes_from }
+import ./helpers {
+  add_station, choice, details, enter_holding, mark_down, monday, network, standings,
+  ten_minutes_from, wait_until,
+}
 import ./main { play }
 import ./slots { Series }
 import ./stations
@@ -87,5 +91,25 @@ test "ticks come back after a reload, or a look at another screen" {
 
     expect tab.value("Satellite") == "PETREL"
     expect tab.texts(css(".proposal .place")) == ["Kiruna A1", "Troll A1"]
+  })
+}
+
+fn refusal_for(slot: Str) -> Text { "{slot} is reserved for this command, so tick it again." }
+
+test "a reserved slot that's unticked keeps its box, and the refusal says to tick it again" {
+  play(() => {
+    (_, ann) = (network(), joined("ann"))
+    enter_holding(ann, "Kiruna 10:00", "Svalbard 12:00")
+    wait_until(ann, "10:15")
+    (tab, kiruna) = (ann.open_tab("/commands/1"), "Kiruna A1 at Mon 1 Mar 10:00")
+    tab.click("Tick other slots")
+    tab.click(role(:checkbox, kiruna))
+    tab.click(role(:checkbox, "Troll A1 at Mon 1 Mar 14:00"))
+    tab.click("Save")
+    expect tab.screen().contains(refusal_for(kiruna)) and not tab.screen().contains("release")
+
+    tab.click(role(:checkbox, kiruna))
+    tab.click("Save")
+    expect tab.texts(css(".facts dd")).last() == "3 slots" and standings(ann) == [:on_backup]
   })
 }
