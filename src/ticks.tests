@@ -6,8 +6,8 @@ import server/scenarios { TestClient, wait }
 import ./account { joined, signed_in }
 import ./commands { Details }
 import ./helpers {
-  add_station, choice, details, enter_holding, mark_down, monday, network, standings,
-  ten_minutes_from, wait_until,
+  add_station, choice, details, enter_holding, mark_down, monday, network, reserved_slots,
+  standings, ten_minutes_from, wait_until,
 }
 import ./main { play }
 import ./slots { Series }
@@ -111,5 +111,34 @@ test "a reserved slot that's unticked keeps its box, and the refusal says to tic
     tab.click(role(:checkbox, kiruna))
     tab.click("Save")
     expect tab.texts(css(".facts dd")).last() == "3 slots" and standings(ann) == [:on_backup]
+  })
+}
+
+test "whenever reserved slots are unticked, doing what the refusal says saves the edit" {
+  set_time_limit(2m)
+  (kiruna, svalbard) = ("Kiruna A1 at Mon 1 Mar 10:00", "Svalbard A1 at Mon 1 Mar 12:00")
+  (later, unticked) =
+    (each(0h, 2h, 4h, 48h), each([kiruna][..], [svalbard][..], [kiruna, svalbard][..]))
+  play(() => {
+    (_, ann) = (network(), joined("ann"))
+    enter_holding(ann, "Kiruna 10:00", "Svalbard 12:00")
+    wait(later)
+    tab = ann.open_tab("/commands/1/edit")
+    for slot in unticked { tab.click(role(:checkbox, slot)) }
+
+    // Nor does a deadline that's half typed or too early hide them.
+    for clock in ["", "09:30", "18:00"] {
+      tab.type("Deadline time (UTC)", clock)
+      expect unticked.all(slot => tab.count(role(:checkbox, slot)) == 1)
+    }
+
+    tab.type("Deadline date (UTC)", "2027-03-05")
+    tab.click("Save")
+    named = [kiruna, svalbard].filter(slot => tab.screen().contains(refusal_for(slot)))
+    expect named == unticked and not tab.screen().contains("release")
+    for slot in named { tab.click(role(:checkbox, slot)) }
+    tab.click("Save")
+    expect tab.address() == "/commands/1"
+      and reserved_slots(ann) == ["#1 Kiruna 10:00, Svalbard 12:00"]
   })
 }
