@@ -63,6 +63,7 @@ None.
 - After two failures, two commands may need one backup. One that lost its main slot to an outage comes before one whose main slot merely went by. Otherwise the first to need it keeps it, or in a tie the lower number. The other is shown as stranded.
 - There's no alarm or mail about an outage.
 - An edit can't untick a reserved slot or put it past the deadline, and a deadline can't be in the past.
+- In "Edit", a reserved slot always has its box. If it's unticked, the refusal names it and says to tick it again, with no advice to release.
 - Each person can have up to 500 commands that aren't marked as sent. Coordinators' slots and outages have no limit.
 - A command can have up to 100 ticks. A slot that has been removed, or has left the first screen, loses its tick when the ticks are next changed, unless it's reserved.
 - A slot lasts up to a day. Up to 100 are added at once, and the first starts in the coming year.

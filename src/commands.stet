@@ -3,7 +3,9 @@ import calls { Edit, Seen }
 import time
 import server/backend { Now, Tx, User }
 import server/private_rows { Private }
+import ../share/book { Book }
 import ../share/command { Command, Request, SatelliteName, TickedSlots, Version }
+import ../share/pair { Pair }
 import ../share/utc { ClockTime }
 import ./access
 import ./board
@@ -76,9 +78,7 @@ export mutation update(
   details = change.over(details_of(db, user, saved))
   request = request_from(db, tx.now, details)
   if saved.stage is :reserved(pair) and not request.allows(pair) {
-    fail calls.invalid(
-      "Both reserved slots have to stay ticked, and end by the deadline. To change that, release them first."
-    )
+    fail calls.invalid(why_slots_are_left_out(db.book(tx.now), request, pair))
   }
 
   edited = Command { ..saved, request }
@@ -91,6 +91,18 @@ export mutation withdraw(user: User, edit db: State, seen: Seen<Version>) {
   command = access.command_to_decide(db, user, seen)
   db.commands.remove(command.id)
   db.notes.remove(command.id)
+}
+
+// Releasing the slots gives up a backup that may be needed, so it's no answer to a missing tick.
+fn why_slots_are_left_out(book: Book, request: Request, pair: Pair) -> Text {
+  unticked = [pair.main, pair.backup].filter(slot => not request.in_view.has(slot.id))
+  if unticked.is_empty() {
+    return "Both reserved slots have to end by the deadline. To change that, release them first."
+  }
+
+  unticked
+    .map(slot => "{book.describe(slot)} is reserved for this command, so tick it again.")
+    .join(" ")
 }
 
 fn save_notes(edit db: State, command: Command, text: NoteText) {

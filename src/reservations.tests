@@ -128,10 +128,12 @@ test "an edit can't leave a reserved slot unticked or past the deadline" {
   play(() => {
     (_, ann) = (network(), joined("ann"))
     (id, was) = (enter(ann, "Kiruna 10:00", "Svalbard 12:00"), details(ann))
-    for edited in [Details { ..was, clock: clock("12:09") }, Details { ..was, in_view: [] }] {
-      expect ann.send(Server.commands.update(id, Edit.of(was, edited))) fails e
-        and e.message.contains("release them first")
-    }
+    (too_early, unticked) =
+      (Details { ..was, clock: clock("12:09") }, Details { ..was, in_view: [] })
+    expect ann.send(Server.commands.update(id, Edit.of(was, too_early))) fails e
+      and e.message.contains("release them first")
+    expect ann.send(Server.commands.update(id, Edit.of(was, unticked))) fails e
+      and e.message.contains("tick it again")
 
     expect ann.send(Server.commands.add(none, Details { ..was, clock: clock("09:00") })) fails e
       and e.message == "That deadline has passed. It's now 09:00 UTC."

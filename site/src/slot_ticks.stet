@@ -11,9 +11,13 @@ import ./parts { numbers }
 pub view SlotTicks(book: Book, deadline: Moment?, reserved: Pair?, edit draft: Draft<Details>) {
   live ticked = Set.of(@draft.in_view.filter_map(tick => tick.value()))
 
-  // A slot that's ticked stays on the screen, so that it can be unticked.
+  // A slot that's ticked stays on the screen, so that it can be unticked. So does one that's
+  // reserved, so that it can be ticked again.
   live shown = tickable(book, reserved).filter(slot => {
-    @ticked.has(slot.id) or (book.now < slot.starts and slot.ends <= (deadline else book.now + 12h))
+    @ticked.has(slot.id)
+      or slot == reserved?.main
+      or slot == reserved?.backup
+      or (book.now < slot.starts and slot.ends <= (deadline else book.now + 12h))
   })
 
   // A slot that has left the book has no box to untick, so it mustn't count toward the limit.
