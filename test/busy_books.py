@@ -137,19 +137,49 @@ def three_at_once(book, is_stuck):
     needy(book, mains + backups)
 
 
+# Each command ticks the 18 backups before its own. Nearly every pair displaces just one command.
+def backups_in_a_row(book):
+    backups = [book.slot(1 + at % 10, 120 + 10 * at) for at in range(60)]
+    for at, backup in enumerate(backups):
+        main = book.slot(0, 60)
+        book.command([main] + backups[max(0, at - 18):at + 1], main, backup)
+    return backups
+
+
+def expect_a_hidden_plan():
+    with empty_book() as book:
+        backups = backups_in_a_row(book)
+        p, q, r = book.slot(1, 100), book.slot(2, 90), book.slot(3, 70)
+        book.commands[58][0][1] = p
+        mains = [book.commands[58][1], book.slot(0, 60), book.slot(0, 60)]
+        book.command([mains[1], p, q], mains[1], p)
+        book.command([mains[2], q, r], mains[2], q)
+        book.command(backups[40:])
+        outcome, took = book.find_plan()
+    print(f"a hidden plan: {said(outcome)} in {took:.2f} s")
+    assert said(outcome) == "3 moves" and took < 2
+    moves = [outcome["found"]["for_room"]] + outcome["found"]["others"]
+    assert [(it["command"]["id"], it["to"]["main"]["antenna"], it["to"]["backup"]["antenna"]) for it in moves] == [
+        (63, backups[58], backups[59]), (59, mains[0], p), (61, mains[1], q), (62, mains[2], r),
+    ]
+
+
 def too_many_ticks(book):
     mains, backups = fill_backups(book, 60, stations=8, ticks=100)
     book.command(mains + backups[:50])
 
 
-def expect(name, fill, answer, seconds=2):
+def said(outcome):
+    return outcome if isinstance(outcome, str) else f"{len(outcome['found']['others'])} moves"
+
+
+def expect(name, fill, answer, seconds=2, is_full=True):
     with empty_book() as book:
         fill(book)
-        assert len(book.commands) >= 200 and all(len(it[0]) >= 20 for it in book.commands)
+        assert not is_full or len(book.commands) >= 200 and all(len(it[0]) >= 20 for it in book.commands)
         outcome, took = book.find_plan()
-    said = outcome if isinstance(outcome, str) else f"{len(outcome['found']['others'])} moves"
-    print(f"{name}: {said} in {took:.2f} s")
-    assert said == answer and took < seconds
+    print(f"{name}: {said(outcome)} in {took:.2f} s")
+    assert said(outcome) == answer and took < seconds
 
 
 if __name__ == "__main__":
@@ -157,6 +187,9 @@ if __name__ == "__main__":
     expect("chains beside a roamer", chains_beside_a_roamer, "no_plan")
     expect("three at once", lambda book: three_at_once(book, is_stuck=False), "3 moves")
     expect("three, with one stuck", lambda book: three_at_once(book, is_stuck=True), "no_plan")
+    expect("a row of 61", lambda book: book.command(backups_in_a_row(book)[40:]), "no_plan", is_full=False)
+    expect("a row of 200", lambda book: needy(book, backups_in_a_row(book)[40:]), "no_plan", is_full=False)
+    expect_a_hidden_plan()
 
     # It has to give up before it reaches a request's limit on time or on memory.
     expect("too many ticks", too_many_ticks, "gave_up", seconds=10)
