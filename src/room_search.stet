@@ -17,8 +17,20 @@ const steps_to_keep = 400  // an option, so that they all fit in a request's mem
 
 type OutOfSteps {}
 
+// The size of book for which NOTES.md promises an answer.
+fn is_within_promise(book: Book) -> Bool {
+  unsent = book.commands.filter(it => it.stage is not :sent(_))
+  unsent.size <= 200 and unsent.all(it => Set.of(it.request.in_view).size <= 20)
+}
+
 // The command has to be in the book, and to have no pair on offer.
-pub fn best_plan(book: Book, id: Int, steps: Int = usual_steps) -> Outcome {
+pub fn best_plan(book: Book, id: Int) -> Outcome {
+  claim if is_within_promise(book) { result is not :gave_up }
+
+  best_plan_within(book, id, usual_steps)
+}
+
+fn best_plan_within(book: Book, id: Int, steps: Int) -> Outcome {
   needy = book.commands.find_where(it => it.id == id) else panic("the command is in the book")
   var search = Search {
     book,

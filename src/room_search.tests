@@ -12,7 +12,7 @@ fn holding(id: Int, main: Str, backup: Str, also: List<Text> = []) -> Command {
 // What's found for the first command in the book.
 fn answer(book: Book, steps: Int = usual_steps) -> Text {
   expect plan.needs_room(book, book.commands[0])
-  match best_plan(book, book.commands[0].id, steps: steps) {
+  match best_plan_within(book, book.commands[0].id, steps) {
     :found(found) => found.moves()
       .map(move => "#{move.command.id} {move.to.main.id}/{move.to.backup.id}")
       .join(", ")

@@ -164,6 +164,17 @@ def expect_a_hidden_plan():
     ]
 
 
+# The same, but each command ticks any 18 of the others' backups, so it has all 190 pairs that it
+# could, and the fewer there are, the more of them are at slots that the plan has already used.
+def tangle(book, count):
+    rng = random.Random(count)
+    backups = [book.slot(1 + at % 20, 120 + 10 * (at % 100)) for at in range(count)]
+    for backup in backups:
+        main = book.slot(0, 60)
+        book.command([main, backup] + rng.sample([it for it in backups if it != backup], 18), main, backup)
+    needy(book, rng.sample(backups, 20))
+
+
 def too_many_ticks(book):
     mains, backups = fill_backups(book, 60, stations=8, ticks=100)
     book.command(mains + backups[:50])
@@ -190,6 +201,8 @@ if __name__ == "__main__":
     expect("a row of 61", lambda book: book.command(backups_in_a_row(book)[40:]), "no_plan", is_full=False)
     expect("a row of 200", lambda book: needy(book, backups_in_a_row(book)[40:]), "no_plan", is_full=False)
     expect_a_hidden_plan()
+    for count in [20, 40, 199]:
+        expect(f"a tangle of {count}", lambda book: tangle(book, count), "no_plan")
 
     # It has to give up before it reaches a request's limit on time or on memory.
     expect("too many ticks", too_many_ticks, "gave_up", seconds=10)
