@@ -88,7 +88,7 @@ None.
 - Only a command that's Covered or has No backup may be moved, and only if its old and new main slots both begin more than 15 minutes after the present minute. The command that needs room may take any slot that hasn't begun.
 - Each command keeps its ticks and deadline. The rules for reserving are judged on the book after all the moves, so two commands may swap slots.
 - The plan that's shown moves the fewest commands. Among those, in order: the command that needs room keeps its present contact as its main slot; the fewest others change their main slot; it gets the earliest main slot; the others' main slots are delayed least in total, where earlier counts as negative. The same book always gives the same plan.
-- If there's no plan, the page says that moving up to three commands won't help. With 200 unsent commands of 20 ticks each, the answer comes within two seconds. A harder search may give up, and then says so, and shows no plan even if it had found one that may not be the best.
+- If there's no plan, the page says that moving up to three commands won't help. With up to 200 unsent commands of up to 20 ticks each, the search never gives up, and the answer comes within two seconds. In a larger book it may give up, and then says so, and shows no plan even if it had found one that may not be the best.
 - A coordinator may apply any plan, and an operator one that touches only their own commands. Otherwise the operator is told to ask a coordinator.
 - A plan stays on the screen as it was found. It's refused, with the reason, if one of its commands has been sent or withdrawn, or has different ticks, deadline or slots, if the command that needed the room is Covered by then, if the plan now breaks a rule, or if it takes a slot that wasn't asked about. Nothing else matters, such as a satellite's name, the order of the ticks, or a better plan.
 

@@ -63,7 +63,7 @@ For applying a plan, whatever the browser sends:
 
 "Got it" is accepted just from an unsent command's operator, and just for its notice's latest change. It clears that notice, and changes no other command. That it leaves this command's slots alone is only tested.
 
-Finding a plan is only tested, and so is that a valid one is accepted.
+The search for a plan never gives up on a book of up to 200 unsent commands with up to 20 ticks each. What it finds and how long it takes are only tested, and so is that a valid plan is accepted.
 
 For maneuver notes:
 - A note is always saved under its command's operator, and is opened only for them or a coordinator.
@@ -93,7 +93,7 @@ For maneuver notes:
   - no other command's move takes a backup that's under way;
   - a notice goes when its operator changes the slots or the command is sent.
 - The search for a plan. On crowded mornings, src/runs.tests compares it with a model that tries every way to move up to three commands. So only tests show when "Make room" is offered, that its plan is the best, that there's none when it says so, and that a plan which is still valid is accepted.
-- How long that search takes. test/busy_books.py gives the built server four books of 200 commands with 20 ticks each, which were made to be hard, and the slowest takes about 0.3 seconds. It gives up on a far larger one, and also on some books of only 61 commands (REVIEWS.md). The search counts its steps, so giving up doesn't depend on the machine, and took up to three seconds on ours.
+- How long that search takes. test/busy_books.py gives the built server ten books of up to 200 commands with up to 20 ticks each, which were made to be hard, and the slowest takes about 0.2 seconds. It gives up on a far larger one. There the search counts its steps, so giving up doesn't depend on the machine, and took up to three seconds on ours.
 - Search: that it still finds a command by its number, satellite or operator, finds the notes that the person may read, and follows an edit. It runs in the page, and its one call is a query, which can't save anything. test/long_notes.py fetches 500 of the longest notes from the built server.
 - That only invited people get in, who may invite or give roles, and that no reply gives away an email address.
 - Old screens, lost replies, restarts, a clock that's put right, and races. Each race is tried in only 4 to 13 orders, unless you add `--for`.

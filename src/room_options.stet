@@ -119,6 +119,25 @@ pub fn Holdings.options(self, book: Book, at: Int) -> List<Option> {
   found
 }
 
+// A rough version of those options, which is far shorter. Where several differ only in their
+// backups, it has one, with a backup that gets in nobody's way. So whatever a plan can do with the
+// real ones, it can do with these, at the same cost.
+pub fn rough(options: [Option]) -> List<Option> {
+  var alike = Map<(Int, List<Int>), List<Option>>()
+  for option in options {
+    alike.get_or_insert((option.spot.main, option.blockers), []).push(option)
+  }
+
+  // Two backups may be the two slots of the command that they displace, which mustn't seem free.
+  alike.values()
+    .flat_map(group => {
+      if group.size <= 2 { return group }
+      spot = Spot { ..group[0].spot, backup: -1 - group[0].spot.main }
+      [Option { ..group[0], spot }]
+    })
+    .sorted_by(option => option.cost)
+}
+
 fn Holdings.usable_slots(self, book: Book, command: Command) -> List<Slot> {
   ticked = Set.of(command.request.in_view.filter_map(id => @slot_positions.get(id))).into_list()
   ticked.sorted().map(at => book.slots[at]).filter(slot => {

@@ -1,6 +1,7 @@
 // Finds the best plan. It gives a pair to the command that needs room, then to each command that
 // this displaces, and so on until nobody is displaced. Any other move would be needless, so that
-// reaches every plan which moves the fewest.
+// reaches every plan which moves the fewest. Before each choice it looks ahead with rough options,
+// which rules out most dead ends for far less work.
 import ../share/book { Book }
 import ../share/pair { Pair }
 import ../share/plan { Move, Plan, most_moved }
@@ -8,10 +9,11 @@ import ./room_options { Cost, Holdings, Option, Spot }
 
 pub type Outcome = found(Plan) | no_plan | gave_up
 
-// The search counts steps and not time, so that the same book always gets the same answer. A step
-// is a look at one option, and it has enough for two or three seconds.
+// In a book that's larger than was promised, the search counts steps and not time, so that the same
+// book always gets the same answer. A step is a look at one option, and it has enough for two or
+// three seconds.
 const usual_steps = 200_000_000
-const steps_to_place = 50  // a command
+const steps_to_place = 10  // a command
 const steps_to_try = 10    // two ticks as a pair
 const steps_to_keep = 400  // an option, so that they all fit in a request's memory
 
@@ -27,10 +29,12 @@ fn is_within_promise(book: Book) -> Bool {
 pub fn best_plan(book: Book, id: Int) -> Outcome {
   claim if is_within_promise(book) { result is not :gave_up }
 
-  best_plan_within(book, id, usual_steps)
+  best_plan_within(book, id, if is_within_promise(book) { none } else { usual_steps })
 }
 
-fn best_plan_within(book: Book, id: Int, steps: Int) -> Outcome {
+fn best_plan_within(book: Book, id: Int, steps: Int?) -> Outcome {
+  claim if steps is none { result is not :gave_up }
+
   needy = book.commands.find_where(it => it.id == id) else panic("the command is in the book")
   var search = Search {
     book,
@@ -41,7 +45,7 @@ fn best_plan_within(book: Book, id: Int, steps: Int) -> Outcome {
 
   for moved in 1..=most_moved {
     search.most_movers = moved + 1
-    search.place_next(Cost {}) catch _ { return :gave_up }
+    _ = search.place_next(Cost {}, :real) catch _ { return :gave_up }
     if search.best is some((_, layout)) { return :found(plan_from(book, layout)) }
   }
 
@@ -64,29 +68,50 @@ fn plan_from(book: Book, layout: Layout) -> Plan {
 // under the command itself. Each list has the cheapest first.
 data Options { all: List<Option>, by_blocker: Map<Int, List<Option>> }
 
+fn Options.new(take all: List<Option>, command: Int) -> Options {
+  var by_blocker = Map<Int, List<Option>>()
+  for option in all {
+    by_blocker.get_or_insert(option.blockers.first() else command, []).push(option)
+  }
+
+  Options { all, by_blocker }
+}
+
+type Detail = rough | real
+
 type Search {
   book: read Book,
   holdings: Holdings,
-  layout: Layout,  // The last few movers may be waiting for their spots.
-  steps_left: Int,
+  layout: Layout,    // The last few movers may be waiting for their spots.
+  steps_left: Int?,  // none if there's no limit
   most_movers: Int = 1,
   best: (Cost, Layout)? = none,
-  listed: Map<Int, Frozen<Options>> = Map(),  // by command
+  listed: Map<(Int, Detail), Frozen<Options>> = Map(),  // by command
 }
 
-fn Search.place_next(edit self, cost: Cost) fails OutOfSteps {
+// Returns whether the layout leads to a better plan than the best so far. With the real options,
+// the best of those is then kept. With rough ones, it may turn out not to be there.
+fn Search.place_next(edit self, cost: Cost, detail: Detail) -> Bool fails OutOfSteps {
+  claim if old @steps_left is none { succeeds and @steps_left is none }
+
   @spend(steps_to_place)
   (placed, known) = (@layout.spots.size, @layout.movers.size)
   if placed == known {
-    @best = (cost, @layout)
-    return
+    if detail is :real { @best = (cost, @layout) }
+    return true
   }
+
+  // allow(may-not-terminate): a rough search doesn't look ahead again.
+  if detail is :real and not @place_next(cost, :rough) { return false }
 
   // Those that are waiting will cost at least this much, whatever the next one takes.
   var least = cost
-  for waiting in placed + 1..known { least = least.plus(@least_cost(waiting) else return) }
+  for waiting in placed + 1..known {
+    least = least.plus(@least_cost(waiting, detail) else return false)
+  }
 
-  options = @options_at(placed)
+  options = @options_at(placed, detail)
+  var is_better = false
   for group in @worth_trying(options) {
     for option in group {
       @spend(1)
@@ -99,16 +124,19 @@ fn Search.place_next(edit self, cost: Cost) fails OutOfSteps {
       @layout.spots.push(option.spot)
 
       // allow(may-not-terminate): each call places one more of at most four commands.
-      @place_next(cost.plus(option.cost))
+      if @place_next(cost.plus(option.cost), detail) { is_better = true }
       @layout.spots.truncate(placed)
       @layout.movers.truncate(known)
+      if is_better and detail is :rough { return true }
     }
   }
+
+  is_better
 }
 
 // Returns none if that mover has nowhere left to go.
-fn Search.least_cost(edit self, position: Int) -> Cost? {
-  options = @options_at(position)
+fn Search.least_cost(edit self, position: Int, detail: Detail) -> Cost? {
+  options = @options_at(position, detail)
   for option in options.all {
     @spend(1)
     if @allows(option) { return option.cost }
@@ -136,22 +164,19 @@ fn Search.allows(self, option: Option) -> Bool {
     and @layout.spots.all(spot => option.spot.fits_beside(spot))
 }
 
-fn Search.options_at(edit self, position: Int) -> Frozen<Options> {
+fn Search.options_at(edit self, position: Int, detail: Detail) -> Frozen<Options> {
   mover = @layout.movers[position]
-  if @listed.get(mover) is some(options) { return options }
+  if @listed.get((mover, detail)) is some(options) { return options }
   (all, ticks) = (@holdings.options(@book, mover), @book.commands[mover].request.in_view.size)
-  @spend(steps_to_try * ticks * ticks + steps_to_keep * all.size)
-  var by_blocker = Map<Int, List<Option>>()
-  for option in all {
-    by_blocker.get_or_insert(option.blockers.first() else mover, []).push(option)
-  }
-
-  options = Frozen.of(Options { all, by_blocker })
-  @listed[mover] = options
+  kept = if detail is :rough { room_options.rough(all) } else { all }
+  @spend(steps_to_try * ticks * ticks + steps_to_keep * kept.size)
+  options = Frozen.of(Options(kept, mover))
+  @listed[(mover, detail)] = options
   options
 }
 
 fn Search.spend(edit self, steps: Int) {
-  if @steps_left < steps { fail OutOfSteps {} }
-  @steps_left -= steps
+  left = @steps_left else return
+  if left < steps { fail OutOfSteps {} }
+  @steps_left = left - steps
 }

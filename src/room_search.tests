@@ -103,3 +103,18 @@ test "a search that runs out of steps gives up, and never gives another answer" 
   answers = Set.of(List.filled_by(1_000, i => answer(book, steps: 7 * i))).into_list()
   expect answers == ["gave up", answer(book)]
 }
+
+// Looking ahead treats each command's backups as alike, but here it matters which it has.
+test "commands that have several backups to choose from are given ones that fit together" {
+  backups: List<Text> = ["b 100", "c 100", "d 100"]
+  chain: List<Command> = [
+    waiting(1, ["a 30"] + backups),
+    holding(2, "a 30", "e 200", also: ["a 40"] + backups),
+    holding(3, "a 40", "e 210", also: ["a 50"] + backups),
+  ]
+
+  // Their old backups are lost, and mains at one station can't share.
+  expect answer(with_outage(book_of(chain), "e")) == "#1 a 30/b 100, #2 a 40/c 100, #3 a 50/d 100"
+  longer = chain + [holding(4, "a 50", "e 220", also: ["a 60"] + backups)]
+  expect answer(with_outage(book_of(longer), "e")) == "no plan"
+}

@@ -1,5 +1,5 @@
 #!/usr/bin/env python3
-# Fills the built server with 200 commands of 20 ticks each, in ways that make a plan hard to find,
+# Fills the built server with up to 200 commands of 20 ticks, in ways that make a plan hard to find,
 # and expects "Make room" to answer within two seconds. A far larger book makes it give up.
 import contextlib, datetime, http.client, json, os, random, subprocess, tempfile, time, uuid
 
