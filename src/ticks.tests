@@ -6,8 +6,8 @@ import server/scenarios { TestClient, wait }
 import ./account { joined, signed_in }
 import ./commands { Details }
 import ./helpers {
-  add_station, choice, details, enter_holding, mark_down, monday, network, reserved_slots,
-  standings, ten_minutes_from, wait_until,
+  add_station, choice, details, edit_command, enter_holding, monday, network, reserved_slots,
+  slot_id, standings, ten_minutes_from, wait_until,
 }
 import ./main { play }
 import ./slots { Series }
@@ -140,5 +140,20 @@ test "whenever reserved slots are unticked, doing what the refusal says saves th
     tab.click("Save")
     expect tab.address() == "/commands/1"
       and reserved_slots(ann) == ["#1 Kiruna 10:00, Svalbard 12:00"]
+  })
+}
+
+test "a slot that's ticked three times counts once, in a new command or after an edit" {
+  play(() => {
+    (_, ann) = (network(), joined("ann"))
+    thrice = List.filled(3, slot_id(ann, "Kiruna 10:00"))
+    if each(true, false) {
+      _ = ann.send(Server.commands.add(none, Details { ..details(ann), in_view: thrice }))
+    } else {
+      _ = ann.send(Server.commands.add(none, details(ann)))
+      edit_command(ann, 1, it => { it.in_view = thrice })
+    }
+
+    expect ann.open_tab("/commands/1").texts(css(".facts dd")).last() == "1 slot"
   })
 }
