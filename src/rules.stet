@@ -77,6 +77,14 @@ pub fn new_commands_are_within_limit(before: State, after: State) -> Bool {
   )
 }
 
+pub fn new_ticks_differ(before: State, after: State) -> Bool {
+  after.commands.all_new_values(
+    before.commands,
+    command => command.request.in_view,
+    ticks => Set.of(ticks).size == ticks.size,
+  )
+}
+
 pub fn may_change_notes(before: State, after: State, tx: Tx) -> Bool {
   is_coordinator(tx) or after.notes.all_old_rows(before.notes, note => note.owner == tx.user_id)
 }

@@ -124,6 +124,17 @@ test "nobody fills the book" {
   expect broken_from("ann", before, db => db.commands.put(1, waiting(1, []))) is none
 }
 
+test "a command ticks a slot only once" {
+  twice = waiting(2, ["kiruna 40", "inuvik 20", "kiruna 40"])
+  expect broken_by("ann", db => db.commands.put(2, twice)) == "a command ticks a slot only once"
+
+  // An earlier release may have saved such a command, and it can still be given slots.
+  var before = sample_state()
+  before.commands.put(2, twice)
+  given_slots = Command { ..twice, stage: reserved(2, "inuvik 20", "kiruna 40").stage }
+  expect broken_from("ann", before, db => db.commands.put(2, given_slots)) is none
+}
+
 test "nobody reserves a slot that has begun" {
   expect broken_by_reserving("inuvik 10", "troll 60") == "nobody reserves a slot that has begun"
 }

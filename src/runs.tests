@@ -122,6 +122,16 @@ fn form_for(request: Request) -> Details {
   Details { satellite, date: time.date(deadline), clock: time.time_of_day(deadline), in_view }
 }
 
+// A direct call may repeat some of its ticks, which makes no difference.
+fn Run.some_form_for(edit self, request: Request) -> Details {
+  var form = form_for(request)
+  if @rng.chance(0.2) {
+    form.in_view += @rng.sample(request.in_view, request.in_view.size / 2)
+  }
+
+  form
+}
+
 fn seen(command: Command) -> Seen<Version> { Seen.of(command.version()) }
 fn is_unsent(command: Command) -> Bool { command.stage is not :sent(_) }
 
@@ -161,8 +171,9 @@ fn Run.enter(edit self) {
   command = Command { id: @db.last_command_id + 1, operator_id: "ann", request: @some_request() }
   (main, backup) = @some_slots(command)
   choice = Choice { main_id: main.id, backup_id: backup.id }
+  form = @some_form_for(command.request)
   if @attempt(@model.may_reserve(command, main, backup), (db, tx) => {
-    _ = commands.add(fake_user("ann"), edit db, edit tx, choice, form_for(command.request))
+    _ = commands.add(fake_user("ann"), edit db, edit tx, choice, form)
   }) {
     @model.commands.push(Command { ..command, stage: :reserved(Pair { main, backup }) })
     @expect_covered(command.id)
@@ -201,7 +212,7 @@ fn Run.edit_ticks(edit self, at: Int) {
     :sent(_) => false
   }
 
-  change = Edit.of(form_for(command.request), form_for(request))
+  change = Edit.of(form_for(command.request), @some_form_for(request))
   if @attempt(is_allowed, (db, tx) => {
     _ = commands.update(fake_user("ann"), edit db, edit tx, command.id, change)
   }) {

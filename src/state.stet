@@ -149,6 +149,7 @@ pub State is saved_state.Stored {
     proved require kept_unread
 
     tx.guard_rule("nobody fills the book", rules.new_commands_are_within_limit(before, after))
+    tx.guard_rule("a command ticks a slot only once", rules.new_ticks_differ(before, after))
 
     kept_sent =
       tx.keeps_rule("a sent command never changes", rules.sent_commands_stay(before, after))
