@@ -65,7 +65,7 @@ None.
 - An edit can't untick a reserved slot or put it past the deadline, and a deadline can't be in the past.
 - In "Edit", a reserved slot always has its box. If it's unticked, the refusal names it and says to tick it again, with no advice to release.
 - Each person can have up to 500 commands that aren't marked as sent. Coordinators' slots and outages have no limit.
-- A command can have up to 100 ticks. A slot that has been removed, or has left the first screen, loses its tick when the ticks are next changed, unless it's reserved.
+- A command can have up to 100 ticks, and a slot that's ticked more than once counts once. A slot that has been removed, or has left the first screen, loses its tick when the ticks are next changed, unless it's reserved.
 - A slot lasts up to a day. Up to 100 are added at once, and the first starts in the coming year.
 - Two stations can't have the same name. In a station's or an antenna's name, case, extra spaces and invisible characters make no difference.
 - A station is removed only if it has no slots to come, and no command holds or was sent in one of its slots.

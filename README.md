@@ -84,6 +84,7 @@ For maneuver notes:
 - No change to a station, by any route, passes a backup that has begun to another command.
 - A slot never changes, or overlaps another on its antenna. The search for an overlap is proved.
 - A station isn't given a name that reads the same as another's. Matching names, for stations and antennas alike, is only tested.
+- A command is never saved with new ticks that name a slot twice.
 - Nobody enters a command while they have 500 that are unsent.
 - Only its operator or a coordinator changes a note, and only a coordinator sets someone else's name.
 

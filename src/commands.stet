@@ -4,7 +4,7 @@ import time
 import server/backend { Now, Tx, User }
 import server/private_rows { Private }
 import ../share/book { Book }
-import ../share/command { Command, Request, SatelliteName, TickedSlots, Version }
+import ../share/command { Command, Request, SatelliteName, Version }
 import ../share/pair { Pair }
 import ../share/utc { ClockTime }
 import ./access
@@ -13,12 +13,15 @@ import ./notices
 import ./reservations { Choice }
 import ./state { Note, NoteText, State }
 
+// A direct call may repeat a tick, which counts once.
+pub type Ticks = List<Text> where Set.of(it).size <= 100, "Tick up to 100 slots."
+
 // What the command's form holds.
 pub data Details {
   satellite: SatelliteName,
   date: time.Date,
   clock: ClockTime,
-  in_view: TickedSlots,
+  in_view: Ticks,
   notes: NoteText = "",  // This is blank for anyone who may not read them.
 }
 
@@ -120,7 +123,7 @@ fn details_of(db: State, user: User, command: Command) -> Details {
     satellite,
     date: time.date(deadline),
     clock: time.time_of_day(deadline),
-    in_view,
+    in_view: each_once(in_view),  // An earlier release saved repeats.
     notes: notes_for(db, user, command.id),
   }
 }
@@ -135,6 +138,8 @@ fn request_from(db: State, now: Moment, details: Details) -> Request {
   Request {
     satellite: details.satellite,
     deadline,
-    in_view: details.in_view.filter(id => db.slots.has(id)),
+    in_view: each_once(details.in_view).filter(id => db.slots.has(id)),
   }
 }
+
+fn each_once(ticks: [Text]) -> List<Text> { Set.of(ticks).into_list() }

@@ -2,7 +2,9 @@
 // unless it's reserved.
 import test_tabs { css, role }
 import time
+import server/backend { fake_user }
 import server/scenarios { TestClient, wait }
+import ../share/examples { waiting }
 import ./account { joined, signed_in }
 import ./commands { Details }
 import ./helpers {
@@ -11,6 +13,7 @@ import ./helpers {
 }
 import ./main { play }
 import ./slots { Series }
+import ./state { State }
 import ./stations
 
 with scenarios, test_tabs
@@ -143,17 +146,29 @@ test "whenever reserved slots are unticked, doing what the refusal says saves th
   })
 }
 
-test "a slot that's ticked three times counts once, in a new command or after an edit" {
+test "a slot that's ticked many times counts once, in a new command or after an edit" {
+  times = each(3, 101)
   play(() => {
     (_, ann) = (network(), joined("ann"))
-    thrice = List.filled(3, slot_id(ann, "Kiruna 10:00"))
+    repeated = List.filled(times, slot_id(ann, "Kiruna 10:00"))
     if each(true, false) {
-      _ = ann.send(Server.commands.add(none, Details { ..details(ann), in_view: thrice }))
+      _ = ann.send(Server.commands.add(none, Details { ..details(ann), in_view: repeated }))
     } else {
       _ = ann.send(Server.commands.add(none, details(ann)))
-      edit_command(ann, 1, it => { it.in_view = thrice })
+      edit_command(ann, 1, it => { it.in_view = repeated })
     }
 
     expect ann.open_tab("/commands/1").texts(css(".facts dd")).last() == "1 slot"
   })
+}
+
+test "so does one that an earlier release saved three times" {
+  var db = State {}
+  db.commands.put(1, waiting(1, ["a 10", "b 20", "a 10", "a 10"]))
+  expect commands.one(fake_user("ann"), db, 1).details.in_view == ["a 10", "b 20"]
+}
+
+test "a form holds up to 100 different ticks" {
+  expect commands.Ticks.of(List.filled_by(100, at => "{at}")) is not none
+  expect commands.Ticks.of(List.filled_by(101, at => "{at}")) is none
 }

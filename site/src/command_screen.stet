@@ -59,7 +59,7 @@ view Facts(book: Book, file: CommandFile) {
     <dt>"Operator"</dt>
     <dd>{file.operator}</dd>
     <dt>"In view"</dt>
-    <dd>{@request.in_view.size.with_noun("slot", "slots")}</dd>
+    <dd>{file.details.in_view.size.with_noun("slot", "slots")}</dd>
     if not file.details.notes.is_blank() {
       <dt>"Maneuver notes (private)"</dt>
       <dd>{file.details.notes}</dd>
