@@ -65,7 +65,7 @@ test "a move or a release that was decided at 09:59 is refused at 10:00" {
       for call in [copy moving, Server.reservations.release(seen)] {
         expect client.send(call) fails e
           and e.message
-            == "Nothing was changed. {kiruna} has begun. If #1 TERN went up there, mark it as sent instead. Otherwise, try again."
+            == "Nothing was changed. {kiruna} has begun. If #1 TERN went up there, mark it as sent instead. Otherwise, reload and try again."
       }
     }
 

@@ -50,7 +50,7 @@ pub fn check_was_asked(book: Book, command: Command, asked_about: [Text]) {
   begun = maybe_sent.slots(book, command)
   if begun.any(slot => not asked_about.has(slot.id)) {
     fail calls.invalid(
-      "Nothing was changed. {maybe_sent.warning(book, command, begun)} Otherwise, try again."
+      "Nothing was changed. {maybe_sent.warning(book, command, begun)} Otherwise, reload and try again."
     )
   }
 }
