@@ -49,8 +49,9 @@ For reserving:
 - It never reserves a lost slot, nor a backup that another command needs.
 
 For a move by hand, a release and a plan:
-- Each is accepted only if the call names every slot in which the command may have gone up. Those include any slot in which its operator could still mark it as sent.
-- The server can't see a screen, so that the page asks about the slots that it names is only tested. So is that it asks about no others.
+- Each is accepted only if the call names every slot in which an operator could still mark the command as sent. That leaves out a slot whose station has been down throughout, where only a coordinator could.
+
+The server can't see a screen, so it's only tested that the page asks about the slots that it names, and about no others.
 
 For applying a plan, whatever the browser sends:
 - If it's accepted, each of its commands had the ticks, deadline and slots that the plan showed, and now has the plan's new slots. No other command's slots have changed, and nor has any satellite, deadline or tick.

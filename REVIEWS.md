@@ -1,4 +1,5 @@
 # Reviews
+Bugs 1, 2, 4 and 5 below have been mended. So have the move while a command is being sent, and the offline screen. Bug 3 is still open.
 
 ## 2027-01-09, at 5b667da
 Three bugs were found. None double-books a slot, gives away a note or loses anything that was saved.
