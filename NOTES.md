@@ -74,7 +74,7 @@ None.
 
 ### A screen that has lost the server
 - After 40 seconds with no word from the server, every signed-in screen says that it may be out of date, and since when. That's the minute of the last book that it had, in UTC by the server's clock.
-- The warning stays in sight as the screen scrolls, and an open dialog repeats it. It can't be dismissed, and goes once the screen has caught up. Meanwhile the screen shows what it last knew.
+- The warning stays in sight as the screen scrolls, and the dialog for a plan or an outage repeats it. It can't be dismissed, and goes once the screen has caught up. Meanwhile the screen shows what it last knew.
 - A hidden tab doesn't follow the book, so it may have the warning for a moment when it's shown again. A device that wakes from sleep may take five seconds to show it.
 
 ### A half-filled command

@@ -46,5 +46,5 @@ dialog.plan:has(table) { width: 54rem }
 
 /* This has to be seen wherever the screen is scrolled to, and a dialog may cover it. */
 .out-of-date { position: sticky; top: 3.25rem; z-index: 5; margin: 0; justify-content: center; border-radius: 0; font-weight: 600; background: color-mix(in srgb, var(--in-use) 15%, var(--card)) }
-body:has(.out-of-date) dialog::before { content: "This may be out of date."; display: block; margin-bottom: 0.75rem; font-weight: 600; color: var(--in-use) }
+.out-of-date ~ main dialog::before { content: "This may be out of date."; display: block; margin-bottom: 0.75rem; font-weight: 600; color: var(--in-use) }
 .unsaved:has(*) { width: min(100% - 2rem, 51rem); margin: 1.5rem auto 0 }
