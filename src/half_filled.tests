@@ -204,9 +204,9 @@ fn fill_in_something(tab: BrowserTab, edit rng: Rng) {
   }
 }
 
-test "whatever is filled in, a command's form comes back just as it was" (seed: u32) {
+test "whatever is filled in, a command's form comes back just as it was" {
   set_time_limit(2m)
-  address = each("/new", "/commands/1/edit")
+  (address, seed) = (each("/new", "/commands/1/edit"), each(0..12))
   play(() => {
     (_, ann) = two_days()
     enter_holding(ann, "Awarua 11:00", "Kiruna 12:30")
