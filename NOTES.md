@@ -1,7 +1,7 @@
 # Notes
 
 ## Open questions
-None.
+- **Should withdrawing a command ask about a slot that has begun, as a release does?** We say no, since the ticket names only a move, a release and a plan, and a withdrawn command isn't sent again. But one that did go up then leaves no record of it.
 
 ## Rules that always hold
 ### Slots and reservations

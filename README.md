@@ -95,7 +95,7 @@ For maneuver notes:
   - no other command's move takes a backup that's under way;
   - a notice goes when its operator changes the slots or the command is sent.
 - The search for a plan. On crowded mornings, src/runs.tests compares it with a model that tries every way to move up to three commands. So only tests show when "Make room" is offered, that its plan is the best, that there's none when it says so, and that a plan which is still valid is accepted.
-- How long that search takes. test/busy_books.py gives the built server ten books of up to 200 commands with up to 20 ticks each, which were made to be hard, and the slowest takes about 0.2 seconds. It gives up on a far larger one. There the search counts its steps, so giving up doesn't depend on the machine, and took up to three seconds on ours.
+- How long that search takes. test/busy_books.py gives the built server ten books of up to 200 commands with up to 20 ticks each, which were made to be hard, and the slowest takes about 0.2 seconds. It gives up on a far larger one. There the search counts its steps, so giving up doesn't depend on the machine, and took up to about three seconds on ours.
 - Search: that it still finds a command by its number, satellite or operator, finds the notes that the person may read, and follows an edit. It runs in the page, and its one call is a query, which can't save anything. test/long_notes.py fetches 500 of the longest notes from the built server.
 - That only invited people get in, who may invite or give roles, and that no reply gives away an email address.
 - Old screens, lost replies, restarts, a clock that's put right, and races. Each race is tried in only 4 to 13 orders, unless you add `--for`.

@@ -6,7 +6,7 @@ import ../../src/board
 
 // This is over two of the server's heartbeats, and well within a minute.
 const longest_silence = 40s
-const checks = 8
+const checks = 8  // in that time
 
 // These outlast the view, since Back can bring a screen's old results with no server.
 var last_beat: Moment? = none
