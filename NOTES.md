@@ -1,7 +1,6 @@
 # Notes
 
-## Open questions
-- **Should withdrawing a command ask about a slot that has begun, as a release does?** We say no, since the ticket names only a move, a release and a plan, and a withdrawn command isn't sent again. But one that did go up then leaves no record of it.
+There are no open questions.
 
 ## Rules that always hold
 ### Slots and reservations
@@ -16,7 +15,7 @@
 9. An antenna's slots never overlap.
 10. A command that has been sent is never changed, and a slot carries only one command.
 11. Giving or changing an outage's time never passes a backup that has begun to another command.
-12. No move, release or plan takes away a slot in which the command may have gone up, without asking first.
+12. No move by hand, release or plan takes away a slot in which the command may have gone up, without asking first. That's its main slot, and its backup if it has the use of that, from when the slot begins and even once it's over, unless the station has been down throughout. The question names each such slot, and says to mark the command as sent instead if it went up there. Cancelling changes nothing, and leaves a plan on the screen. If another slot has begun by the time that the change arrives, it's refused, and has to be asked about again.
 
 ### Making room
 13. Making room leaves nobody worse off. Every command in the plan ends up Covered, and every other keeps its slots and any contact that it had.
@@ -46,9 +45,6 @@
 - A command for which no pair can be found waits in the book with no slots, and everyone sees that it needs them.
 - The app never moves a reservation by itself, however urgent a newcomer is. Someone has to move it by hand, or apply a plan.
 - If a new command's slots are refused, the command isn't entered, and its form stays open.
-- A command may have gone up in its main slot, and in its backup if it has the use of that, from when the slot begins, even once it's over. A slot whose station has been down throughout doesn't count.
-- Before a move by hand, a release or a plan takes such a slot away, whoever is doing it is asked. The question names each one, and says to mark the command as sent instead if it went up there. Cancelling changes nothing, and leaves a plan on the screen.
-- The change is refused unless the question named every slot that counts when it arrives, so it has to be asked again if one has begun meanwhile. Withdrawing a command has only its usual question.
 - A slot is lost if its station is down for any part of it. If the station is working again before it begins, its command returns to it.
 - A coordinator who marks a station as down may give a time as "Down since". With no date it's today's, and left blank it's now. Before saving, they see which commands' standings will change.
 - While the station is down, a coordinator can change that time. A screen that shows another time or another outage is refused.
@@ -90,7 +86,7 @@
 - The plan that's shown moves the fewest commands. Among those, in order: the command that needs room keeps its present contact as its main slot; the fewest others change their main slot; it gets the earliest main slot; the others' main slots are delayed least in total, where earlier counts as negative. The same book always gives the same plan.
 - If there's no plan, the page says that moving up to three commands won't help. With up to 200 unsent commands of up to 20 ticks each, the search never gives up, and the answer comes within two seconds. In a larger book it may give up, and then says so, and shows no plan even if it had found one that may not be the best.
 - A coordinator may apply any plan, and an operator one that touches only their own commands. Otherwise the operator is told to ask a coordinator.
-- A plan stays on the screen as it was found. It's refused, with the reason, if one of its commands has been sent or withdrawn, or has different ticks, deadline or slots, if the command that needed the room is Covered by then, if the plan now breaks a rule, or if it takes a slot that wasn't asked about. Nothing else matters, such as a satellite's name, the order of the ticks, or a better plan.
+- A plan stays on the screen as it was found. It's refused, with the reason, if one of its commands has been sent or withdrawn, or has different ticks, deadline or slots, if the command that needed the room is Covered by then, if the plan now breaks a rule, or if it takes a slot that wasn't asked about. Nothing else matters, such as the order of the ticks or a better plan. Nor does an edit to a name or notes, unless it also drops the tick of a slot that has been removed.
 
 ### Notices
 - When anyone but its operator changes a command's slots, by a plan or by hand, it gets a notice of who did that and when, the old slots, and for a plan, which command needed the room. Reserving the slots that it already has is no change.
