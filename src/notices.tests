@@ -1,3 +1,4 @@
+// The notice that an operator gets when someone else changes their command's slots.
 import calls { Edit }
 import test_tabs { css }
 import server/scenarios { becomes_true, kill, start, wait }
@@ -124,7 +125,6 @@ test "everyone sees a notice and its mark, and its operator sees it at the top o
   })
 }
 
-// This is case 7 of the ticket "Find a command by a word in its maneuver notes".
 test "a notice gives the slots that the command has now, and then the old ones" with test_tabs {
   play(() => {
     (cora, ann, _) = in_the_way()

@@ -1,5 +1,5 @@
-// Making room, through the server's calls. A title that starts with a number is that case of the
-// ticket "Make room for a command that has no pair".
+// Making room, through the server's calls. room_search.tests has more on which plan is best, and
+// room_page.tests has the page.
 import server/scenarios { TestClient, kill, start }
 import ./account { joined }
 import ./commands
@@ -30,62 +30,9 @@ fn expect_refusal(client: TestClient, shown: Plan, reason: Str) {
   expect client.send(Server.board.current()).commands == before
 }
 
-test "1: a plan that moves someone else's command is only for a coordinator to apply" {
-  play(() => {
-    (cora, ann, bo) = in_the_way()
-    expect moves_for(bo, 2) == ["#2 Kiruna 10:00, Svalbard 12:00", "#1 Troll 10:30, Svalbard 12:00"]
-    expect [bo, cora].map(it => it.send(Server.room.find_plan(2)).may_apply) == [false, true]
-    expect ann.send(Server.room.find_plan(2)) fails e and e.kind is :forbidden
-    applying = Server.room.apply(plan_for(bo, 2))
-    for operator in [ann, bo] {
-      expect operator.send(applying) fails e and e.kind is :forbidden
-    }
+// ## Which plan is found
 
-    expect standings(cora) == [:covered, :needs_slots]
-
-    cora.send(applying)
-    expect reserved_slots(cora)
-      == ["#1 Troll 10:30, Svalbard 12:00", "#2 Kiruna 10:00, Svalbard 12:00"]
-    expect standings(cora) == [:covered, :covered]
-    expect outcome_for(cora, 2) fails e and e.message == "#2 TERN no longer needs room."
-  })
-}
-
-test "1: an operator applies a plan that has only their own commands, which leaves no notice" {
-  play(() => {
-    (cora, ann) = (network(), joined("ann"))
-    enter_holding(ann, "Kiruna 10:00", "Troll 10:30", also: ["Svalbard 12:00"])
-    move_by_hand(cora, 1, "Kiruna 10:00", "Svalbard 12:00")
-    enter_waiting(ann, ["Kiruna 10:00", "Svalbard 12:00"])
-    expect ann.send(Server.room.find_plan(2)).may_apply
-    ann.send(Server.room.apply(plan_for(ann, 2)))
-    expect standings(ann) == [:covered, :covered] and notices_shown(ann).is_empty()
-  })
-}
-
-test "2: a plan's notices outlast a restart, and each is cleared by itself" {
-  play(() => {
-    (cora, ann, bo) = in_the_way()
-    cora.send(Server.room.apply(plan_for(cora, 2)))
-    kill()
-    start([])
-    bos = "#2 cora 09:00 for #2, had no slots"
-    expect notices_shown(ann) == ["#1 cora 09:00 for #2, had Kiruna 10:00, Svalbard 12:00", bos]
-    from_old_screen = acknowledging(ann, 1)
-    for other in [bo, cora] {
-      expect other.send(from_old_screen) fails e and e.kind is :forbidden
-    }
-
-    wait_until(cora, "09:05")
-    release(cora, 1)
-    expect notices_shown(ann) == ["#1 cora 09:05, had Kiruna 10:00, Svalbard 12:00", bos]
-    expect ann.send(from_old_screen) fails e and e.code == "changed_elsewhere"
-    ann.send(acknowledging(ann, 1))
-    expect notices_shown(ann) == [bos]
-  })
-}
-
-test "3: a moved command keeps its main slot if it can" {
+test "a moved command keeps its main slot if it can" {
   play(() => {
     (_, ann) = (network(), joined("ann"))
     enter_holding(ann, "Kiruna 10:00", "Svalbard 12:00", also: ["Troll 10:30"])
@@ -94,7 +41,7 @@ test "3: a moved command keeps its main slot if it can" {
   })
 }
 
-test "4: two commands swap their main slots" {
+test "two commands swap their main slots" {
   play(() => {
     (cora, ann) = (network(), joined("ann"))
     enter_holding(ann, "Kiruna 10:00", "Svalbard 12:00", also: ["Troll 10:30"])
@@ -110,7 +57,7 @@ test "4: two commands swap their main slots" {
   })
 }
 
-test "5: a plan moves three commands, but not four" {
+test "a plan moves three commands, but not four" {
   play(() => {
     (_, ann) = (network(), joined("ann"))
     enter_holding(ann, "Kiruna 10:00", "Svalbard 12:00", also: ["Troll 10:30"])
@@ -127,7 +74,19 @@ test "5: a plan moves three commands, but not four" {
   })
 }
 
-test "6: a command isn't moved once its main slot is 15 minutes away" {
+test "a command that's on its backup keeps that contact, and is never moved for another" {
+  play(() => {
+    (_, ann) = on_a_shared_backup()
+    expect standings(ann) == [:on_backup, :no_backup]
+    expect moves_for(ann, 1) == ["#1 Svalbard 12:00, Troll 14:00", "#2 Troll 10:30, Svalbard 13:00"]
+
+    edit_command(ann, 1, it => it.in_view.push(slot_id(ann, "Svalbard 13:00")))
+    enter_waiting(ann, ["Awarua 11:00", "Svalbard 12:00"])
+    expect outcome_for(ann, 3) is :no_plan
+  })
+}
+
+test "a command isn't moved once its main slot is 15 minutes away" {
   play(() => {
     (cora, _, _) = in_the_way()
     wait_until(cora, "09:44")
@@ -159,97 +118,60 @@ test "nor is it moved to a main slot that's 15 minutes away" {
   })
 }
 
-table Interference | reason: Str {
-  outage           | "For #1 TERN, Troll A1 at Mon 1 Mar 10:30 is at a station that's down."
-  deadline         | "#1 TERN has had its deadline changed since this plan was made."
-  rival            | "For #1 TERN, Troll A1 at Mon 1 Mar 10:30 is the main slot of #3 TERN."
-  more_ticks       | "#2 TERN has had its ticks changed since this plan was made."
-  fewer_ticks      | "#1 TERN has had its ticks changed since this plan was made."
-  other_slots      | "#1 TERN has had its slots changed since this plan was made."
-  withdrawal       | "#1 has been withdrawn."
-  removal          | "Troll A1 at Mon 1 Mar 10:30 has been removed from the book."
-}
+// ## Applying a plan
 
-test "7: a plan is refused, with the reason, if one of its commands has changed or it breaks a rule" {
+test "a plan that moves someone else's command is only for a coordinator to apply" {
   play(() => {
     (cora, ann, bo) = in_the_way()
-    (shown, troll) = (plan_for(cora, 2), slot_id(cora, "Troll 10:30"))
-    interference = Interference.all[each(0..8)]
-    match interference {
-      :outage => mark_down(cora, "Troll")
-      :deadline => edit_command(ann, 1, it => { it.clock = clock("17:00") })
-      :rival => enter_holding(ann, "Troll 10:30", "Svalbard 13:00")
-      :more_ticks => edit_command(bo, 2, it => it.in_view.push(troll))
-      :fewer_ticks => edit_command(ann, 1, it => it.in_view.retain(id => id != troll))
-      :other_slots => move_by_hand(ann, 1, "Kiruna 10:00", "Troll 10:30")
-      :withdrawal => ann.send(Server.commands.withdraw(seen_version(ann, 1)))
-      :removal => cora.send(Server.slots.remove([troll]))
+    expect moves_for(bo, 2) == ["#2 Kiruna 10:00, Svalbard 12:00", "#1 Troll 10:30, Svalbard 12:00"]
+    expect [bo, cora].map(it => it.send(Server.room.find_plan(2)).may_apply) == [false, true]
+    expect ann.send(Server.room.find_plan(2)) fails e and e.kind is :forbidden
+    applying = Server.room.apply(plan_for(bo, 2))
+    for operator in [ann, bo] {
+      expect operator.send(applying) fails e and e.kind is :forbidden
     }
 
-    expect_refusal(cora, shown, interference.reason)
+    expect standings(cora) == [:covered, :needs_slots]
+
+    cora.send(applying)
+    expect reserved_slots(cora)
+      == ["#1 Troll 10:30, Svalbard 12:00", "#2 Kiruna 10:00, Svalbard 12:00"]
+    expect standings(cora) == [:covered, :covered]
+    expect outcome_for(cora, 2) fails e and e.message == "#2 TERN no longer needs room."
   })
 }
 
-test "7: a plan is accepted after changes that don't matter, which it doesn't undo" {
-  play(() => {
-    (cora, ann, _) = in_the_way()
-    shown = plan_for(cora, 2)
-    enter_holding(ann, "Awarua 11:00", "Svalbard 12:00")
-    edit_command(ann, 1, it => {
-      (it.satellite, it.notes) = ("PETREL", "Burn early")
-      it.in_view.reverse()
-    })
-
-    cora.send(Server.room.apply(shown))
-    expect reserved_slots(ann) == [
-      "#1 Troll 10:30, Svalbard 12:00",
-      "#2 Kiruna 10:00, Svalbard 12:00",
-      "#3 Awarua 11:00, Svalbard 12:00",
-    ]
-    details = ann.send(Server.commands.one(1)).details
-    expect details.satellite == "PETREL" and details.notes == "Burn early"
-  })
-}
-
-test "a plan is accepted as it was shown, even if nobody has to move any more" {
+test "an operator applies a plan that has only their own commands, which leaves no notice" {
   play(() => {
     (cora, ann) = (network(), joined("ann"))
-    enter_holding(ann, "Kiruna 10:00", "Svalbard 12:00", also: ["Troll 10:30"])
-    enter_holding(ann, "Awarua 11:00", "Troll 14:00")
-    enter_waiting(ann, ["Kiruna 10:00", "Awarua 11:00", "Svalbard 12:00"])
-    shown = plan_for(cora, 3)
-    release(ann, 2)
-    cora.send(Server.room.apply(shown))
-    expect reserved_slots(ann)
-      == ["#1 Troll 10:30, Svalbard 12:00", "#3 Kiruna 10:00, Svalbard 12:00"]
+    enter_holding(ann, "Kiruna 10:00", "Troll 10:30", also: ["Svalbard 12:00"])
+    move_by_hand(cora, 1, "Kiruna 10:00", "Svalbard 12:00")
+    enter_waiting(ann, ["Kiruna 10:00", "Svalbard 12:00"])
+    expect ann.send(Server.room.find_plan(2)).may_apply
+    ann.send(Server.room.apply(plan_for(ann, 2)))
+    expect standings(ann) == [:covered, :covered] and notices_shown(ann).is_empty()
   })
 }
 
-test "8: a command that's on its backup keeps that contact, and is never moved for another" {
+test "a plan's notices outlast a restart, and each is cleared by itself" {
   play(() => {
-    (_, ann) = on_a_shared_backup()
-    expect standings(ann) == [:on_backup, :no_backup]
-    expect moves_for(ann, 1) == ["#1 Svalbard 12:00, Troll 14:00", "#2 Troll 10:30, Svalbard 13:00"]
+    (cora, ann, bo) = in_the_way()
+    cora.send(Server.room.apply(plan_for(cora, 2)))
+    kill()
+    start([])
+    bos = "#2 cora 09:00 for #2, had no slots"
+    expect notices_shown(ann) == ["#1 cora 09:00 for #2, had Kiruna 10:00, Svalbard 12:00", bos]
+    from_old_screen = acknowledging(ann, 1)
+    for other in [bo, cora] {
+      expect other.send(from_old_screen) fails e and e.kind is :forbidden
+    }
 
-    edit_command(ann, 1, it => it.in_view.push(slot_id(ann, "Svalbard 13:00")))
-    enter_waiting(ann, ["Awarua 11:00", "Svalbard 12:00"])
-    expect outcome_for(ann, 3) is :no_plan
-  })
-}
-
-// This is case 8 of the ticket "Find a command by a word in its maneuver notes".
-test "a plan is refused just if the command that needed the room is Covered by then" {
-  play(() => {
-    (cora, _) = on_a_shared_backup()
-    shown = plan_for(cora, 1)
-    mark_up(cora, "Kiruna")
-    expect standings(cora) == [:covered, :covered]
-    expect_refusal(cora, shown, "#1 TERN is Covered now, so it no longer needs room.")
-
-    mark_down(cora, "Kiruna")
-    cora.send(Server.room.apply(shown))
-    expect reserved_slots(cora)
-      == ["#1 Svalbard 12:00, Troll 14:00", "#2 Troll 10:30, Svalbard 13:00"]
+    wait_until(cora, "09:05")
+    release(cora, 1)
+    expect notices_shown(ann) == ["#1 cora 09:05, had Kiruna 10:00, Svalbard 12:00", bos]
+    expect ann.send(from_old_screen) fails e and e.code == "changed_elsewhere"
+    ann.send(acknowledging(ann, 1))
+    expect notices_shown(ann) == [bos]
   })
 }
 
@@ -295,5 +217,88 @@ test "a plan and its notices are saved whole or not at all, if the server crashe
       expect reserved_slots(cora)
         == ["#1 Troll 10:30, Svalbard 12:00", "#2 Kiruna 10:00, Svalbard 12:00"]
     }
+  })
+}
+
+// ## A plan that the book has moved on from
+
+table Interference | reason: Str {
+  outage           | "For #1 TERN, Troll A1 at Mon 1 Mar 10:30 is at a station that's down."
+  deadline         | "#1 TERN has had its deadline changed since this plan was made."
+  rival            | "For #1 TERN, Troll A1 at Mon 1 Mar 10:30 is the main slot of #3 TERN."
+  more_ticks       | "#2 TERN has had its ticks changed since this plan was made."
+  fewer_ticks      | "#1 TERN has had its ticks changed since this plan was made."
+  other_slots      | "#1 TERN has had its slots changed since this plan was made."
+  withdrawal       | "#1 has been withdrawn."
+  removal          | "Troll A1 at Mon 1 Mar 10:30 has been removed from the book."
+}
+
+test "a plan is refused, with the reason, if one of its commands has changed or it breaks a rule" {
+  play(() => {
+    (cora, ann, bo) = in_the_way()
+    (shown, troll) = (plan_for(cora, 2), slot_id(cora, "Troll 10:30"))
+    interference = Interference.all[each(0..8)]
+    match interference {
+      :outage => mark_down(cora, "Troll")
+      :deadline => edit_command(ann, 1, it => { it.clock = clock("17:00") })
+      :rival => enter_holding(ann, "Troll 10:30", "Svalbard 13:00")
+      :more_ticks => edit_command(bo, 2, it => it.in_view.push(troll))
+      :fewer_ticks => edit_command(ann, 1, it => it.in_view.retain(id => id != troll))
+      :other_slots => move_by_hand(ann, 1, "Kiruna 10:00", "Troll 10:30")
+      :withdrawal => ann.send(Server.commands.withdraw(seen_version(ann, 1)))
+      :removal => cora.send(Server.slots.remove([troll]))
+    }
+
+    expect_refusal(cora, shown, interference.reason)
+  })
+}
+
+test "a plan is refused just if the command that needed the room is Covered by then" {
+  play(() => {
+    (cora, _) = on_a_shared_backup()
+    shown = plan_for(cora, 1)
+    mark_up(cora, "Kiruna")
+    expect standings(cora) == [:covered, :covered]
+    expect_refusal(cora, shown, "#1 TERN is Covered now, so it no longer needs room.")
+
+    mark_down(cora, "Kiruna")
+    cora.send(Server.room.apply(shown))
+    expect reserved_slots(cora)
+      == ["#1 Svalbard 12:00, Troll 14:00", "#2 Troll 10:30, Svalbard 13:00"]
+  })
+}
+
+test "a plan is accepted after changes that don't matter, which it doesn't undo" {
+  play(() => {
+    (cora, ann, _) = in_the_way()
+    shown = plan_for(cora, 2)
+    enter_holding(ann, "Awarua 11:00", "Svalbard 12:00")
+    edit_command(ann, 1, it => {
+      (it.satellite, it.notes) = ("PETREL", "Burn early")
+      it.in_view.reverse()
+    })
+
+    cora.send(Server.room.apply(shown))
+    expect reserved_slots(ann) == [
+      "#1 Troll 10:30, Svalbard 12:00",
+      "#2 Kiruna 10:00, Svalbard 12:00",
+      "#3 Awarua 11:00, Svalbard 12:00",
+    ]
+    details = ann.send(Server.commands.one(1)).details
+    expect details.satellite == "PETREL" and details.notes == "Burn early"
+  })
+}
+
+test "a plan is accepted as it was shown, even if nobody has to move any more" {
+  play(() => {
+    (cora, ann) = (network(), joined("ann"))
+    enter_holding(ann, "Kiruna 10:00", "Svalbard 12:00", also: ["Troll 10:30"])
+    enter_holding(ann, "Awarua 11:00", "Troll 14:00")
+    enter_waiting(ann, ["Kiruna 10:00", "Awarua 11:00", "Svalbard 12:00"])
+    shown = plan_for(cora, 3)
+    release(ann, 2)
+    cora.send(Server.room.apply(shown))
+    expect reserved_slots(ann)
+      == ["#1 Troll 10:30, Svalbard 12:00", "#3 Kiruna 10:00, Svalbard 12:00"]
   })
 }

@@ -1,5 +1,4 @@
-// The book's Search. A title that starts with a number is that case of the ticket "Find a command
-// by a word in its maneuver notes".
+// The book's Search, which finds a command by its number, satellite, operator or maneuver notes.
 import test_tabs { BrowserTab, css }
 import server/scenarios { TestClient, becomes_true, wait }
 import ./account { joined }
@@ -39,7 +38,7 @@ fn send_petrel(ann: TestClient) {
   ann.send(Server.sending.mark_sent(seen_version(ann, 2), :main))
 }
 
-test "1: a word is found in the notes, whatever its case, and as part of a longer one" {
+test "a word is found in the notes, whatever its case, and as part of a longer one" {
   play(() => {
     tab = four_commands().0.open_tab("/")
     expect found(tab, "cdm-4471")
@@ -57,7 +56,7 @@ test "1: a word is found in the notes, whatever its case, and as part of a longe
   })
 }
 
-test "2: every word has to be found, in the notes or elsewhere" {
+test "every word has to be found, in the notes or elsewhere" {
   play(() => {
     tab = four_commands().0.open_tab("/")
     expect found(tab, "prograde tern") == ["#1 TERN", "Burn 0.2 m/s prograde"]
@@ -66,7 +65,7 @@ test "2: every word has to be found, in the notes or elsewhere" {
   })
 }
 
-test "3: a command is still found by its number, satellite or operator" {
+test "a command is still found by its number, satellite or operator" {
   play(() => {
     tab = four_commands().0.open_tab("/")
     expect found(tab, "skua") == ["#3 SKUA"] and found(tab, "fulmar") == ["#4 FULMAR"]
@@ -75,7 +74,7 @@ test "3: a command is still found by its number, satellite or operator" {
   })
 }
 
-test "4: an operator finds their own commands by their notes, even once they're sent" {
+test "an operator finds their own commands by their notes, even once they're sent" {
   play(() => {
     (_, ann, bo) = four_commands()
     expect found(ann.open_tab("/"), "4480") == ["#2 PETREL", "Event CDM-4480"]
@@ -85,7 +84,7 @@ test "4: an operator finds their own commands by their notes, even once they're 
   })
 }
 
-test "5: the results follow an edit to the notes" {
+test "the results follow an edit to the notes" {
   play(() => {
     (cora, ann, _) = four_commands()
     tab = cora.open_tab("/")
@@ -96,7 +95,7 @@ test "5: the results follow an edit to the notes" {
   })
 }
 
-test "6: a long line is cut to the 100 characters around its match" {
+test "a long line is cut to the 100 characters around its match" {
   play(() => {
     (cora, _, _) = four_commands()
     edit_command(cora, 4, it => { it.notes = "wait ".repeat(390) + "CDM-9000" })
