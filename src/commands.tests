@@ -1,31 +1,23 @@
 // Entering and looking after a command, through the page.
-import test_tabs { BrowserTab, css, role }
-import server/scenarios { TestClient, becomes_true, wait }
+import test_tabs { css }
+import server/scenarios { becomes_true, wait }
 import ./account { joined }
-import ./helpers { add_station, enter, mark_down, network, reserved_slots, standings }
+import ./helpers {
+  add_station, box_for, enter, filled_form, mark_down, network, reserved_slots, standings,
+}
 import ./main { play }
 
 with scenarios, test_tabs
-
-// Fills in the form for a new command. A slot is named as in "Kiruna 10:00".
-fn filled_form(operator: TestClient, deadline: Str, ticks: [Str]) -> BrowserTab {
-  tab = operator.open_tab("/new")
-  tab.type("Satellite", "PETREL")
-  tab.type("Deadline time (UTC)", deadline)
-  for name in ticks {
-    tab.click(role(:checkbox, name.replace(" ", " A1 at Mon 1 Mar ")))
-  }
-
-  tab
-}
 
 test "an operator ticks slots, is proposed a shared backup, and reserves it" {
   play(() => {
     (cora, ann) = (network(), joined("ann"))
     _ = enter(cora, "Kiruna 10:00", "Svalbard 12:00")
-    tab = filled_form(ann, "13:05", [
-      "Kiruna 10:00", "Troll 10:30", "Awarua 11:00", "Svalbard 12:00",
-    ])
+    tab = filled_form(
+      ann,
+      ["Kiruna 10:00", "Troll 10:30", "Awarua 11:00", "Svalbard 12:00"],
+      due: "13:05",
+    )
     expect tab.texts(css(".tick b")).map(it => Text(it.first_bytes(5)))
       == ["11:00", "10:00", "11:30", "12:30", "12:00", "10:30"]
     expect tab.texts(css(".held-main, .held-backup")) == ["Main of #1", "Backup of #1"]
@@ -43,9 +35,7 @@ test "an operator ticks slots, is proposed a shared backup, and reserves it" {
 test "an operator picks another pair, which is reserved once whatever the network does" {
   play(() => {
     (_, ann) = (network(), joined("ann"))
-    tab = filled_form(ann, "18:00", [
-      "Kiruna 10:00", "Troll 10:30", "Awarua 11:00", "Svalbard 12:00",
-    ])
+    tab = filled_form(ann, ["Kiruna 10:00", "Troll 10:30", "Awarua 11:00", "Svalbard 12:00"])
     tab.click("Choose from 6 possible pairs")
     tab.type("Main slot", "Troll A1 at Mon 1 Mar 10:30")
     tab.type("Backup", "Svalbard A1 at Mon 1 Mar 12:00")
@@ -59,7 +49,7 @@ test "an operator picks another pair, which is reserved once whatever the networ
 test "an operator who is overtaken is told why, and is proposed what's left" {
   play(() => {
     (cora, ann) = (network(), joined("ann"))
-    tab = filled_form(ann, "18:00", ["Troll 10:30", "Awarua 11:00", "Svalbard 12:00"])
+    tab = filled_form(ann, ["Troll 10:30", "Awarua 11:00", "Svalbard 12:00"])
     tab.set_network(:late_request(2s))
     tab.click("Reserve both slots")
     _ = enter(cora, "Kiruna 10:00", "Troll 10:30")
@@ -76,7 +66,7 @@ test "with no pair, the page says what's in the way, and the command can wait wi
   play(() => {
     (cora, ann) = (network(), joined("ann"))
     _ = enter(cora, "Kiruna 10:00", "Svalbard 12:00")
-    tab = filled_form(ann, "18:00", ["Kiruna 10:00", "Troll 10:30"])
+    tab = filled_form(ann, ["Kiruna 10:00", "Troll 10:30"])
     expect tab.texts(css(".obstacles li"))
       == ["Kiruna A1 at Mon 1 Mar 10:00 is the main slot of #1 TERN."]
     tab.click("Save without slots")
@@ -87,14 +77,14 @@ test "with no pair, the page says what's in the way, and the command can wait wi
 test "a waiting command gets more ticks and its slots, and then gives them up" {
   play(() => {
     (_, ann) = (network(), joined("ann"))
-    tab = filled_form(ann, "18:00", ["Kiruna 10:00"])
+    tab = filled_form(ann, ["Kiruna 10:00"])
     tab.click("Save without slots")
     expect tab.is_visible("Needs slots")
     expect tab.texts(css(".facts dd")) == ["Mon 1 Mar 18:00 UTC", "9 h 0 min left", "ann", "1 slot"]
 
     tab.click("Tick other slots")
-    tab.click(role(:checkbox, "Troll A1 at Mon 1 Mar 10:30"))
-    tab.click(role(:checkbox, "Troll A1 at Mon 1 Mar 14:00"))
+    tab.click(box_for("Troll 10:30"))
+    tab.click(box_for("Troll 14:00"))
     tab.click("Save")
     tab.click("Reserve both slots")
     expect tab.texts(css(".advice")) == ["Send it from Kiruna A1 at Mon 1 Mar 10:00."]
@@ -174,8 +164,7 @@ test "an outage takes a shared backup from a command that wasn't reported, and b
 test "maneuver notes are shown to their operator and a coordinator, and to nobody else" {
   play(() => {
     (cora, ann) = (network(), joined("ann"))
-    tab = filled_form(ann, "18:00", [])
-    tab.type("Maneuver notes", "Burn 4 cm/s")
+    tab = filled_form(ann, [], notes: "Burn 4 cm/s")
     tab.click("Save without slots")
     expect tab.is_visible("Burn 4 cm/s") and cora.open_tab("/commands/1").is_visible("Burn 4 cm/s")
     expect joined("bo").send(Server.commands.one(1)).details.notes == ""

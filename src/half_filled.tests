@@ -1,11 +1,12 @@
 // A command's form comes back as it was left.
 import random { Rng }
-import test_tabs { BrowserTab, TabStorageArea, css, role }
+import test_tabs { BrowserTab, TabStorageArea, css }
 import time
 import server/scenarios { TestClient, becomes_true, wait }
 import ./account { joined, sign_in_by_form }
 import ./helpers {
-  enter_holding, monday, network, reserved_slots, station_id, ten_minutes_from, wait_until,
+  box_for, enter_holding, filled_form, monday, network, reserved_slots, station_id,
+  ten_minutes_from, wait_until,
 }
 import ./main { play }
 import ./slots { Series }
@@ -18,22 +19,6 @@ fn two_days() -> (TestClient, TestClient) {
   tuesday = Series { ..ten_minutes_from("11:00"), date: time.Date { ..monday, day: 2 } }
   cora.send(Server.slots.add(station_id(cora, "Troll"), tuesday))
   (cora, joined("ann"))
-}
-
-// A slot is named as in "Kiruna Mon 1 Mar 10:00".
-fn box_for(slot: Str) -> Text {
-  (station, when) = slot.cut(' ')
-  role(:checkbox, "{station} A1 at {when else ""}")
-}
-
-fn petrel(operator: TestClient, date: Str, ticks: [Str]) -> BrowserTab {
-  tab = operator.open_tab("/new")
-  tab.type("Satellite", "PETREL")
-  tab.type("Deadline date (UTC)", date)
-  tab.type("Deadline time (UTC)", "18:00")
-  tab.type("Maneuver notes", "CDM-4471")
-  for slot in ticks { tab.click(box_for(slot)) }
-  tab
 }
 
 // A saved time is shown with its seconds.
@@ -63,9 +48,29 @@ fn leave_and_return(tab: BrowserTab, way: Return, away: Duration = 1s) {
   wait(1s)
 }
 
+test "ticks come back after a reload, or a look at another screen" {
+  play(() => {
+    tab = filled_form(network(), ["Kiruna 10:00", "Troll 10:30"])
+    if each(true, false) {
+      tab.reload()
+    } else {
+      tab.click("Stations")
+      tab.back()
+    }
+
+    expect tab.value("Satellite") == "PETREL"
+    expect tab.texts(css(".proposal .place")) == ["Kiruna A1", "Troll A1"]
+  })
+}
+
 test "a new command comes back with a tick that's over 12 hours away" {
   play(() => {
-    tab = petrel(two_days().1, "2027-03-02", ["Kiruna Mon 1 Mar 10:00", "Troll Tue 2 Mar 11:00"])
+    tab = filled_form(
+      two_days().1,
+      ["Kiruna 10:00", "Troll Tue 2 Mar 11:00"],
+      date: "2027-03-02",
+      notes: "CDM-4471",
+    )
     leave_and_return(tab, each(Return.all))
     expect typed(tab) == ["PETREL", "2027-03-02", "18:00", "CDM-4471"]
     expect ticked(tab) == ["10:00–10:10", "11:00–11:10"] and proposed(tab) == ["10:00", "11:00"]
@@ -73,11 +78,8 @@ test "a new command comes back with a tick that's over 12 hours away" {
 }
 
 fn with_a_picked_pair(operator: TestClient) -> BrowserTab {
-  tab = petrel(operator, "2027-03-01", [
-    "Kiruna Mon 1 Mar 10:00",
-    "Svalbard Mon 1 Mar 12:00",
-    "Svalbard Mon 1 Mar 13:00",
-  ])
+  ticks = ["Kiruna 10:00", "Svalbard 12:00", "Svalbard 13:00"]
+  tab = filled_form(operator, ticks, date: "2027-03-01", notes: "CDM-4471")
   tab.click("Choose from 2 possible pairs")
   tab.type("Backup", "Svalbard A1 at Mon 1 Mar 13:00")
   tab
@@ -111,11 +113,8 @@ test "a new command comes back after one of its ticked slots has begun" {
   play(() => {
     (_, ann) = two_days()
     wait_until(ann, "09:58")
-    tab = petrel(ann, "2027-03-01", [
-      "Kiruna Mon 1 Mar 10:00",
-      "Troll Mon 1 Mar 10:30",
-      "Svalbard Mon 1 Mar 13:00",
-    ])
+    ticks = ["Kiruna 10:00", "Troll 10:30", "Svalbard 13:00"]
+    tab = filled_form(ann, ticks, date: "2027-03-01", notes: "CDM-4471")
     leave_and_return(tab, each(Return.all), away: 3m)
     expect typed(tab) == ["PETREL", "2027-03-01", "18:00", "CDM-4471"]
     expect ticked(tab).size == 3 and proposed(tab) == ["10:30", "13:00"]
@@ -147,7 +146,7 @@ test "after midnight, a half-filled command is offered, and comes back with its 
   play(() => {
     (_, ann) = two_days()
     wait_until(ann, "23:58")
-    tab = petrel(ann, "2027-03-01", [])
+    tab = filled_form(ann, [], date: "2027-03-01", notes: "CDM-4471")
     leave_and_return(tab, each(Return.all), away: 3m)
     tab.click("Continue here")
     expect typed(tab) == ["PETREL", "2027-03-01", "18:00", "CDM-4471"]
@@ -182,8 +181,12 @@ test "an edit that's saved or cancelled doesn't come back as unsaved" {
 }
 
 const boxes: [Str] = [
-  "Kiruna Mon 1 Mar 10:00", "Troll Mon 1 Mar 10:30", "Svalbard Mon 1 Mar 12:00",
-  "Svalbard Mon 1 Mar 13:00", "Troll Mon 1 Mar 14:00", "Troll Tue 2 Mar 11:00",
+  "Kiruna 10:00",
+  "Troll 10:30",
+  "Svalbard 12:00",
+  "Svalbard 13:00",
+  "Troll 14:00",
+  "Troll Tue 2 Mar 11:00",
 ]
 
 fn fill_in_something(tab: BrowserTab, edit rng: Rng) {

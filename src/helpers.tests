@@ -1,5 +1,6 @@
 // What the scenes share. Each starts on Monday 2027-03-01, just after 09:00 UTC.
 import calls { Edit, ExportCall, Seen }
+import test_tabs { BrowserTab, role }
 import time
 import server/scenarios { TestClient, wait }
 import ../share/book { Book }
@@ -124,6 +125,30 @@ pub fn on_a_shared_backup() -> (TestClient, TestClient) {
   enter_holding(ann, "Troll 10:30", "Svalbard 12:00", also: ["Svalbard 13:00"])
   mark_down(cora, "Kiruna")
   (cora, ann)
+}
+
+// The box of a slot such as "Kiruna 10:00". If it isn't on Monday, write "Troll Tue 2 Mar 11:00".
+pub fn box_for(slot: Str) -> Text {
+  (station, some(when)) = slot.cut(' ') else panic("write it as Kiruna 10:00")
+  day = if when.has(' ') { "" } else { "Mon 1 Mar " }
+  role(:checkbox, "{station} A1 at {day}{when}")
+}
+
+// Fills in "New command" for PETREL, and doesn't save it. With no date, it leaves the form's own.
+pub fn filled_form(
+  operator: TestClient,
+  ticks: [Str],
+  due: Str = "18:00",
+  date: Str? = none,
+  notes: Str? = none,
+) -> BrowserTab {
+  tab = operator.open_tab("/new")
+  tab.type("Satellite", "PETREL")
+  if date is some(day) { tab.type("Deadline date (UTC)", day) }
+  tab.type("Deadline time (UTC)", due)
+  if notes is some(text) { tab.type("Maneuver notes", text) }
+  for slot in ticks { tab.click(box_for(slot)) }
+  tab
 }
 
 pub fn plan_for(client: TestClient, id: Int) -> Plan {

@@ -1,5 +1,4 @@
-// A ticked slot can leave the book, by being removed or by getting old. Its box goes with it,
-// unless it's reserved.
+// The slots that a command ticks as in view: which of them have a box, and which count.
 import test_tabs { css, role }
 import time
 import server/backend { fake_user }
@@ -8,8 +7,8 @@ import ../share/examples { waiting }
 import ./account { joined, signed_in }
 import ./commands { Details }
 import ./helpers {
-  add_station, choice, details, edit_command, enter_holding, monday, network, reserved_slots,
-  slot_id, standings, ten_minutes_from, wait_until,
+  add_station, box_for, choice, details, edit_command, enter_holding, monday, network,
+  reserved_slots, slot_id, standings, ten_minutes_from, wait_until,
 }
 import ./main { play }
 import ./slots { Series }
@@ -22,6 +21,9 @@ const friday = time.Date { ..monday, day: 5 }
 
 fn due_on_friday(client: TestClient) -> Details { Details { ..details(client), date: friday } }
 
+// ## A ticked slot that leaves the book
+// It may be removed or get old. Its box goes with it, unless it's reserved.
+
 test "a command whose hundred ticked slots were removed can be given new ones" {
   play(() => {
     admin = signed_in("admin")
@@ -33,7 +35,7 @@ test "a command whose hundred ticked slots were removed can be given new ones" {
     add_station(admin, "Kiruna", ["11:00"])
 
     tab = admin.open_tab("/commands/{id}/edit")
-    tab.click(role(:checkbox, "Kiruna A1 at Mon 1 Mar 11:00"))
+    tab.click(box_for("Kiruna 11:00"))
     tab.click("Save")
     expect tab.texts(css(".facts dd")).last() == "1 slot"
   })
@@ -69,7 +71,7 @@ test "however slots leave the book, the ticks that count are the boxes that are 
       wait(3s)
     }
 
-    tab.click(role(:checkbox, "Kiruna A1 at Fri 5 Mar 11:00"))
+    tab.click(box_for("Kiruna Fri 5 Mar 11:00"))
     boxes = tab.count(css(".tick input:checked"))
     tab.click("Save")
     expect tab.address() == "/commands/{id}"
@@ -78,24 +80,7 @@ test "however slots leave the book, the ticks that count are the boxes that are 
   })
 }
 
-test "ticks come back after a reload, or a look at another screen" {
-  play(() => {
-    tab = network().open_tab("/new")
-    tab.type("Satellite", "PETREL")
-    tab.type("Deadline time (UTC)", "18:00")
-    tab.click(role(:checkbox, "Kiruna A1 at Mon 1 Mar 10:00"))
-    tab.click(role(:checkbox, "Troll A1 at Mon 1 Mar 10:30"))
-    if each(true, false) {
-      tab.reload()
-    } else {
-      tab.click("Stations")
-      tab.back()
-    }
-
-    expect tab.value("Satellite") == "PETREL"
-    expect tab.texts(css(".proposal .place")) == ["Kiruna A1", "Troll A1"]
-  })
-}
+// ## Unticking a reserved slot
 
 fn refusal_for(slot: Str) -> Text { "{slot} is reserved for this command, so tick it again." }
 
@@ -107,7 +92,7 @@ test "a reserved slot that's unticked keeps its box, and the refusal says to tic
     (tab, kiruna) = (ann.open_tab("/commands/1"), "Kiruna A1 at Mon 1 Mar 10:00")
     tab.click("Tick other slots")
     tab.click(role(:checkbox, kiruna))
-    tab.click(role(:checkbox, "Troll A1 at Mon 1 Mar 14:00"))
+    tab.click(box_for("Troll 14:00"))
     tab.click("Save")
     expect tab.screen().contains(refusal_for(kiruna)) and not tab.screen().contains("release")
 
@@ -145,6 +130,8 @@ test "whenever reserved slots are unticked, doing what the refusal says saves th
       and reserved_slots(ann) == ["#1 Kiruna 10:00, Svalbard 12:00"]
   })
 }
+
+// ## Repeats, and the limit
 
 test "a slot that's ticked many times counts once, in a new command or after an edit" {
   times = each(3, 101)
