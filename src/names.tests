@@ -2,11 +2,10 @@
 // ways that a page draws alike, and expect a clash just when the words are the same.
 import random { Rng }
 import unicode
-import server/saved_state
-import ../share/examples { minute, slot_at }
+import ../share/examples { slot_at }
 import ../share/slot { Slot }
 import ../share/station { Station }
-import ./roles { Role }
+import ./rules { broken_from }
 import ./state { State }
 
 const wordings: List<Text> = ["São B", "São C", "Sao B", "SãoB", "São"]
@@ -39,20 +38,14 @@ fn two_names(seed: u32) -> (Text, Text, Bool) {
   (respelled(edit rng, one), respelled(edit rng, other), one == other)
 }
 
-fn breaks_a_rule(before: State, make_edit: fn(edit State)) -> Bool {
-  var after = copy before, tx = saved_state.fake_tx("cora", minute(0), Role.coordinator.rank())
-  make_edit(edit after)
-  saved_state.run_rules(before, after, edit tx)
-  tx.broken_rule is not none
-}
-
 test "no change can give a second station a name that reads the same" (seed: u32) {
   (one, other, are_alike) = two_names(seed)
   var before = State {}
   before.stations.put("a", Station { id: "a", name: one })
   before.stations.put("b", Station { id: "b", name: "Troll" })
   id = each("b", "new")
-  expect breaks_a_rule(before, db => db.stations.put(id, Station { id, name: other })) == are_alike
+  broken = broken_from("cora", before, db => db.stations.put(id, Station { id, name: other }))
+  expect (broken is not none) == are_alike
 }
 
 test "no change can book an antenna twice under names that read the same" (seed: u32) {
@@ -60,5 +53,6 @@ test "no change can book an antenna twice under names that read the same" (seed:
   var before = State {}
   before.slots.put("troll 10", Slot { ..slot_at("troll 10"), antenna: one })
   second = Slot { ..slot_at("troll 15"), antenna: other }
-  expect breaks_a_rule(before, db => db.slots.put(second.id, second)) == are_alike
+  broken = broken_from("cora", before, db => db.slots.put(second.id, second))
+  expect (broken is not none) == are_alike
 }

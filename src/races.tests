@@ -27,16 +27,25 @@ fn small_network() -> TestClient {
   admin
 }
 
+// Sends two calls at once, each from its own client, and returns their replies' statuses.
+fn statuses_of<A: Owned, B: Owned>(
+  client: TestClient,
+  one: ExportCall<A>,
+  other_client: TestClient,
+  other: ExportCall<B>,
+) -> List<Int> {
+  tasks.map_index(2, i => {
+    if i == 0 { client.post_call(one).status() } else { other_client.post_call(other).status() }
+  })
+}
+
 // Returns whether each call was accepted. A refusal has to be the app's own, and not a broken rule.
 fn race<A: Owned, B: Owned>(
   client: TestClient,
   one: ExportCall<A>,
   other: ExportCall<B>,
 ) -> (Bool, Bool) {
-  statuses = tasks.map_index(2, i => {
-    if i == 0 { client.post_call(one).status() } else { client.post_call(other).status() }
-  })
-
+  statuses = statuses_of(client, one, client, other)
   expect statuses.all(status => status is 200 | 400)
   (statuses[0] == 200, statuses[1] == 200)
 }
@@ -138,10 +147,7 @@ test "Got it never clears the notice of a change that's made at the same time" {
     (clearing, releasing) =
       (acknowledging(ann, 1), Server.reservations.release(seen_version(cora, 1)))
     simulate(only: [], () => {
-      statuses = tasks.map_index(2, i => {
-        if i == 0 { ann.post_call(clearing).status() } else { cora.post_call(releasing).status() }
-      })
-
+      statuses = statuses_of(ann, clearing, cora, releasing)
       expect statuses[0] is 200 | 400 and statuses[1] == 200
       had = if statuses[0] == 200 { "Troll 10:30" } else { "Kiruna 10:00" }
       expect notices_shown(ann)[0] == "#1 cora 09:00, had {had}, Svalbard 12:00"
@@ -156,12 +162,10 @@ test "a command that's marked as sent as it's being moved is sent or moved, and 
     wait(2m)
     (seen, chosen) = (seen_version(admin, 1), choice(admin, "Awarua 09:15", "Inuvik 09:30"))
     begun: List<Text> = [slot_id(admin, "Kiruna 09:02")]
-    both = [
-      Server.sending.mark_sent(seen, :main),
-      Server.reservations.reserve(seen, chosen, asked_about: begun),
-    ]
+    marking = Server.sending.mark_sent(seen, :main)
+    moving = Server.reservations.reserve(seen, chosen, asked_about: begun)
     simulate(only: [], () => {
-      statuses = tasks.map_index(2, i => admin.post_call(both[i]).status())
+      statuses = statuses_of(admin, marking, admin, moving)
       expect (statuses, standings(admin)) is ([200, 403], [:sent]) | ([400, 200], [:covered])
     })
   })

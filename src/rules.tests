@@ -21,7 +21,7 @@ fn sample_state() -> State {
 fn put_slot(edit db: State, slot: Slot) { db.slots.put(slot.id, slot) }
 
 // Returns the rule that an edit at minute 10 breaks, if any. Only Cora is a coordinator.
-fn broken_from(user_id: Str, before: State, make_edit: fn(edit State)) -> Text? {
+pub fn broken_from(user_id: Str, before: State, make_edit: fn(edit State)) -> Text? {
   role: Role = if user_id == "cora" { :coordinator } else { :operator }
   var after = copy before, tx = saved_state.fake_tx(user_id, minute(10), role.rank())
   make_edit(edit after)
