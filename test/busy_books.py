@@ -1,30 +1,16 @@
 #!/usr/bin/env python3
 # Fills the built server with up to 200 commands of 20 ticks, in ways that make a plan hard to find,
 # and expects "Make room" to answer within two seconds. A far larger book makes it give up.
-import contextlib, datetime, http.client, json, os, random, subprocess, tempfile, time, uuid
+import random, sys, time
 
-PORT = int(os.environ["PORT"])
-DAY = datetime.datetime.now(datetime.timezone.utc).date() + datetime.timedelta(days=2)
+sys.dont_write_bytecode = True
+from built_server import DAY, running_server
 
 
 class Book:
-    def __init__(self):
-        self.connection = http.client.HTTPConnection("127.0.0.1", PORT, timeout=30)
-        self.cookie, self.stations, self.slots, self.commands = "", {}, [], []
-        self.call("account/sign_in", email="admin@example.com", password="a-password")
-
-    def call(self, route, **arguments):
-        self.connection.request("POST", f"/_calls/{route}", json.dumps(arguments), {
-            "content-type": "application/json",
-            "origin": f"http://127.0.0.1:{PORT}",
-            "idempotency-key": str(uuid.uuid4()),
-            "cookie": self.cookie,
-        })
-        reply = self.connection.getresponse()
-        body = reply.read()
-        assert reply.status < 300, (route, reply.status, body)
-        self.cookie = reply.getheader("set-cookie", self.cookie).split(";")[0]
-        return json.loads(body or "null")
+    def __init__(self, admin):
+        self.call = admin.call
+        self.stations, self.slots, self.commands = {}, [], []
 
     # Each slot has an antenna of its own, whose name stands for it until the commands are entered.
     def slot(self, station, minute):
@@ -51,30 +37,6 @@ class Book:
         began = time.monotonic()
         outcome = self.call("room/find_plan", id=last)["outcome"]
         return outcome, time.monotonic() - began
-
-
-@contextlib.contextmanager
-def empty_book():
-    with tempfile.TemporaryDirectory() as data:
-        settings = {"DATA": data, "ADMIN_EMAIL": "admin@example.com", "ADMIN_PASSWORD": "a-password"}
-        server = subprocess.Popen(
-            [os.environ["PROGRAM"]],
-            env=os.environ | settings,
-            stdout=subprocess.DEVNULL,
-            stderr=subprocess.DEVNULL,
-        )
-        try:
-            for tries_left in reversed(range(200)):
-                try:
-                    book = Book()
-                    break
-                except ConnectionError:
-                    assert tries_left, "the server didn't start"
-                    time.sleep(0.1)
-            yield book
-        finally:
-            server.kill()
-            server.wait()
 
 
 # Gives each backup a sharer from each station. Any of their pairs then displaces just one command,
@@ -137,35 +99,56 @@ def three_at_once(book, is_stuck):
     needy(book, mains + backups)
 
 
-# Each command ticks the 18 backups before its own. Nearly every pair displaces just one command.
-def backups_in_a_row(book):
+# Each of 60 commands ticks the 18 backups before its own, so nearly every pair displaces just one
+# command. If there's a `way_out`, #59 ticks that slot in place of the earliest of those. Returns
+# their main slots and their backups.
+def backups_in_a_row(book, way_out=None):
     backups = [book.slot(1 + at % 10, 120 + 10 * at) for at in range(60)]
-    for at, backup in enumerate(backups):
-        main = book.slot(0, 60)
-        book.command([main] + backups[max(0, at - 18):at + 1], main, backup)
-    return backups
+    mains = [book.slot(0, 60) for _ in backups]
+    for at, (main, backup) in enumerate(zip(mains, backups)):
+        earlier = backups[max(0, at - 18):at]
+        if way_out and at + 1 == 59:
+            earlier = [way_out] + earlier[1:]
+        book.command([main] + earlier + [backup], main, backup)
+    return mains, backups
 
 
+# The command that needs room ticks the row's last 20 backups.
+def row_of_61(book):
+    _, backups = backups_in_a_row(book)
+    book.command(backups[40:])
+
+
+def row_of_200(book):
+    _, backups = backups_in_a_row(book)
+    needy(book, backups[40:])
+
+
+# The row has one way out. #59 can take the backup of #61, which can take that of #62, which can take
+# a free slot.
 def expect_a_hidden_plan():
-    with empty_book() as book:
-        backups = backups_in_a_row(book)
-        p, q, r = book.slot(1, 100), book.slot(2, 90), book.slot(3, 70)
-        book.commands[58][0][1] = p
-        mains = [book.commands[58][1], book.slot(0, 60), book.slot(0, 60)]
-        book.command([mains[1], p, q], mains[1], p)
-        book.command([mains[2], q, r], mains[2], q)
+    with running_server() as admin:
+        book = Book(admin)
+        backup_61, backup_62, free = book.slot(1, 100), book.slot(2, 90), book.slot(3, 70)
+        mains, backups = backups_in_a_row(book, way_out=backup_61)
+        main_61, main_62 = book.slot(0, 60), book.slot(0, 60)
+        book.command([main_61, backup_61, backup_62], main_61, backup_61)
+        book.command([main_62, backup_62, free], main_62, backup_62)
         book.command(backups[40:])
         outcome, took = book.find_plan()
     print(f"a hidden plan: {said(outcome)} in {took:.2f} s")
     assert said(outcome) == "3 moves" and took < 2
     moves = [outcome["found"]["for_room"]] + outcome["found"]["others"]
     assert [(it["command"]["id"], it["to"]["main"]["antenna"], it["to"]["backup"]["antenna"]) for it in moves] == [
-        (63, backups[58], backups[59]), (59, mains[0], p), (61, mains[1], q), (62, mains[2], r),
+        (63, backups[58], backups[59]),
+        (59, mains[58], backup_61),
+        (61, main_61, backup_62),
+        (62, main_62, free),
     ]
 
 
-# The same, but each command ticks any 18 of the others' backups, so it has all 190 pairs that it
-# could, and the fewer there are, the more of them are at slots that the plan has already used.
+# Each of `count` commands ticks any 18 of the others' backups, so it has all 190 pairs that it could.
+# The fewer commands there are, the more of those pairs are at slots that the plan has already used.
 def tangle(book, count):
     rng = random.Random(count)
     backups = [book.slot(1 + at % 20, 120 + 10 * (at % 100)) for at in range(count)]
@@ -185,7 +168,8 @@ def said(outcome):
 
 
 def expect(name, fill, answer, seconds=2, is_full=True):
-    with empty_book() as book:
+    with running_server() as admin:
+        book = Book(admin)
         fill(book)
         assert not is_full or len(book.commands) >= 200 and all(len(it[0]) >= 20 for it in book.commands)
         outcome, took = book.find_plan()
@@ -198,8 +182,8 @@ if __name__ == "__main__":
     expect("chains beside a roamer", chains_beside_a_roamer, "no_plan")
     expect("three at once", lambda book: three_at_once(book, is_stuck=False), "3 moves")
     expect("three, with one stuck", lambda book: three_at_once(book, is_stuck=True), "no_plan")
-    expect("a row of 61", lambda book: book.command(backups_in_a_row(book)[40:]), "no_plan", is_full=False)
-    expect("a row of 200", lambda book: needy(book, backups_in_a_row(book)[40:]), "no_plan", is_full=False)
+    expect("a row of 61", row_of_61, "no_plan", is_full=False)
+    expect("a row of 200", row_of_200, "no_plan", is_full=False)
     expect_a_hidden_plan()
     for count in [20, 40, 199]:
         expect(f"a tangle of {count}", lambda book: tangle(book, count), "no_plan")

@@ -4,16 +4,16 @@
 import sys, time
 
 sys.dont_write_bytecode = True
-from busy_books import DAY, empty_book
+from built_server import DAY, running_server
 
-with empty_book() as book:
+with running_server() as admin:
     written = {}
     for at in range(500):
         notes = f"CDM-{at}".rjust(2000, "🛰")
         details = {"satellite": "SAT", "date": str(DAY), "clock": "23:59", "in_view": [], "notes": notes}
-        written[book.call("commands/add", choice=None, details=details)] = notes
+        written[admin.call("commands/add", choice=None, details=details)] = notes
     began = time.monotonic()
-    sent = book.call("commands/readable_notes", is_searching=True)
+    sent = admin.call("commands/readable_notes", is_searching=True)
     took = time.monotonic() - began
 
 print(f"{len(sent)} notes in {took:.2f} s")
