@@ -3,7 +3,8 @@ import test_tabs { css }
 import server/scenarios { becomes_true, wait }
 import ./account { joined }
 import ./helpers {
-  add_station, box_for, enter, filled_form, mark_down, network, reserved_slots, standings,
+  add_station, box_for, clock, edit_command, enter, enter_holding, notices_shown, slot_id,
+  filled_form, mark_down, network, reserved_slots, standings,
 }
 import ./main { play }
 
@@ -158,6 +159,25 @@ test "an outage takes a shared backup from a command that wasn't reported, and b
     expect becomes_true(5s, () => second.texts(css("hgroup .badge")) == ["On backup"])
     expect second.texts(css(".advice"))
       == ["Its main slot is lost to an outage. Send it from Svalbard A1 at Mon 1 Mar 12:00."]
+  })
+}
+
+test "an open page follows a coordinator's edit to the deadline and ticks, which leaves no notice" {
+  play(() => {
+    (cora, ann) = (network(), joined("ann"))
+    enter_holding(ann, "Kiruna 10:00", "Svalbard 12:00")
+    tab = ann.open_tab("/commands/1")
+    edit_command(cora, 1, it => {
+      it.clock = clock("17:00")
+      it.in_view.push(slot_id(cora, "Troll 14:00"))
+    })
+
+    expect becomes_true(
+      5s,
+      () => tab.texts(css(".facts dd"))
+        == ["Mon 1 Mar 17:00 UTC", "8 h 0 min left", "ann", "3 slots"],
+    )
+    expect tab.count(css(".notice")) == 0 and notices_shown(ann).is_empty()
   })
 }
 

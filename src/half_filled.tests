@@ -5,11 +5,12 @@ import time
 import server/scenarios { TestClient, becomes_true, wait }
 import ./account { joined, sign_in_by_form }
 import ./helpers {
-  box_for, enter_holding, filled_form, monday, network, reserved_slots, station_id,
-  ten_minutes_from, wait_until,
+  box_for, clock, edit_command, enter_holding, filled_form, monday, network, reserved_slots,
+  station_id, ten_minutes_from, wait_until,
 }
 import ./main { play }
 import ./slots { Series }
+import ./commands
 
 with scenarios, test_tabs
 
@@ -109,6 +110,32 @@ test "a new command comes back with its picked pair, and once it's saved the nex
   })
 }
 
+test "a picked pair that's taken gives way to the best one left, before a reload and after it" {
+  play(() => {
+    (_, ann, bo) = (network(), joined("ann"), joined("bo"))
+    tab = with_a_picked_pair(ann)
+    enter_holding(bo, "Svalbard 13:00", "Troll 14:00")
+    warning = "The pair that you picked is no longer on offer. This is the best one left."
+    expect becomes_true(5s, () => tab.is_visible(warning)) and proposed(tab) == ["10:00", "12:00"]
+    leave_and_return(tab, :reload)
+    expect tab.is_visible(warning) and proposed(tab) == ["10:00", "12:00"]
+    tab.click("Reserve both slots")
+    expect reserved_slots(ann)[1] == "#2 Kiruna 10:00, Svalbard 12:00"
+  })
+}
+
+test "a new command that's discarded doesn't come back" {
+  play(() => {
+    (_, ann) = (network(), joined("ann"))
+    tab = filled_form(ann, ["Kiruna 10:00"])
+    leave_and_return(tab, :reload)
+    tab.click("Discard")
+    expect_blank(tab)
+    leave_and_return(tab, :reload)
+    expect_blank(tab)
+  })
+}
+
 test "a new command comes back after one of its ticked slots has begun" {
   play(() => {
     (_, ann) = two_days()
@@ -177,6 +204,22 @@ test "an edit that's saved or cancelled doesn't come back as unsaved" {
     tab.click(button)
     tab.click("Edit")
     expect tab.value("Maneuver notes") == notes and not tab.is_visible("Discard")
+  })
+}
+
+test "an edit comes back with someone else's change to another field, and saving keeps both" {
+  play(() => {
+    (cora, ann) = (network(), joined("ann"))
+    enter_holding(ann, "Kiruna 10:00", "Svalbard 12:00")
+    tab = ann.open_tab("/commands/1/edit")
+    tab.type("Maneuver notes", "Burn early")
+    tab.click("Book")
+    edit_command(cora, 1, it => { it.clock = clock("17:00") })
+    tab.back()
+    expect becomes_true(5s, () => typed(tab) == ["TERN", "2027-03-01", "17:00", "Burn early"])
+    tab.click("Save")
+    saved = ann.send(Server.commands.one(1)).details
+    expect saved.notes == "Burn early" and saved.clock == clock("17:00")
   })
 }
 

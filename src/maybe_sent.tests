@@ -3,8 +3,8 @@ import test_tabs { BrowserTab, css }
 import server/scenarios { TestClient, wait }
 import ./account { joined }
 import ./helpers {
-  choice, enter, enter_holding, mark_down, network, notices_shown, plan_for, reserved_slots,
-  seen_version, standings, wait_until,
+  changing_since, choice, enter, enter_holding, mark_down, network, notices_shown, plan_for,
+  reserved_slots, seen_version, standings, wait_until,
 }
 import ./main { play }
 import ./reservations
@@ -13,6 +13,7 @@ import ./room
 with scenarios, test_tabs
 
 const kiruna = "Kiruna A1 at Mon 1 Mar 10:00"
+const troll = "Troll A1 at Mon 1 Mar 10:30"
 const svalbard = "Svalbard A1 at Mon 1 Mar 12:00"
 const unmoved = "#1 Kiruna 10:00, Svalbard 12:00"
 
@@ -26,7 +27,7 @@ fn one_command() -> (TestClient, TestClient) {
 // The slots that the question on the screen names.
 fn asked_about(tab: BrowserTab) -> List<Str> {
   question = tab.texts(css("dialog:not(.plan)")).join(" ")
-  named = [kiruna, svalbard].filter(slot => question.contains(slot))
+  named = [kiruna, troll, svalbard].filter(slot => question.contains(slot))
   expect question.contains("mark it as sent instead") == not named.is_empty()
   named
 }
@@ -104,6 +105,51 @@ test "its own operator is asked too, about each slot that has begun, even once i
     later.click("Release slots")
     later.click("Release")
     expect reserved_slots(ann).is_empty()
+  })
+}
+
+test "a shared backup is asked about only for the command that has the use of it" {
+  play(() => {
+    (_, ann, bo) = (network(), joined("ann"), joined("bo"))
+    enter_holding(ann, "Kiruna 10:00", "Svalbard 12:00")
+    enter_holding(bo, "Troll 10:30", "Svalbard 12:00")
+    wait_until(ann, "12:05")
+    (anns, bos) = (ann.open_tab("/commands/1"), bo.open_tab("/commands/2"))
+    for tab in [anns, bos] { tab.click("Release slots") }
+    expect asked_about(anns) == [kiruna, svalbard] and asked_about(bos) == [troll]
+  })
+}
+
+test "a slot is no longer asked about once its outage is dated from its start" {
+  play(() => {
+    (cora, ann) = one_command()
+    wait_until(cora, "10:04")
+    mark_down(cora, "Kiruna")
+    wait_until(cora, "10:06")
+    tab = ann.open_tab("/commands/1")
+    tab.click("Move to these slots")
+    expect asked_about(tab) == [kiruna]
+    tab.click("Cancel")
+
+    cora.send(changing_since(cora, "Kiruna", "10:00"))
+    wait(5s)
+    tab.click("Move to these slots")
+    expect tab.count(css("dialog")) == 0 and standings(ann) == [:covered]
+    expect reserved_slots(ann) == ["#1 Svalbard 12:00, Troll 14:00"]
+  })
+}
+
+test "withdrawing has just its usual question, even while the main slot is under way" {
+  play(() => {
+    (_, ann) = (network(), joined("ann"))
+    enter_holding(ann, "Kiruna 10:00", "Svalbard 12:00")
+    wait_until(ann, "10:02")
+    tab = ann.open_tab("/commands/1")
+    tab.click("Withdraw")
+    expect tab.texts(css("dialog h2, dialog p"))
+      == ["Withdraw #1 TERN?", "It leaves the book, and its slots are free for others."]
+    tab.click("Withdraw it")
+    expect standings(ann).is_empty()
   })
 }
 

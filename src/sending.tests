@@ -3,8 +3,8 @@ import server/scenarios { TestClient, wait }
 import ./account { joined }
 import ./commands
 import ./helpers {
-  changing_since, enter, mark_down, network, seen_version, shared_backup, slot_hours, standings,
-  wait_until,
+  changing_since, enter, enter_holding, mark_down, network, seen_version, shared_backup, slot_hours,
+  standings, wait_until,
 }
 import ./main { play }
 
@@ -166,5 +166,18 @@ test "once an outage is dated from the slot's start, an operator's old screen is
     tab.click("Mark as sent")
     expect tab.screen().contains("so only a coordinator can mark a command as sent in it.")
     expect standings(ann) == [:on_backup, :no_backup]
+  })
+}
+
+test "a command can still be marked as sent in its backup after its deadline" with test_tabs {
+  play(() => {
+    (_, ann) = (network(), joined("ann"))
+    enter_holding(ann, "Kiruna 10:00", "Svalbard 12:00")
+    wait_until(ann, "18:30")
+    tab = ann.open_tab("/commands/1")
+    expect tab.texts(css("hgroup .badge")) == ["Deadline passed"]
+    tab.click("Sent in the backup")
+    tab.click("Mark as sent")
+    expect tab.texts(css(".advice")) == ["It was sent from Svalbard A1 at Mon 1 Mar 12:00."]
   })
 }

@@ -1,4 +1,5 @@
 // The slots that a command ticks as in view: which of them have a box, and which count.
+import json
 import test_tabs { css, role }
 import time
 import server/backend { fake_user }
@@ -7,13 +8,14 @@ import ../share/examples { waiting }
 import ./account { joined, signed_in }
 import ./commands { Details }
 import ./helpers {
-  add_station, box_for, choice, details, edit_command, enter_holding, monday, network,
+  add_station, box_for, choice, clock, details, edit_command, enter_holding, monday, network,
   reserved_slots, slot_id, standings, ten_minutes_from, wait_until,
 }
 import ./main { play }
 import ./slots { Series }
 import ./state { State }
 import ./stations
+import ./board
 
 with scenarios, test_tabs
 
@@ -158,4 +160,30 @@ test "so does one that an earlier release saved three times" {
 test "a form holds up to 100 different ticks" {
   expect commands.Ticks.of(List.filled_by(100, at => "{at}")) is not none
   expect commands.Ticks.of(List.filled_by(101, at => "{at}")) is none
+}
+
+test "a direct call may tick 100 slots twice each, but not 101" {
+  play(() => {
+    (cora, ann) = (network(), joined("ann"))
+    series = Series { ..ten_minutes_from("10:00"), count: 92, minutes_apart: 10 }
+    cora.send(Server.slots.add(cora.send(Server.stations.add("Inuvik")), series))
+    ids = cora.send(Server.board.current()).slots.map(slot => slot.id)
+    expect ids.size == 101
+
+    // No `Details` can hold that many, so this call is written out.
+    fields = `"satellite":"TERN","date":"2027-03-01","clock":"18:00"`
+    refusal =
+      ann.post("/_calls/commands/add", "\{\"details\":\{{fields},\"in_view\":{json.encode(ids)}}}")
+    expect refusal.status() == 400 and refusal.contains("Tick up to 100 slots.")
+
+    twice = Details {
+      satellite: "TERN",
+      date: monday,
+      clock: clock("18:00"),
+      in_view: ids[..100] + ids[..100],
+    }
+
+    id = ann.send(Server.commands.add(none, twice))
+    expect id == 1 and ann.send(Server.commands.one(id)).command.request.in_view == ids[..100]
+  })
 }
