@@ -1,6 +1,7 @@
 # Notes
 
-There are no open questions.
+## Open questions
+- **Should a command's page always give the deadline and ticks of the latest book?** After Back with no server, it gives those from when that page was last open, beside newer slots. So it can show a deadline of 18:00 that the book has already changed to 17:00. We'd say yes, by passing `Facts` the book's command in site/src/command_screen.stet, but that changes an answer.
 
 ## Rules that always hold
 ### Slots and reservations

@@ -7,13 +7,24 @@ import ./slot { Slot }
 pub type SatelliteName = Text
   where not it.is_blank() and it.char_count() <= 40, "Enter a satellite of up to 40 characters."
 
-// The planner tries every two of these as the operator ticks, so there can't be thousands.
-pub type TickedSlots = List<Text> where it.size <= 100, "Tick up to 100 slots."
+// The planner tries every two ticks as the operator goes, so there can't be thousands.
+pub const most_ticks = 100
+
+// Ticks as they're saved, and as they're entered. Only the second may run over the limit with
+// repeats, which `each_once` drops before they're saved. Stet can't build a `where`'s message from
+// a constant, so ticks.tests checks that these agree.
+pub type TickedSlots = List<Text> where it.size <= most_ticks, "Tick up to 100 slots."
+pub type EnteredTicks = List<Text> where Set.of(it).size <= most_ticks, "Tick up to 100 slots."
+
+pub fn each_once(ticks: [Text]) -> List<Text> { Set.of(ticks).into_list() }
 
 // What the operator asks for. `in_view` has the ids of the slots that they ticked.
 pub data Request { satellite: SatelliteName, deadline: Moment, in_view: TickedSlots }
 
 pub Request is Json
+
+// An earlier release saved repeats.
+pub fn Request.tick_count(self) -> Int { Set.of(@in_view).size }
 
 pub fn Request.allows(self, pair: Pair) -> Bool {
   claim result == every slot in [pair.main, pair.backup] {

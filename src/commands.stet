@@ -4,7 +4,7 @@ import time
 import server/backend { Now, Tx, User }
 import server/private_rows { Private }
 import ../share/book { Book }
-import ../share/command { Command, Request, SatelliteName, Version }
+import ../share/command { Command, Request, SatelliteName, EnteredTicks, Version, each_once }
 import ../share/pair { Pair }
 import ../share/utc { ClockTime }
 import ./access
@@ -13,18 +13,17 @@ import ./notices
 import ./reservations { Choice }
 import ./state { Note, NoteText, State }
 
-// A direct call may repeat a tick, which counts once.
-pub type Ticks = List<Text> where Set.of(it).size <= 100, "Tick up to 100 slots."
-
-// What the command's form holds.
+// What the command's form holds, which is never saved as it is. `details_of` makes it from a saved
+// command and its notes, and `request_from` turns it back.
 pub data Details {
   satellite: SatelliteName,
   date: time.Date,
   clock: ClockTime,
-  in_view: Ticks,
+  in_view: EnteredTicks,
   notes: NoteText = "",  // This is blank for anyone who may not read them.
 }
 
+// `command` is as it's saved. `details` is the same again for the form, and adds only the notes.
 pub data CommandFile { command: Command, details: Details, operator: Text, may_change: Bool }
 
 export query one(user: User, db: State, id: Int) -> CommandFile {
@@ -141,5 +140,3 @@ fn request_from(db: State, now: Moment, details: Details) -> Request {
     in_view: each_once(details.in_view).filter(id => db.slots.has(id)),
   }
 }
-
-fn each_once(ticks: [Text]) -> List<Text> { Set.of(ticks).into_list() }

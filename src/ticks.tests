@@ -4,6 +4,7 @@ import test_tabs { css, role }
 import time
 import server/backend { fake_user }
 import server/scenarios { TestClient, wait }
+import ../share/command { EnteredTicks, TickedSlots, most_ticks }
 import ../share/examples { waiting }
 import ./account { joined, signed_in }
 import ./commands { Details }
@@ -45,8 +46,8 @@ test "a command whose hundred ticked slots were removed can be given new ones" {
 
 type Leaving = removed | removed_while_editing | aged
 
-// Ticks a hundred slots, and reserves the first two or none. Returns the command and its free
-// ticks.
+// EnteredTicks a hundred slots, and reserves the first two or none. Returns the command and its
+// free ticks.
 fn fully_ticked(admin: TestClient, is_reserved: Bool) -> (Int, List<Text>) {
   add_station(admin, "Inuvik", ["09:30"])
   series = Series { ..ten_minutes_from("10:00"), count: 99, minutes_apart: 10 }
@@ -154,12 +155,20 @@ test "a slot that's ticked many times counts once, in a new command or after an 
 test "so does one that an earlier release saved three times" {
   var db = State {}
   db.commands.put(1, waiting(1, ["a 10", "b 20", "a 10", "a 10"]))
-  expect commands.one(fake_user("ann"), db, 1).details.in_view == ["a 10", "b 20"]
+  file = commands.one(fake_user("ann"), db, 1)
+  expect file.details.in_view == ["a 10", "b 20"] and file.command.request.tick_count() == 2
 }
 
 test "a form holds up to 100 different ticks" {
-  expect commands.Ticks.of(List.filled_by(100, at => "{at}")) is not none
-  expect commands.Ticks.of(List.filled_by(101, at => "{at}")) is none
+  expect EnteredTicks.of(List.filled_by(100, at => "{at}")) is not none
+  expect EnteredTicks.of(List.filled_by(101, at => "{at}")) is none
+}
+
+test "too many ticks get the same message in a form and in a command, and it gives the limit" {
+  too_many = json.encode(List.filled_by(most_ticks + 1, at => "{at}"))
+  message = "Tick up to {most_ticks} slots."
+  expect json.decode<EnteredTicks>(too_many) fails e and e.reason == message
+  expect json.decode<TickedSlots>(too_many) fails e and e.reason == message
 }
 
 test "a direct call may tick 100 slots twice each, but not 101" {

@@ -8,7 +8,7 @@ import ../../share/standing
 import ../../share/utc
 import ../../src/account
 import ../../src/board
-import ../../src/commands { CommandFile }
+import ../../src/commands
 import ./command_slots { CommandSlots }
 import ./layout { Shell }
 import ./notice_alert { NoticeAlert }
@@ -19,7 +19,8 @@ view CommandScreen(id: Int) at "/commands/{id}" in Shell {
   live book = await Server.board.current()
   live file = await Server.commands.one(id)
 
-  // After Back with no server, the file may be older than the book.
+  // Whatever says where to send, or changes the command, goes by the book's copy. After Back with no
+  // server, the file's may be older. Only the file has a command that has left the book.
   live command = @book.commands.first_where(it => it.id == id) else @file.command
 
   <title>{@command.title()}</title>
@@ -44,25 +45,24 @@ view CommandScreen(id: Int) at "/commands/{id}" in Shell {
         may_change={@file.may_change}
         is_coordinator={@me.is_coordinator}
       />
-      <Facts book={@book} file={@file}/>
+      // These are all from the file, since the book has no notes.
+      <Facts book={@book} command={@file.command} operator={@file.operator} notes={@file.details.notes}/>
     </div>
   </main>
 }
 
-view Facts(book: Book, file: CommandFile) {
-  live request = file.command.request
-
+view Facts(book: Book, command: Command, operator: Str, notes: Str) {
   <dl class="card facts">
     <dt>"Deadline"</dt>
-    <dd>"{utc.day_and_clock(@request.deadline)} UTC"</dd>
-    if time_left(book, file.command) is some(text) { <dd class="muted">{text}</dd> }
+    <dd>"{utc.day_and_clock(command.request.deadline)} UTC"</dd>
+    if time_left(book, command) is some(text) { <dd class="muted">{text}</dd> }
     <dt>"Operator"</dt>
-    <dd>{file.operator}</dd>
+    <dd>{operator}</dd>
     <dt>"In view"</dt>
-    <dd>{file.details.in_view.size.with_noun("slot", "slots")}</dd>
-    if not file.details.notes.is_blank() {
+    <dd>{command.request.tick_count().with_noun("slot", "slots")}</dd>
+    if not notes.is_blank() {
       <dt>"Maneuver notes (private)"</dt>
-      <dd>{file.details.notes}</dd>
+      <dd>{notes}</dd>
     }
   </dl>
 }
