@@ -19,8 +19,8 @@ view CommandScreen(id: Int) at "/commands/{id}" in Shell {
   live book = await Server.board.current()
   live file = await Server.commands.one(id)
 
-  // Whatever says where to send, or changes the command, goes by the book's copy. After Back with no
-  // server, the file's may be older. Only the file has a command that has left the book.
+  // Whatever says where to send, or changes the command, goes by the book's copy. After Back with
+  // no server, the file's may be older. Only the file has a command that has left the book.
   live command = @book.commands.first_where(it => it.id == id) else @file.command
 
   <title>{@command.title()}</title>
@@ -46,7 +46,12 @@ view CommandScreen(id: Int) at "/commands/{id}" in Shell {
         is_coordinator={@me.is_coordinator}
       />
       // These are all from the file, since the book has no notes.
-      <Facts book={@book} command={@file.command} operator={@file.operator} notes={@file.details.notes}/>
+      <Facts
+        book={@book}
+        command={@file.command}
+        operator={@file.operator}
+        notes={@file.details.notes}
+      />
     </div>
   </main>
 }
