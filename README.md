@@ -108,7 +108,7 @@ To check it all, run `stet prove --thorough` and `stet test --thorough --scripts
 ## Reading the code
 NOTES.md has the rules and the open questions.
 - share/ has the rules as plain functions, which both sides use. Start with pair.stet, planner.stet and standing.stet.
-- src/ is the server. state.stet and rules.stet say what's saved and how it may change, and access.stet says who may do what. room_search.stet finds a plan, and room.stet applies it. promises.stet and privacy.stet are only for the proofs.
+- src/ is the server. state.stet says what's saved, rule_list.stet how it may change, shown_book.stet what people are sent, and access.stet says who may do what. room_search.stet finds a plan, and room.stet applies it. promises.stet and privacy.stet are only for the proofs.
 - site/ is the page, which starts in site/src/app.stet.
 
 The page uses Stet's look, data_table, dialog, menus, toasts, tooltips, drafts and icons. It leaves out these parts:

@@ -1,5 +1,5 @@
-// What's true of all the saved rows at once. None of this runs. state.stet proves that every change
-// keeps it true, and that the book which people are sent agrees with it.
+// What's true of all the saved rows at once. None of this runs. rule_list.stet proves that every
+// change keeps it true, and shown_book.stet that the book which people are sent agrees with it.
 part of state
 
 // The brief's promise, for the whole book. share/pair.stet shows that pairs which fit never

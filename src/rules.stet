@@ -1,4 +1,5 @@
-// The tests behind `State.rules`. Each compares the State before a change with the State after it.
+// The tests behind `State.rules` in rule_list.stet. Each compares the State before a change with
+// the State after it.
 import server/saved_state { Tx }
 import ../share/book { Book }
 import ../share/command { Command }
