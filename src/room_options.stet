@@ -10,6 +10,11 @@ import ../share/standing
 
 pub data Spot { main: Int, backup: Int, main_station: Int }
 
+// The same spot, with a backup that gets in nobody's way. Naming its main slot twice does that,
+// since it then takes no other slot. Only a rough option has one, so it never goes in a plan. An
+// optional backup would say this more plainly, but slows the search.
+fn Spot.main_only(self) -> Spot { Spot { ..self, backup: @main } }
+
 // This is `Pair.fits_beside`.
 pub fn Spot.fits_beside(self, other: Spot) -> Bool {
   @main != other.main
@@ -119,24 +124,28 @@ pub fn Holdings.options(self, book: Book, at: Int) -> List<Option> {
   found
 }
 
-// A rough version of those options, which is far shorter. Where several differ only in their
-// backups, it has one, with a backup that gets in nobody's way. So whatever a plan can do with the
-// real ones, it can do with these, at the same cost.
+// A rough version of those options, which is far shorter. Where several have the same main slot and
+// blockers, it has one, which takes only that main slot. So whatever a plan can do with the real
+// ones, it can do with these, at the same cost.
 pub fn rough(options: [Option]) -> List<Option> {
   var alike = Map<(Int, List<Int>), List<Option>>()
   for option in options {
     alike.get_or_insert((option.spot.main, option.blockers), []).push(option)
   }
 
-  // Two backups may be the two slots of the command that they displace, which mustn't seem free.
   alike.values()
     .flat_map(group => {
-      if group.size <= 2 { return group }
-      spot = Spot { ..group[0].spot, backup: -1 - group[0].spot.main }
-      [Option { ..group[0], spot }]
+      if group.size <= most_kept_apart { return group }
+      [Option { ..group[0], spot: group[0].spot.main_only() }]
     })
     .sorted_by(option => option.cost)
 }
+
+// A command holds two slots, so two options may be alike just because their backups are the slots
+// of the command that they displace. If they were merged, it would seem able to stay where it is,
+// and looking ahead would miss that dead end. This number changes the work, and never which plan is
+// best.
+const most_kept_apart = 2
 
 fn Holdings.usable_slots(self, book: Book, command: Command) -> List<Slot> {
   ticked = Set.of(command.request.in_view.filter_map(id => @slot_positions.get(id))).into_list()

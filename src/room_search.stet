@@ -9,10 +9,10 @@ import ./room_options { Cost, Holdings, Option, Spot }
 
 pub type Outcome = found(Plan) | no_plan | gave_up
 
-// In a book that's larger than was promised, the search counts steps and not time, so that the same
-// book always gets the same answer. A step is a look at one option, and it has enough for two or
-// three seconds.
-const usual_steps = 200_000_000
+// In a book that's larger than was promised, the search may give up. It counts steps and not time,
+// so that the same book always gets the same answer. A step is a look at one option.
+const steps_for_a_large_book = 200_000_000  // enough for two or three seconds
+
 const steps_to_place = 10  // a command
 const steps_to_try = 10    // two ticks as a pair
 const steps_to_keep = 400  // an option, so that they all fit in a request's memory
@@ -29,7 +29,7 @@ fn is_within_promise(book: Book) -> Bool {
 pub fn best_plan(book: Book, id: Int) -> Outcome {
   claim if is_within_promise(book) { result is not :gave_up }
 
-  best_plan_within(book, id, if is_within_promise(book) { none } else { usual_steps })
+  best_plan_within(book, id, if is_within_promise(book) { none } else { steps_for_a_large_book })
 }
 
 fn best_plan_within(book: Book, id: Int, steps: Int?) -> Outcome {
@@ -45,7 +45,7 @@ fn best_plan_within(book: Book, id: Int, steps: Int?) -> Outcome {
 
   for moved in 1..=most_moved {
     search.most_movers = moved + 1
-    _ = search.place_next(Cost {}, :real) catch _ { return :gave_up }
+    _ = search.find_best(Cost {}) catch _ { return :gave_up }
     if search.best is some((_, layout)) { return :found(plan_from(book, layout)) }
   }
 
@@ -54,6 +54,25 @@ fn best_plan_within(book: Book, id: Int, steps: Int?) -> Outcome {
 
 // `spots[i]` is for `movers[i]`, and the first is the command that needs room.
 data Layout { movers: List<Int>, spots: List<Spot> = [] }
+
+fn Layout.is_complete(self) -> Bool { @spots.size == @movers.size }
+
+// Gives the next mover this option, and those that it displaces become movers too. Returns how many
+// movers there were, for `take_back`.
+fn Layout.place(edit self, option: Option) -> Int {
+  mover_count = @movers.size
+  for blocker in option.blockers {
+    if not @movers.has(blocker) { @movers.push(blocker) }
+  }
+
+  @spots.push(option.spot)
+  mover_count
+}
+
+fn Layout.take_back(edit self, mover_count: Int) {
+  _ = @spots.pop()
+  @movers.truncate(mover_count)
+}
 
 fn plan_from(book: Book, layout: Layout) -> Plan {
   moves = List.filled_by(layout.movers.size, i => Move {
@@ -77,6 +96,7 @@ fn Options.new(take all: List<Option>, command: Int) -> Options {
   Options { all, by_blocker }
 }
 
+// Which of a command's two lists of options is meant. See `room_options.rough`.
 type Detail = rough | real
 
 type Search {
@@ -89,49 +109,72 @@ type Search {
   listed: Map<(Int, Detail), Frozen<Options>> = Map(),  // by command
 }
 
-// Returns whether the layout leads to a better plan than the best so far. With the real options,
-// the best of those is then kept. With rough ones, it may turn out not to be there.
-fn Search.place_next(edit self, cost: Cost, detail: Detail) -> Bool fails OutOfSteps {
+// Tries each way to complete the layout, which has cost this much so far, and keeps the best.
+fn Search.find_best(edit self, cost: Cost) fails OutOfSteps {
   claim if old @steps_left is none { succeeds and @steps_left is none }
 
   @spend(steps_to_place)
-  (placed, known) = (@layout.spots.size, @layout.movers.size)
-  if placed == known {
-    if detail is :real { @best = (cost, @layout) }
-    return true
+  if @layout.is_complete() {
+    @best = (cost, @layout)
+    return
   }
 
-  // allow(may-not-terminate): a rough search doesn't look ahead again.
-  if detail is :real and not @place_next(cost, :rough) { return false }
-
-  // Those that are waiting will cost at least this much, whatever the next one takes.
-  var least = cost
-  for waiting in placed + 1..known {
-    least = least.plus(@least_cost(waiting, detail) else return false)
-  }
-
-  options = @options_at(placed, detail)
-  var is_better = false
+  if not @may_beat_best(cost) { return }
+  least = @least_without_next(cost, :real) else return
+  options = @options_at(@layout.spots.size, :real)
   for group in @worth_trying(options) {
     for option in group {
       @spend(1)
-      if @best is some((best, _)) and best <= least.plus(option.cost) { break }
+      if @is_too_costly(least, option) { break }
       if not @allows(option) { continue }
-      for blocker in option.blockers {
-        if not @layout.movers.has(blocker) { @layout.movers.push(blocker) }
-      }
-
-      @layout.spots.push(option.spot)
+      mover_count = @layout.place(option)
 
       // allow(may-not-terminate): each call places one more of at most four commands.
-      if @place_next(cost.plus(option.cost), detail) { is_better = true }
-      @layout.spots.truncate(placed)
-      @layout.movers.truncate(known)
-      if is_better and detail is :rough { return true }
+      @find_best(cost.plus(option.cost))
+      @layout.take_back(mover_count)
+    }
+  }
+}
+
+// The look ahead. Returns whether rough options can complete the layout for less than the best so
+// far. If they can't, nor can the real ones. It stops at the first way, and keeps nothing.
+fn Search.may_beat_best(edit self, cost: Cost) -> Bool fails OutOfSteps {
+  claim if old @steps_left is none { succeeds and @steps_left is none }
+
+  @spend(steps_to_place)
+  if @layout.is_complete() { return true }
+  least = @least_without_next(cost, :rough) else return false
+  options = @options_at(@layout.spots.size, :rough)
+  for group in @worth_trying(options) {
+    for option in group {
+      @spend(1)
+      if @is_too_costly(least, option) { break }
+      if not @allows(option) { continue }
+      mover_count = @layout.place(option)
+
+      // allow(may-not-terminate): each call places one more of at most four commands.
+      has_a_way = @may_beat_best(cost.plus(option.cost))
+      @layout.take_back(mover_count)
+      if has_a_way { return true }
     }
   }
 
-  is_better
+  false
+}
+
+fn Search.is_too_costly(self, least: Cost, option: Option) -> Bool {
+  @best is some((best, _)) and best <= least.plus(option.cost)
+}
+
+// The cost so far, plus the least that the movers after the next one will add, whatever that one
+// takes. Returns none if one of them has nowhere left to go.
+fn Search.least_without_next(edit self, cost: Cost, detail: Detail) -> Cost? {
+  var least = cost
+  for waiting in @layout.spots.size + 1..@layout.movers.size {
+    least = least.plus(try @least_cost(waiting, detail))
+  }
+
+  least
 }
 
 // Returns none if that mover has nowhere left to go.

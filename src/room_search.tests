@@ -10,7 +10,7 @@ fn holding(id: Int, main: Str, backup: Str, also: List<Text> = []) -> Command {
 }
 
 // What's found for the first command in the book.
-fn answer(book: Book, steps: Int = usual_steps) -> Text {
+fn answer(book: Book, steps: Int = steps_for_a_large_book) -> Text {
   expect plan.needs_room(book, book.commands[0])
   match best_plan_within(book, book.commands[0].id, steps) {
     :found(found) => found.moves()
