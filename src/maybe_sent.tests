@@ -169,13 +169,19 @@ test "an answer doesn't cover a slot that began while the question was open" {
   })
 }
 
+// Ann's #1 loses its backup while its main slot is under way, and needs Bo's slots. Returns Cora.
+fn needing_room_under_way() -> TestClient {
+  (cora, ann, bo) = (network(), joined("ann"), joined("bo"))
+  enter_holding(ann, "Kiruna 10:00", "Svalbard 12:00", also: ["Troll 10:30", "Awarua 11:00"])
+  enter_holding(bo, "Troll 10:30", "Awarua 11:00", also: ["Kiruna 11:30", "Troll 14:00"])
+  wait_until(cora, "10:02")
+  mark_down(cora, "Svalbard")
+  cora
+}
+
 test "a plan asks before it takes a slot that has begun, and cancelling moves nobody" {
   play(() => {
-    (cora, ann, bo) = (network(), joined("ann"), joined("bo"))
-    enter_holding(ann, "Kiruna 10:00", "Svalbard 12:00", also: ["Troll 10:30", "Awarua 11:00"])
-    enter_holding(bo, "Troll 10:30", "Awarua 11:00", also: ["Kiruna 11:30", "Troll 14:00"])
-    wait_until(cora, "10:02")
-    mark_down(cora, "Svalbard")
+    cora = needing_room_under_way()
     expect cora.send(Server.room.apply(plan_for(cora, 1))) fails e
       and e.message.starts_with("Nothing was changed. {kiruna} has begun.")
 
@@ -192,5 +198,16 @@ test "a plan asks before it takes a slot that has begun, and cancelling moves no
     tab.click("Move it anyway")
     expect reserved_slots(cora) == ["#1 Troll 10:30, Awarua 11:00", "#2 Kiruna 11:30, Troll 14:00"]
     expect tab.count(css("dialog")) == 0
+  })
+}
+
+test "a plan that wasn't asked about, and also breaks a rule, is refused for the rule" {
+  play(() => {
+    cora = needing_room_under_way()
+    shown = plan_for(cora, 1)
+    mark_down(cora, "Awarua")
+    expect cora.send(Server.room.apply(shown)) fails e
+      and e.message
+        == "Nothing was moved. For #1 TERN, Awarua A1 at Mon 1 Mar 11:00 is at a station that's down."
   })
 }
