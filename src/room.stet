@@ -1,4 +1,6 @@
 // Finding a plan that makes room for a command, and applying it.
+part room_promises  // the spec functions that the claims here name
+
 import calls { CallError }
 import server/backend { Now, Tx, User }
 import ../share/book { Book }
@@ -39,39 +41,50 @@ export mutation apply(
   shown: Plan,
   asked_about: List<Text> = [],
 ) {
+  claim identical(db.stations, (old db).stations) and identical(db.slots, (old db).slots)
+  claim if succeeds {
+    was_saved_as_shown(old db, db, user, tx.user_id, tx.now, shown)
+  }
+
+  claim if succeeds { leaves_notices(old db, db, user, tx.user_id, tx.now, shown) }
+  claim if succeeds { moves_only_what_it_may(old db, tx.now, shown) }
+  claim if succeeds { leaves_nobody_worse_off(old db, db, tx.now, shown) }
   claim if succeeds {
     every move in shown.moves() {
       reservations.was_asked(old db, tx.now, move.command.id, asked_about)
     }
   }
 
-  claim if succeeds {
-    every move in shown.moves() {
-      db.commands.row(move.command.id) is some(now)
-        and now.stage == :reserved(move.to)
-        and if now.operator_id != tx.user_id and now.stage != move.command.stage {
-          now.notice is some(notice) and notice.latest.room_for == shown.for_room.command.id
-        }
-    }
-  }
+  before = db.book(tx.now)
+  change = notices.new_change(edit tx, room_for: shown.for_room.command.id)
 
-  save(
-    edit db,
-    user,
-    notices.new_change(edit tx, room_for: shown.for_room.command.id),
-    shown,
-    asked_about,
-  )
+  // 1. Judge each command as it stands, before any has moved.
+  moved = moved_commands(db, before, user, change, shown.moves())
+  needy = access.command(db, shown.for_room.command.id)
+  check_is_not_covered(before, needy)
+  check_may_be_moved(db, before, shown.others)
+
+  // 2. Move them all, and judge their new slots.
+  reserve_together(edit db, tx.now, moved)
+  prove every i, move in shown.moves() { db.commands.row(move.command.id) == moved[i] }
+
+  // 3. This refusal says to try again, so it comes last, when nothing else is wrong. Only the needy
+  // command can have a slot that has begun, since step 1 left the others 15 minutes.
+  reservations.check_was_asked(before, needy, asked_about)
+  prove reservations.was_asked(old db, tx.now, shown.for_room.command.id, asked_about)
+  prove every move in shown.others {
+    reservations.was_asked(old db, tx.now, move.command.id, asked_about)
+  }
 }
 
-fn save(edit db: State, user: User, change: Change, shown: Plan, asked_about: [Text]) {
+// The new pairs are judged in the book after all the moves, so that two commands may swap slots.
+// That's why this saves first, and checks afterwards.
+fn reserve_together(edit db: State, now: Moment, moved: [Command]) {
+  proved require are_distinct(moved)
   claim identical(db.stations, (old db).stations) and identical(db.slots, (old db).slots)
+  claim has_just_put(old db, db, moved)
   claim if succeeds {
-    has_just_these_moves(old db, db, user, change, shown.moves())
-  }
-
-  claim if succeeds {
-    every move in shown.moves() { change.at < move.to.main.starts }
+    every command in moved { command.stage is :reserved(pair) and now < pair.main.starts }
   }
 
   claim if succeeds and (old db).is_safe() { db.is_safe() }
@@ -79,76 +92,19 @@ fn save(edit db: State, user: User, change: Change, shown: Plan, asked_about: [T
     db.slots_carry_one_command()
   }
 
-  claim if succeeds and (old db).book(change.at) returns before {
-    every move in shown.others {
-      (old db).commands.row(move.command.id) is some(was)
-        and plan.may_be_moved(before, was)
-        and plan.leaves_time(before, move.to.main)
-    }
+  claim if succeeds and (old db).is_safe() and db.book(now) returns book {
+    (every command in moved { is_well_placed(book, command) })
+      and others_keep_contacts(old db, db, now)
   }
 
-  claim if succeeds {
-    every move in shown.moves() {
-      reservations.was_asked(old db, change.at, move.command.id, asked_about)
-    }
-  }
-
-  // Nobody is moved for a command that's Covered already.
-  claim if succeeds and (old db).book(change.at) returns before {
-    (old db).commands.row(shown.for_room.command.id) is some(was)
-      and not (was.stage is :reserved(pair) and standing.is_covered(before, pair))
-  }
-
-  // Nobody is worse off.
-  claim if succeeds and (old db).is_safe() and db.book(change.at) returns after {
-    every move in shown.moves() {
-      db.commands.row(move.command.id) is some(now)
-        and planner.may_reserve(after, now, move.to)
-        and if standing.of(after, now) returns status { status is :covered }
-    }
-  }
-
-  claim if succeeds
-      and (old db).is_safe()
-      and (old db).book(change.at) returns before
-      and db.book(change.at) returns after {
-    every id: Int {
-      if (old db).commands.row(id) is some(command) and db.commands.row(id) == command {
-        standing.keeps_contact(before, after, command)
-      }
-    }
-  }
-
-  before = db.book(change.at)
-  moved = moved_commands(db, before, user, change, shown.moves())
-  needy = access.command(db, shown.for_room.command.id)
-  check_is_not_covered(before, needy)
-  check_may_be_moved(db, before, shown.others)
+  spec before = db.book(now)
   put_all(edit db, moved)
-  after = db.book(change.at)
+  after = db.book(now)
   check_reservations(after, moved)
-
-  // The others' slots are all still to come.
-  reservations.check_was_asked(before, needy, asked_about)
-  prove every move in shown.others {
-    reservations.was_asked(old db, change.at, move.command.id, asked_about)
-  }
-
-  prove reservations.was_asked(old db, change.at, shown.for_room.command.id, asked_about)
-
-  prove if (old db).is_safe() {
-    every command in moved { planner.is_unsent(after, command) }
-  }
 
   prove if (old db).is_safe() { db.only_reserves_since(old db, after) }
   proof state.reserving_together_is_safe(old db, db, after)
-  prove after.stations == before.stations
   proof state.reserving_together_takes_no_contact(old db, db, before, after)
-  prove if (old db).is_safe() {
-    every command in moved {
-      command.stage is :reserved(pair) and standing.is_covered(after, pair)
-    }
-  }
 }
 
 fn moved_commands(
@@ -180,10 +136,7 @@ fn moved_commands(
 
 fn put_all(edit db: State, moved: [Command]) {
   proved require are_distinct(moved)
-  claim every command in moved { db.commands.row(command.id) == command }
-  claim every id: Int {
-    db.commands.row(id) == (old db).commands.row(id) or any command in moved { command.id == id }
-  }
+  claim has_just_put(old db, db, moved)
 
   for at, command in moved {
     invariant every i in 0..at { db.commands.row(moved[i].id) == moved[i] }
@@ -288,43 +241,3 @@ fn check_reservations(book: Book, moved: [Command]) {
 }
 
 fn refusal(reason: Str) -> CallError { calls.invalid("Nothing was moved. {reason}") }
-
-// Each command in the plan has had its move made, and no other has changed.
-spec fn has_just_these_moves(
-  before: State,
-  after: State,
-  user: User,
-  change: Change,
-  moves: [Move],
-) -> Bool {
-  (every move in moves {
-    after.commands.row(move.command.id) is some(now) and is_made(before, user, change, move, now)
-  })
-    and every id: Int {
-      after.commands.row(id) == before.commands.row(id)
-        or any move in moves { move.command.id == id }
-    }
-}
-
-// The command was as the plan showed it, and the user's to move. Now it has the plan's slots.
-spec fn is_made(before: State, user: User, change: Change, move: Move, now: Command) -> Bool {
-  before.commands.row(move.command.id) is some(was)
-    and was.id == move.command.id
-    and (was.operator_id == user.id or user.role >= Role.coordinator.rank())
-    and was.stage is not :sent(_)
-    and was.stage == move.command.stage
-    and was.request.deadline == move.command.request.deadline
-    and (every id: Text {
-      was.request.in_view.has(id) == move.command.request.in_view.has(id)
-    })
-    and before.slots.row(move.to.main.id) == move.to.main
-    and before.slots.row(move.to.backup.id) == move.to.backup
-    and now.stage == :reserved(move.to)
-    and now.follows(was, change)
-}
-
-spec fn are_distinct(commands: [Command]) -> Bool {
-  every i, one in commands {
-    every j, other in commands { i == j or one.id != other.id }
-  }
-}
