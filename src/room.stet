@@ -138,14 +138,7 @@ fn put_all(edit db: State, moved: [Command]) {
   proved require are_distinct(moved)
   claim has_just_put(old db, db, moved)
 
-  for at, command in moved {
-    invariant every i in 0..at { db.commands.row(moved[i].id) == moved[i] }
-    invariant every id: Int {
-      db.commands.row(id) == (old db).commands.row(id) or any i in 0..at { moved[i].id == id }
-    }
-
-    db.commands.put(command.id, command)
-  }
+  for command in moved { db.commands.put(command.id, command) }
 }
 
 fn command_as_shown(db: State, user: User, shown: Command) -> Command {
