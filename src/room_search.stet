@@ -19,7 +19,7 @@ const steps_to_keep = 400  // an option, so that they all fit in a request's mem
 
 type OutOfSteps {}
 
-// The size of book for which NOTES.md promises an answer.
+// The size of book for which README.md promises an answer.
 fn is_within_promise(book: Book) -> Bool {
   unsent = book.commands.filter(it => it.stage is not :sent(_))
   unsent.size <= 200 and unsent.all(it => Set.of(it.request.in_view).size <= 20)
