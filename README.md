@@ -60,7 +60,6 @@ NOTES.md has the exact rules.
 
 **Stations and slots**
 - An outage that's marked by mistake during a slot can't be taken back.
-- An outage can be dated up to 24 hours back.
 - Names that differ by an accent or a full stop are two stations.
 - A slot lasts up to a day. Up to 100 are added at once, and the first has to start in the coming year.
 - "Add slots" goes back to today's date after each use.
