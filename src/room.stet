@@ -68,8 +68,8 @@ export mutation apply(
   reserve_together(edit db, tx.now, moved)
   prove every i, move in shown.moves() { db.commands.row(move.command.id) == moved[i] }
 
-  // 3. This refusal says to try again, so it comes last, when nothing else is wrong. Only the needy
-  // command can have a slot that has begun, since step 1 left the others 15 minutes.
+  // 3. Check that the page asked about any slot that had begun. This refusal says to try again, so
+  // it comes last, when nothing else is wrong. Step 1 showed that the others have no such slot.
   reservations.check_was_asked(before, needy, asked_about)
   prove reservations.was_asked(old db, tx.now, shown.for_room.command.id, asked_about)
   prove every move in shown.others {
